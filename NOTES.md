@@ -1,0 +1,25 @@
+# Notes
+
+## Open questions
+SPEC.md is a short brief, so these were decided without the owner.
+
+- **Is it better to shorten an important description, or to drop a minor one?** We shorten. A
+  describer who wants a wording kept whole gives it no shorter version.
+- **Can a surprise share a pause with its event?** Only if the describer splits the pause at the
+  event. We can't tell when something happens inside one measured pause, so a pause that is marked
+  before the surprise counts as too early.
+- **Is a count of words a good enough estimate of speaking time?** We take pace to be words a
+  minute, with breaths included, and leave no margin of our own. A long word counts the same as a
+  short one, and a language that is written without spaces would be badly underestimated.
+
+## Rules that must always hold
+1. I never talk over the actors: the descriptions in a pause never add up to more than its length.
+2. I never spoil a surprise: it is never placed before its event.
+3. My descriptions keep their order, and none is said twice.
+4. A protected silence stays empty.
+5. A description is only said in the stretch of text where it makes sense.
+6. Nothing vanishes: each description is either in the booth script or listed as not fitting.
+7. Nothing is dropped or shortened needlessly, and nothing is dropped for the sake of descriptions
+   of lower priority.
+
+## Other rules
