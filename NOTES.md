@@ -23,3 +23,7 @@ SPEC.md is a short brief, so these were decided without the owner.
    of lower priority.
 
 ## Other rules
+- A pause is rounded down to a tenth of a second, and speaking time is rounded up.
+- Any punctuation but an apostrophe ends a word, so "well-known" is two. Each digit counts as a word.
+- A pace is a whole number up to 65,535, and a pause is at most 429,496,729.5 seconds. These only
+  keep the arithmetic in range.

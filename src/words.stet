@@ -1,0 +1,48 @@
+// Splits text into spoken words, for timing a description and for quoting the actors.
+import unicode
+
+pub data Word {
+  // The word as it's written, with the punctuation and space around it, so that joining
+  // neighboring words gives back their text.
+  text: Text,
+  // The word without case or punctuation, for comparing it with another.
+  key: Text,
+}
+
+fn is_word_char(c: Char) -> Bool {
+  unicode.is_letter(c)
+    or unicode.is_digit(c)
+    or unicode.category(c) is :nonspacing_mark | :spacing_mark
+}
+
+fn is_apostrophe(c: Char) -> Bool { c is '\'' | '’' }
+
+// Puts text on one line, with single spaces between its words and none around them.
+pub fn on_one_line(text: Str) -> Text { unicode.words(text).join(" ") }
+
+// Any punctuation but an apostrophe ends a word, so "well-known" is two words and "don't" is one.
+pub fn split(text: Str) -> List<Word> {
+  var found = List<Word>()
+  for chunk in unicode.words(text) {
+    var (opening, rest) = unicode.split_prefix_where(chunk, c => not is_word_char(c))
+    while not rest.is_empty() {
+      (word, after) = unicode.split_prefix_where(rest, c => is_word_char(c) or is_apostrophe(c))
+      (closing, next) = unicode.split_prefix_where(after, c => not is_word_char(c))
+      key = unicode.name_key(word.replace("'", "").replace("’", ""))
+      found.push(Word { text: "{opening}{word}{closing}", key })
+      opening = ""
+      rest = next
+    }
+
+    // If `opening` is left, the chunk is punctuation alone, such as a dash between spaces.
+    if edit found.last() is some(last) { last.text.add("{opening} ") }
+  }
+
+  found
+}
+
+// Counts the words that it takes to say `text`. A number takes longer to say than to write, so each
+// digit counts as a word.
+pub fn spoken_count(text: Str) -> Size {
+  split(text).sum(word => max(word.key.char_list().count(c => unicode.is_digit(c)), 1))
+}

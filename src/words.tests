@@ -1,0 +1,28 @@
+fn keys(text: Str) -> List<Text> { split(text).map(word => word.key) }
+
+test "punctuation ends a word, and an apostrophe doesn't" {
+  expect keys("A well-known face—no...yes/no") == ["a", "well", "known", "face", "no", "yes", "no"]
+  expect keys("Don't, don’t! 'Tis") == ["dont", "dont", "tis"]
+  expect keys(" — ... ").is_empty()
+}
+
+test "an accent is part of its word, however it was typed" {
+  expect keys("RE\u{301}SUME\u{301}") == keys("résumé")
+  expect keys("résumé").size == 1
+}
+
+test "words keep their punctuation" {
+  expect split("“Oh,\n  well-known” — yes?").map(word => word.text)
+    == ["“Oh, ", "well-", "known” — ", "yes? "]
+}
+
+test "joining the words gives back the text" (rest: Text) {
+  text = "so {rest}"
+  expect split(text).map(word => word.text).join("") == on_one_line(text) + " "
+}
+
+test "each digit counts as a word" {
+  expect spoken_count("She waves.") == 2
+  expect spoken_count("Norway, 1879.") == 5
+  expect spoken_count("…") == 0
+}
