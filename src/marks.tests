@@ -1,0 +1,54 @@
+fn refusal(inside: Str) -> Text {
+  _ = parse(inside) catch e { return e.message }
+  "accepted"
+}
+
+test "the simple marks" {
+  expect parse("pace 160") == :pace(160)
+  expect parse(" Pause\n 2.5s ") == :pause(25)
+  expect parse("silence 4") == :silence(40)
+  expect parse("comment: ask about the hat") == :comment
+}
+
+test "a description needs only a wording" {
+  expect parse("describe: She waves.")
+    == :describe(Note { wordings: [Wording { text: "She waves.", word_count: 2 }] })
+}
+
+test "a description with every option" {
+  expect parse(`describe before “Look: there” surprise high after start: A sign: Exit. | A sign.`)
+    == :describe(Note {
+      priority: :high,
+      is_surprise: true,
+      after: :scene_edge,
+      before: :quote("Look: there"),
+      wordings: [
+        Wording { text: "A sign: Exit.", word_count: 3 },
+        Wording { text: "A sign.", word_count: 2 },
+      ],
+    })
+}
+
+test "a misspelled surprise is refused, and not taken for an ordinary description" {
+  expect refusal("describe suprise: He fires.")
+    == "expected high, medium, low, surprise, after, before or a colon and the wordings, "
+      + "but found 'suprise'"
+}
+
+test "each mistake is explained" {
+  expect refusal("puase 3") == "a mark begins with describe, pause, silence, pace or comment"
+  expect refusal("pause") == `a pause needs its length in seconds, as in {pause 2.5}`
+  expect refusal("silence long") == `a silence needs its length in seconds, as in {silence 2.5}`
+  expect refusal("pace 0") == `a pace is a whole number of words a minute, as in {pace 160}`
+  expect refusal("describe high")
+    == "expected high, medium, low, surprise, after, before or a colon and the wordings"
+  expect refusal("describe high low: Hi.") == "a priority is given twice"
+  expect refusal(`describe after "a" after "b": Hi.`) == "'after' is given twice"
+  expect refusal(each("describe:", "describe: Hi. |", "describe: …")) == "a wording has no words"
+}
+
+test "a bound is a quote or the right edge of the scene" {
+  bound = each("", "end", "home", `"home`, `""`, `"…"`)
+  expect refusal("describe after {bound}: Hi.")
+    == "'after' needs some of the actors' words in double quotes, or the word start"
+}
