@@ -1,0 +1,149 @@
+// Cuts a marked script into its pieces: headings, speakers, speech, stage directions and marks.
+import scan
+import unicode
+import ./marks { Mark }
+import ./words
+
+pub type Content = heading(Text) | speaker(Text) | speech(Text) | direction(Text) | mark(Mark)
+
+pub data Piece { line: Int, content: Content }
+
+pub data Mistake { line: Int, message: Text }
+
+// A mark that has a mistake is left out of the pieces.
+pub data Markup { pieces: List<Piece> = [], mistakes: List<Mistake> = [] }
+
+// A stage direction whose closing bracket is still to come.
+data OpenDirection { line: Int, opener: Char, closer: Char, depth: Int = 1, text: Text = "" }
+
+type Reader {
+  scanner: scan.Scanner,
+  line: Int = 1,
+  direction: OpenDirection? = none,
+  markup: Markup = Markup {},
+}
+
+const braces = ascii_set(`{}`)
+const special = ascii_set("\{}[]()\n")
+
+pub fn read(text: Str) -> Markup {
+  var reader = Reader { scanner: scan.new(text) }
+  reader.start_line()
+  while not reader.scanner.is_at_end() { reader.read_next() }
+  reader.end_paragraph()
+  take reader.markup
+}
+
+fn Reader.add(edit self, take content: Content) {
+  @markup.pieces.push(Piece { line: @line, content })
+}
+
+fn Reader.report(edit self, line: Int, message: Str) {
+  @markup.mistakes.push(Mistake { line, message })
+}
+
+fn Reader.read_next(edit self) {
+  @add_text(@scanner.eat_until_one_of(special))
+  c = @scanner.next() else return
+  match c {
+    '\n' => {
+      @add_text(" ")
+      @line += 1
+      @start_line()
+    }
+    '{' => @read_mark()
+    '}' => @report(@line, `this } has no { before it`)
+    else => @read_bracket(c)
+  }
+}
+
+fn Reader.add_text(edit self, text: Str) {
+  if edit @direction is some(open) {
+    open.text.add(text)
+  } else if not text.is_blank() {
+    @add(:speech(text))
+  }
+}
+
+// Reads a heading or a speaker's name, if the line begins with one.
+fn Reader.start_line(edit self) {
+  var ahead = copy @scanner
+  line = ahead.eat_until('\n')
+  if unicode.trim(line).is_empty() {
+    @end_paragraph()
+  } else if heading_title(line) is some(title) {
+    @end_paragraph()
+    if title.find_in(braces) is not none { @report(@line, "a heading can't hold a mark") }
+    @add(:heading(words.on_one_line(title)))
+    @scanner = ahead
+  } else if @direction is none and speaker_name(line) is some(name) {
+    @add(:speaker(words.on_one_line(name)))
+    _ = @scanner.eat(name)
+  }
+}
+
+fn heading_title(line: Str) -> Str? {
+  (hashes, title) = unicode.split_prefix_where(unicode.trim(line), c => c == '#')
+  if hashes.is_empty() or not title.starts_with(" ") { none } else { title }
+}
+
+// Finds the name in "NORA: …" or "NORA (laughing): …". It has to be mostly in capitals, which
+// allows "McDUFF:" and leaves "I said this: …" as speech.
+fn speaker_name(line: Str) -> Str? {
+  (name, rest) = unicode.split_prefix_where(line, c => c is not ':' | '(' | '[' | '{' | '}')
+  after_direction = match try rest.get(0) {
+    '(' => try rest.cut(')').1
+    '[' => try rest.cut(']').1
+    else => rest
+  }
+
+  letters = name.char_list()
+  is_name = letters.count(c => unicode.is_upper(c)) > letters.count(c => unicode.is_lower(c))
+  if is_name and after_direction.trim_start().starts_with(":") { name } else { none }
+}
+
+// Reads a mark whose opening brace has been read. A mark may run over several lines.
+fn Reader.read_mark(edit self) {
+  @flush_direction()
+  inside = @scanner.eat_until_one_of(braces)
+  if @scanner.eat("}") {
+    @add(:mark(marks.parse(inside))) catch e { @report(@line, e.message) }
+  } else {
+    @report(@line, `this { is never closed`)
+  }
+
+  @line += inside.count("\n")
+}
+
+fn Reader.read_bracket(edit self, bracket: Char) {
+  edit open = @direction else {
+    if bracket is '[' | '(' {
+      closer: Char = if bracket == '[' { ']' } else { ')' }
+      @direction = OpenDirection { line: @line, opener: bracket, closer }
+    }
+
+    return
+  }
+
+  if bracket == open.opener { open.depth += 1 }
+  if bracket == open.closer { open.depth -= 1 }
+  if open.depth > 0 {
+    open.text.push_char(bracket)
+  } else {
+    @flush_direction()
+    @direction = none
+  }
+}
+
+// Adds as much of a stage direction as has been read, so that a mark inside one keeps its place.
+fn Reader.flush_direction(edit self) {
+  edit open = @direction else return
+  text = words.on_one_line(replace(edit open.text, ""))
+  if not words.split(text).is_empty() { @add(:direction(text)) }
+}
+
+// A bracket that stayed open would hide the actors' lines, so it has to close in its paragraph.
+fn Reader.end_paragraph(edit self) {
+  open = @direction.take() else return
+  @report(open.line, "this {open.opener} isn't closed in its paragraph")
+}

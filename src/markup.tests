@@ -1,0 +1,58 @@
+fn contents(text: Str) -> List<Content> {
+  markup = read(text)
+  expect markup.mistakes.is_empty()
+  markup.pieces.map(piece => piece.content)
+}
+
+fn mistakes(text: Str) -> List<Text> {
+  read(text).mistakes.map(mistake => "{mistake.line}: {mistake.message}")
+}
+
+test "a script is cut into its pieces" {
+  expect contents("## Act One\r\n\r\nMRS. LINDE: Nora! \{pause 2} [She\r\n  sits.]") == [
+    :heading("Act One"),
+    :speaker("MRS. LINDE"),
+    :speech(": Nora! "),
+    :mark(:pause(20)),
+    :direction("She sits."),
+  ]
+}
+
+test "a speaker may have a direction before the colon" {
+  expect contents("McDUFF (aside: low): No.")
+    == [:speaker("McDUFF"), :direction("aside: low"), :speech(": No.")]
+}
+
+test "other lines are speech" {
+  line = each("I said this: go.", "NO!", "#1 fan", "10: ten")
+  expect contents(line) == [:speech(line)]
+}
+
+test "a direction may hold brackets, marks and names" {
+  expect contents("[He (slowly) [sic] turns \{silence 1} to\nNORA: his wife]")
+    == [:direction("He (slowly) [sic] turns"), :mark(:silence(10)), :direction("to NORA: his wife")]
+}
+
+test "a mark may run over several lines, and brackets in it mean nothing" {
+  expect read("\{comment (\n\n# NORA: }\n\{pause 1}").pieces
+    == [Piece { line: 1, content: :mark(:comment) }, Piece { line: 4, content: :mark(:pause(10)) }]
+}
+
+test "every mistake is reported with its line" {
+  text = `
+    # One {pause 1}
+    A: Well {pause 2
+    B: {pause} (aside so
+
+    describe: He goes.}
+    [Exit
+    `
+  expect mistakes(text) == [
+    "1: a heading can't hold a mark",
+    `2: this { is never closed`,
+    `3: a pause needs its length in seconds, as in {pause 2.5}`,
+    "3: this ( isn't closed in its paragraph",
+    `5: this } has no { before it`,
+    "6: this [ isn't closed in its paragraph",
+  ]
+}
