@@ -27,3 +27,6 @@ SPEC.md is a short brief, so these were decided without the owner.
 - Any punctuation but an apostrophe ends a word, so "well-known" is two. Each digit counts as a word.
 - A pace is a whole number up to 65,535, and a pause is at most 429,496,729.5 seconds. These only
   keep the arithmetic in range.
+- A speaker's name has more capitals than small letters, begins its line and ends with a colon,
+  which may follow a direction. Any other name counts as speech, which affects only quotes and cues.
+- A stage direction has to close in its paragraph, so that a stray bracket can't hide lines.

@@ -1,0 +1,40 @@
+// A marked script, in the form that the planner and the booth script use.
+import ./marks { Priority, Wording }
+import ./timing { Pace, Tenths }
+import ./words { Word }
+
+// A position in `Script.beats`.
+pub type Place = Size
+
+// One thing that the audience hears or sees.
+pub type Beat =
+  | heading(Text)
+  | word(Spoken)
+  | direction(Text)
+  | pause(Size)  // The pause's position in `Script.pauses`.
+
+// `speaker` is empty if the scene hasn't named one yet.
+pub data Spoken { speaker: Text, word: Word }
+
+pub data Pause { line: Int, place: Place, length: Tenths, is_protected: Bool }
+
+pub data Description {
+  line: Int,
+  // The place of the first beat after the description's mark, which is where its event happens.
+  event: Place,
+  // The stretch in which it makes sense. It includes its start, and not its end.
+  stretch_start: Place,
+  stretch_end: Place,
+  priority: Priority,
+  is_surprise: Bool,
+  // The preferred wording, and then the shorter ones.
+  wordings: List<Wording>,
+}
+
+// Each list is in the order of the script.
+pub data Script {
+  pace: Pace,
+  beats: List<Beat>,
+  pauses: List<Pause>,
+  descriptions: List<Description>,
+}
