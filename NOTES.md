@@ -30,3 +30,4 @@ SPEC.md is a short brief, so these were decided without the owner.
 - A speaker's name has more capitals than small letters, begins its line and ends with a colon,
   which may follow a direction. Any other name counts as speech, which affects only quotes and cues.
 - A stage direction has to close in its paragraph, so that a stray bracket can't hide lines.
+- Control codes in a script are printed as U+FFFD, so that they can't act on the terminal.

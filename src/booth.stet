@@ -1,0 +1,89 @@
+// Lays out the booth script: what to say in each pause, and what was cut to fit.
+import printf
+import unicode
+import unicode/wrapping
+import ./marks { Wording }
+import ./planner { Placement }
+import ./script { Pause, Script }
+import ./timing { seconds_text }
+
+const page_width = 78
+const label_width = 11
+
+pub fn render(play: Script, plan: [Placement]) -> Text {
+  var page = Page {}
+  page.add_line("BOOTH SCRIPT")
+  total = play.descriptions.size.with_noun("description", "descriptions")
+  page.add_line("{plan.size} of {total} placed, at {play.pace} words a minute.")
+  page.add_entries(play, plan)
+  page.add_shortened(play, plan)
+  take page.text
+}
+
+type Page { text: Text = "" }
+
+// A script's text could hold codes that a terminal would act on.
+fn Page.add_line(edit self, line: Str) { @text.add("{printf.replace_control_chars(line)}\n") }
+
+fn Page.add_heading(edit self, title: Str) {
+  @add_line("")
+  @add_line("== {title} ==")
+}
+
+// Adds an indented label, with its text wrapped in a column beside it.
+fn Page.add_row(edit self, label: Str, text: Str) {
+  rows = wrapping.at_spaces(
+    text,
+    F64(page_width - label_width),
+    word => F64(unicode.display_width(word)),
+  )
+  for at, row in rows {
+    margin = if at == 0 { "    {label}" } else { "" }
+    @add_line(margin.pad_end(label_width) + row)
+  }
+}
+
+fn chosen_wording(play: Script, placement: Placement) -> read Wording {
+  from play
+
+  play.descriptions[placement.description].wordings[placement.wording]
+}
+
+// Adds a numbered entry for each pause that's used, and for each protected silence.
+fn Page.add_entries(edit self, play: Script, plan: [Placement]) {
+  var said_in = List.filled(play.pauses.size, List<Wording>())
+  for placement in plan {
+    said_in[placement.pause].push(chosen_wording(play, placement))
+  }
+
+  var number = 0
+  for beat in play.beats {
+    if beat is :heading(title) { @add_heading(title) }
+    :pause(at) = beat else continue
+    pause = play.pauses[at]
+    if said_in[at].is_empty() and not pause.is_protected { continue }
+    number += 1
+    @add_line("")
+    @add_line("{number}. {entry_title(pause, said_in[at], play.pace)} (line {pause.line})")
+    if pause.is_protected { @add_row("HOLD", "Say nothing.") }
+    for wording in said_in[at] { @add_row("SAY", wording.text) }
+  }
+}
+
+fn entry_title(pause: Pause, said: [Wording], pace: timing.Pace) -> Text {
+  if pause.is_protected { return "Protected silence of {seconds_text(pause.length)}" }
+  needed = timing.speaking_time(said.sum(wording => wording.word_count), pace)
+  "Pause of {seconds_text(pause.length)}, with {seconds_text(needed)} to say"
+}
+
+fn Page.add_shortened(edit self, play: Script, plan: [Placement]) {
+  shortened = plan.filter(placement => placement.wording > 0)
+  if not shortened.is_empty() { @add_heading("SHORTENED") }
+  for placement in shortened {
+    description = play.descriptions[placement.description]
+    @add_line("")
+    @add_line("Line {description.line}")
+    @add_row("From", description.wordings[0].text)
+    @add_row("To", chosen_wording(play, placement).text)
+  }
+}

@@ -1,0 +1,96 @@
+// These tests run the real main on a simulated machine.
+import server/scenarios { CommandResult, run_command, write_file }
+
+const play = `
+  {pace 120}
+  # Act One
+  ANN: Who's there? {pause 9}
+  BEN: Only me.
+  {describe: Ben slips in, dripping wet. | Ben slips in.} {describe low: Ann sighs.} {pause 3}
+  ANN: She's gone, Ben. {silence 5}
+  `
+
+const booth_script = `
+  BOOTH SCRIPT
+  2 of 2 descriptions placed, at 120 words a minute.
+
+  == Act One ==
+
+  1. Pause of 3s, with 2.5s to say (line 5)
+      SAY    Ben slips in.
+      SAY    Ann sighs.
+
+  2. Protected silence of 5s (line 6)
+      HOLD   Say nothing.
+
+  == SHORTENED ==
+
+  Line 5
+      From   Ben slips in, dripping wet.
+      To     Ben slips in.
+
+  `
+
+fn with_tool(scene: fn()) {
+  scenarios.run(main, autostart: false, files: [("play.txt", play)], scene)
+}
+
+test "it prints the booth script for a file or for standard input" with scenarios {
+  with_tool(() => {
+    expect run_command("play.txt") == CommandResult { stdout: booth_script }
+    expect run_command("", input: play) == CommandResult { stdout: booth_script }
+    expect run_command("-", input: play) == CommandResult { stdout: booth_script }
+  })
+}
+
+test "a script that was saved on Windows reads the same" with scenarios {
+  with_tool(() => {
+    expect run_command("", input: "\u{feff}" + play.replace("\n", "\r\n")).stdout == booth_script
+    expect run_command("-p 99", input: "\u{feff}# One").stdout.contains("== One ==")
+  })
+}
+
+test "--pace takes the place of the script's pace" with scenarios {
+  with_tool(() => {
+    expect run_command("play.txt --pace 140").stdout.contains("SAY    Ben slips in, dripping wet.")
+    expect run_command("play.txt --pace 0").exit_code == 2
+  })
+}
+
+test "a long wording is wrapped, and control codes aren't passed on" with scenarios {
+  with_tool(() => {
+    page = run_command("-p 99", input: "\{describe: \u{1b}[2J{" word".repeat(14)}} \{pause 60}")
+    expect page.stdout.ends_with(
+      "    SAY    \u{fffd}[2J{" word".repeat(12)}\n           word word\n"
+    )
+  })
+}
+
+test "a script with mistakes gets a list of them, and no booth script" with scenarios {
+  with_tool(() => {
+    expect run_command("-p 99", input: "\{describe after \"tea\": Hi.}\n\{silence}")
+      == CommandResult {
+        exit_code: 1,
+        stderr: `
+          between: line 1: nobody says "tea" earlier in this scene
+          between: line 2: a silence needs its length in seconds, as in {silence 2.5}
+
+          `,
+      }
+
+    expect run_command("", input: "ANN: Hello.") == CommandResult {
+      exit_code: 1,
+      stderr: "between: no pace is given: add a mark like \{pace 160}, or --pace 160\n",
+    }
+  })
+}
+
+test "a script that can't be read" with scenarios {
+  with_tool(() => {
+    expect run_command("x")
+      == CommandResult { exit_code: 2, stderr: "between: \"x\": no such file or folder\n" }
+    write_file("binary", [u8(0xff), 0xfe])
+    expect run_command("binary")
+      == CommandResult { exit_code: 2, stderr: "between: the script isn't plain text in UTF-8\n" }
+  })
+}
