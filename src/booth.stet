@@ -2,6 +2,7 @@
 import printf
 import unicode
 import unicode/wrapping
+import ./cues { Cue }
 import ./marks { Wording }
 import ./planner { Placement }
 import ./script { Pause, Script }
@@ -56,17 +57,44 @@ fn Page.add_entries(edit self, play: Script, plan: [Placement]) {
     said_in[placement.pause].push(chosen_wording(play, placement))
   }
 
-  var number = 0
-  for beat in play.beats {
-    if beat is :heading(title) { @add_heading(title) }
+  // Each cue is worked out from the previous entry, or from the start of the scene.
+  var number = 0, since = 0, previous = "the start"
+  for place, beat in play.beats {
+    if beat is :heading(title) {
+      @add_heading(title)
+      (since, previous) = (place + 1, "the start of the scene")
+    }
+
     :pause(at) = beat else continue
     pause = play.pauses[at]
     if said_in[at].is_empty() and not pause.is_protected { continue }
     number += 1
     @add_line("")
     @add_line("{number}. {entry_title(pause, said_in[at], play.pace)} (line {pause.line})")
+    @add_cue(cues.cue(play, since, place), previous)
     if pause.is_protected { @add_row("HOLD", "Say nothing.") }
     for wording in said_in[at] { @add_row("SAY", wording.text) }
+    if cues.out_cue(play, place) is some(words) { @add_row("Out", words) }
+    (since, previous) = (place + 1, "the whole {seconds_text(pause.length)} of number {number}")
+  }
+}
+
+// `previous` is what to go on if nobody has spoken since.
+fn Page.add_cue(edit self, cue: Cue, previous: Str) {
+  if cue.quotes.is_empty() { @add_row("After", previous) }
+  for at, quote in cue.quotes {
+    @add_row(if at == 0 { "After" } else { "" }, quote)
+  }
+
+  if cue.times_said > 1 {
+    @add_row("", "(This is said {cue.times_said} times. Go on the last.)")
+  }
+
+  for step in cue.steps {
+    match step {
+      :direction(text) => @add_row("Then", "[{text}]")
+      :wait(tenths) => @add_row("Wait", seconds_text(tenths))
+    }
   }
 }
 

@@ -17,10 +17,14 @@ const booth_script = `
   == Act One ==
 
   1. Pause of 3s, with 2.5s to say (line 5)
+      After  ANN: Who's there?
+             BEN: Only me.
       SAY    Ben slips in.
       SAY    Ann sighs.
+      Out    ANN: She's gone, Ben.
 
   2. Protected silence of 5s (line 6)
+      After  ANN: She's gone, Ben.
       HOLD   Say nothing.
 
   == SHORTENED ==
@@ -40,6 +44,42 @@ test "it prints the booth script for a file or for standard input" with scenario
     expect run_command("play.txt") == CommandResult { stdout: booth_script }
     expect run_command("", input: play) == CommandResult { stdout: booth_script }
     expect run_command("-", input: play) == CommandResult { stdout: booth_script }
+  })
+}
+
+test "a pause with no words before it is cued from what came last" with scenarios {
+  input = `
+    ANN: Goodnight.
+    # Two
+    {describe: Dawn.} {pause 1} {silence 4} [A shot.] {pause 2}
+    {describe surprise: Ben falls.} {pause 2}
+    `
+  with_tool(
+    () => expect run_command("-p 60", input: input).stdout.ends_with(`
+      == Two ==
+
+      1. Pause of 1s, with 1s to say (line 3)
+          After  the start of the scene
+          SAY    Dawn.
+
+      2. Protected silence of 4s (line 3)
+          After  the whole 1s of number 1
+          HOLD   Say nothing.
+
+      3. Pause of 2s, with 2s to say (line 4)
+          After  the whole 4s of number 2
+          Then   [A shot.]
+          Wait   2s
+          SAY    Ben falls.
+
+      `)
+  )
+}
+
+test "repeated cue words come with a warning" with scenarios {
+  input = "la ".repeat(6) + "stop " + "la ".repeat(6) + `{describe: Hi.} {pause 1}`
+  with_tool(() => {
+    expect run_command("-p 60", input: input).stdout.contains("said 2 times. Go on the last.")
   })
 }
 

@@ -1,0 +1,42 @@
+import ./reader
+
+fn last_cue(text: Str) -> Cue {
+  play = reader.read(text, pace: 60)
+  cue(play, 0, play.pauses[play.pauses.size - 1].place)
+}
+
+fn first_out_cue(text: Str) -> Text? {
+  play = reader.read(text, pace: 60)
+  out_cue(play, play.pauses[0].place)
+}
+
+test "the cue is the last six words that are spoken" {
+  expect last_cue(`ANN: I said that I'd never (sitting) come back, Ben. {pause 1} Not ever.`)
+    == Cue { quotes: ["ANN: … that I'd never come back, Ben."], times_said: 1, steps: [] }
+}
+
+test "a short speech is cued with the end of the one before" {
+  expect last_cue("ANN: Tell me, will you ever come back?\nBEN (low): No. \{pause 1}").quotes
+    == ["ANN: … will you ever come back?", "BEN: No."]
+}
+
+test "a refrain is counted, so that a surprise isn't cued early" {
+  refrain = "Here we go round the bush. "
+  expect last_cue("{refrain} Again! {refrain} \{pause 1}").times_said == 2
+}
+
+test "directions and unused pauses after the words are part of the cue" {
+  expect last_cue(`{pause 9} Go. {pause 1} {pause 1.5} [A shot.] {pause 2} {pause 3}`).steps
+    == [:wait(25), :direction("A shot."), :wait(20)]
+}
+
+test "there may be no words to go on" {
+  expect last_cue(`{pause 1}`) == Cue { quotes: [], times_said: 0, steps: [] }
+}
+
+test "the out cue is the start of the next speech" {
+  expect first_out_cue("\{pause 1} [He sits.]\nBEN: So this is it, then.")
+    == "BEN: So this is it, …"
+  expect first_out_cue("\{pause 1}\nBEN: No.\nANN: Yes.") == "BEN: No."
+  expect first_out_cue(each("\{pause 1} \{silence 1} No.", "\{pause 1}\n# Two\nNo.")) is none
+}
