@@ -1,11 +1,12 @@
-// Lays out the booth script: what to say in each pause, and what was cut to fit.
+// Lays out the booth script: what to say in each pause, what was shortened, and what didn't fit.
 import printf
 import unicode
 import unicode/wrapping
 import ./cues { Cue }
 import ./marks { Wording }
+import ./omissions
 import ./planner { Placement }
-import ./script { Pause, Script }
+import ./script { Description, Pause, Script }
 import ./timing { seconds_text }
 
 const page_width = 78
@@ -18,6 +19,7 @@ pub fn render(play: Script, plan: [Placement]) -> Text {
   page.add_line("{plan.size} of {total} placed, at {play.pace} words a minute.")
   page.add_entries(play, plan)
   page.add_shortened(play, plan)
+  page.add_left_out(play, plan)
   take page.text
 }
 
@@ -113,5 +115,34 @@ fn Page.add_shortened(edit self, play: Script, plan: [Placement]) {
     @add_line("Line {description.line}")
     @add_row("From", description.wordings[0].text)
     @add_row("To", chosen_wording(play, placement).text)
+  }
+}
+
+fn Page.add_left_out(edit self, play: Script, plan: [Placement]) {
+  left_out = omissions.left_out(play, plan)
+  if not left_out.is_empty() { @add_heading("DIDN'T FIT") }
+  for at in left_out {
+    description = play.descriptions[at]
+    surprise = if description.is_surprise { ", a surprise" } else { "" }
+    @add_line("")
+    @add_line("Line {description.line}, {description.priority.name} priority{surprise}")
+    @add_row("Text", description.wordings[0].text)
+    @add_row("Why", explanation(play, description))
+  }
+}
+
+fn explanation(play: Script, description: Description) -> Text {
+  match omissions.reason(play, description) {
+    :no_pause => "No pause is marked in its stretch."
+    :only_silence => "Its stretch has only protected silence."
+    :would_spoil => "Every open pause in its stretch comes before the surprise."
+    :too_long(pause) => {
+      needed = omissions.fewest_words(description).with_noun("word", "words")
+      room = timing.words_that_fit(pause.length, play.pace)
+      "Its shortest wording has {needed}. The longest pause that it may use "
+        + "({seconds_text(pause.length)}, line {pause.line}) holds {room}."
+    }
+    :crowded_out =>
+      "Saying it in order would push out a description of the same or higher priority."
   }
 }

@@ -83,6 +83,46 @@ test "repeated cue words come with a warning" with scenarios {
   })
 }
 
+test "what didn't fit is listed, with the reason" with scenarios {
+  input = `
+    {describe low: Rain.} One.
+    {describe: Snow.} {silence 3} Two.
+    {pause 3} {describe high surprise: Ben fires.} Three.
+    {describe: Ann slowly sits down. | Ann sits down.} {pause 2.5} Four.
+    {describe low: Dusk.} {describe: Night.} {pause 1}
+    `
+  with_tool(() => {
+    result = run_command("-p 60", input: input)
+    expect result.exit_code == 0 and result.stdout.contains("1 of 6 descriptions placed")
+    expect result.stdout.ends_with(`
+      == DIDN'T FIT ==
+
+      Line 1, low priority
+          Text   Rain.
+          Why    No pause is marked in its stretch.
+
+      Line 2, medium priority
+          Text   Snow.
+          Why    Its stretch has only protected silence.
+
+      Line 3, high priority, a surprise
+          Text   Ben fires.
+          Why    Every open pause in its stretch comes before the surprise.
+
+      Line 4, medium priority
+          Text   Ann slowly sits down.
+          Why    Its shortest wording has 3 words. The longest pause that it may use
+                 (2.5s, line 4) holds 2.
+
+      Line 5, low priority
+          Text   Dusk.
+          Why    Saying it in order would push out a description of the same or
+                 higher priority.
+
+      `)
+  })
+}
+
 test "a script that was saved on Windows reads the same" with scenarios {
   with_tool(() => {
     expect run_command("", input: "\u{feff}" + play.replace("\n", "\r\n")).stdout == booth_script

@@ -1,0 +1,27 @@
+import ./reader
+
+fn reasons(text: Str) -> List<Reason> {
+  play = reader.read(text, pace: 60)
+  left_out(play, planner.best_plan(play)).map(at => reason(play, play.descriptions[at]))
+}
+
+test "a description that's placed isn't listed" {
+  expect reasons(`{describe: a a | a} {pause 1}`).is_empty()
+}
+
+test "there may be nowhere that it's allowed" {
+  expect reasons(`{pause 9} Yes. {describe: a} No. {pause 9}`) == [:no_pause]
+  expect reasons(`{describe: a} {silence 9}`) == [:only_silence]
+  expect reasons(`{pause 9} {describe surprise: a} {silence 9}`) == [:would_spoil]
+}
+
+test "one that's too long is measured against the longest pause that it may use" {
+  found = reasons(`{pause 9} {describe surprise: a a a a | a a a} {pause 1} {silence 9} {pause 2}`)
+  expect found is [:too_long(longest)] and longest.length == 20
+}
+
+test "one that would fit by itself was crowded out, for time or for order" {
+  expect reasons(`{describe: a a a | a a} {describe high: b} {pause 2}`) == [:crowded_out]
+  expect reasons(`{describe before end: a a} {describe high: b} {pause 1} No. {pause 2}`)
+    == [:crowded_out]
+}
