@@ -16,7 +16,7 @@ pub fn render(play: Script, plan: [Placement]) -> Text {
   var page = Page {}
   page.add_line("BOOTH SCRIPT")
   total = play.descriptions.size.with_noun("description", "descriptions")
-  page.add_line("{plan.size} of {total} placed, at {play.pace} words a minute.")
+  page.add_line("{plan.size.with_commas()} of {total} placed, at {play.pace} words a minute.")
   page.add_entries(play, plan)
   page.add_shortened(play, plan)
   page.add_left_out(play, plan)

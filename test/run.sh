@@ -1,0 +1,41 @@
+#!/bin/sh
+# Runs the built program, $PROGRAM, on scripts that are far larger than a real play.
+set -eu
+
+expect_text() {
+  grep -qF -- "$1" out || { echo "expected '$1', but got: $(head -n 5 out)"; exit 1; }
+}
+
+# Prints a scene of $1 speeches, each with a pause of $2 seconds and a description with options $3.
+scene() {
+  echo '# Scene'
+  yes "ANN: Well, and so the evening goes on, as it always does. [She paces.]
+{describe $3: She walks slowly to the window. | She crosses the room. | She paces.} {pause $2}" |
+    head -n $(($1 * 2))
+}
+
+# A million spoken words, in one scene.
+scene 100000 1.5 high > long
+"$PROGRAM" --pace 160 long > out
+expect_text '100,000 of 100,000 descriptions placed'
+test "$(grep -c 'SAY    She crosses the room.' out)" = 100000
+
+# The hardest kind of script for the search, in which any description may go in any pause. Only the
+# pauses of 3 seconds hold a wording, and each of those holds four of the shortest.
+{ scene 200 3 'after start before end'; scene 800 0.5 'after start before end' | sed 1d; } > wide
+"$PROGRAM" --pace 160 wide > out
+expect_text '800 of 1,000 descriptions placed'
+test "$(grep -c 'Why ' out)" = 200
+
+scene 1000 3 'after start before end' > roomy
+"$PROGRAM" --pace 160 roomy > out
+expect_text '1,000 of 1,000 descriptions placed'
+test "$(grep -c 'SAY    She walks slowly to the window.' out)" = 1000
+
+# Output that can't be written is reported.
+if [ -w /dev/full ]; then
+  code=0
+  "$PROGRAM" --pace 160 roomy > /dev/full 2> out || code=$?
+  test "$code" = 3
+  expect_text 'the booth script is incomplete'
+fi
