@@ -15,11 +15,26 @@ pub type Reason =
 
 // Returns the positions of the descriptions that aren't in the plan.
 pub fn left_out(play: Script, plan: [Placement]) -> List<Size> {
+  claim every description in 0..play.descriptions.size {
+    result.has(description) == not plan.any(placement => placement.description == description)
+  }
+
   var is_placed = List.filled(play.descriptions.size, false)
-  for placement in plan { is_placed[placement.description] = true }
+  for at, placement in plan {
+    invariant is_placed.size == play.descriptions.size
+    invariant every other in 0..is_placed.size {
+      is_placed[other] == plan[..at].any(done => done.description == other)
+    }
+
+    is_placed[placement.description] = true
+  }
 
   var missing = List<Size>()
   for description in 0..play.descriptions.size {
+    invariant every other in 0..play.descriptions.size {
+      missing.has(other) == (other < description and not is_placed[other])
+    }
+
     if not is_placed[description] { missing.push(description) }
   }
 

@@ -4,6 +4,7 @@
 // plan's future depends on is how far into the pauses it has reached. So it's only worth keeping if
 // it has more merit than every plan that has reached no further.
 import ./marks { Priority }
+import ./rules
 import ./script { Description, Pause, Script }
 import ./timing
 
@@ -33,10 +34,35 @@ type Partial {
   trail: Frozen<Trail>? = none,
 }
 
+spec fn trail_placements(trail: Frozen<Trail>?) -> [Placement] {
+  step = trail else return []
+  trail_placements(step.earlier) + [step.last]
+}
+
+// The plan keeps the rules, places only the first `done` descriptions, and knows its own reach.
+spec fn is_sound(play: Script, partial: Partial, done: Int) -> Bool {
+  plan = trail_placements(partial.trail)
+
+  (every placement in plan {
+    rules.is_allowed(play, placement)
+      and placement.description < done
+      and placement.pause <= partial.pause
+  })
+    and rules.is_in_order(plan)
+    and rules.never_overruns(play, plan)
+    and partial.words_used == rules.words_said(play, plan, partial.pause)
+}
+
 // Returns the placements in the order in which they're said.
 pub fn best_plan(play: Script) -> List<Placement> {
+  claim every placement in result { rules.is_allowed(play, placement) }
+  claim rules.is_in_order(result)
+  claim rules.never_overruns(play, result)
+
   var frontier: List<Partial> = [Partial {}]
   for description in 0..play.descriptions.size {
+    invariant every partial in frontier { is_sound(play, partial, description) }
+
     merge(edit frontier, ways_to_place(play, description, frontier))
   }
 
@@ -63,6 +89,9 @@ pub fn may_go_in(description: Description, pause: Pause) -> Bool {
 
 // Returns the plans that are worth trying which add `description` to one on the frontier.
 fn ways_to_place(play: Script, description: Size, frontier: [Partial]) -> List<Partial> {
+  proved require every partial in frontier { is_sound(play, partial, description) }
+  claim every way in result { is_sound(play, way, description + 1) }
+
   var ways = List<Partial>()
   (start, end) = pauses_in_stretch(play, play.descriptions[description])
   for pause in start..end {
@@ -82,7 +111,8 @@ fn ways_to_place(play: Script, description: Size, frontier: [Partial]) -> List<P
 
 // Returns none if the placement isn't allowed, or if its words don't fit.
 fn Partial.followed_by(self, play: Script, placement: Placement) -> Partial? {
-  require @pause <= placement.pause
+  proved require @pause <= placement.pause and is_sound(play, self, placement.description)
+  claim if result is some(way) { is_sound(play, way, placement.description + 1) }
 
   description = play.descriptions[placement.description]
   pause = play.pauses[placement.pause]
@@ -113,6 +143,8 @@ fn Partial.reach(self) -> (Size, Size) { (@pause, @words_used) }
 // Adds `ways` to the frontier, along which both reach and merit rise. The plans that are already
 // there stand for leaving the latest description out.
 fn merge(edit frontier: List<Partial>, take ways: List<Partial>) {
+  claim every partial in frontier { (old frontier).has(partial) or (old ways).has(partial) }
+
   // Only the end of the frontier can change, so a long play takes no longer for each description.
   earliest = ways.first()?.pause else return
   var rivals = frontier.split_off(frontier.partition_point(partial => partial.pause < earliest))
@@ -129,8 +161,12 @@ fn merge(edit frontier: List<Partial>, take ways: List<Partial>) {
 }
 
 fn Partial.placements(self) -> List<Placement> {
+  claim result == trail_placements(@trail)
+
   var placements = List<Placement>(), trail = @trail
   while trail is some(step) {
+    invariant trail_placements(trail) + placements.reversed() == trail_placements(@trail)
+
     placements.push(step.last)
     trail = step.earlier
   }
