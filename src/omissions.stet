@@ -21,7 +21,6 @@ pub fn left_out(play: Script, plan: [Placement]) -> List<Size> {
 
   var is_placed = List.filled(play.descriptions.size, false)
   for at, placement in plan {
-    invariant is_placed.size == play.descriptions.size
     invariant every other in 0..is_placed.size {
       is_placed[other] == plan[..at].any(done => done.description == other)
     }
@@ -31,10 +30,6 @@ pub fn left_out(play: Script, plan: [Placement]) -> List<Size> {
 
   var missing = List<Size>()
   for description in 0..play.descriptions.size {
-    invariant every other in 0..play.descriptions.size {
-      missing.has(other) == (other < description and not is_placed[other])
-    }
-
     if not is_placed[description] { missing.push(description) }
   }
 

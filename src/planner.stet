@@ -61,6 +61,7 @@ pub fn best_plan(play: Script) -> List<Placement> {
 
   var frontier: List<Partial> = [Partial {}]
   for description in 0..play.descriptions.size {
+    // Every plan on the frontier keeps the rules, so it is safe to return any of them.
     invariant every partial in frontier { is_sound(play, partial, description) }
 
     merge(edit frontier, ways_to_place(play, description, frontier))
