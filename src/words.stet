@@ -41,8 +41,13 @@ pub fn split(text: Str) -> List<Word> {
   found
 }
 
+fn is_spoken_symbol(c: Char) -> Bool {
+  c is '&' | '%' | '@' | '+' | '=' or unicode.category(c) is :currency_symbol
+}
+
 // Counts the words that it takes to say `text`. A number takes longer to say than to write, so each
-// digit counts as a word.
+// digit counts as a word, and so does a symbol such as &.
 pub fn spoken_count(text: Str) -> Size {
-  split(text).sum(word => max(word.key.char_list().count(c => unicode.is_digit(c)), 1))
+  symbols = text.char_list().count(c => is_spoken_symbol(c))
+  symbols + split(text).sum(word => max(word.key.char_list().count(c => unicode.is_digit(c)), 1))
 }

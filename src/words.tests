@@ -26,3 +26,8 @@ test "each digit counts as a word" {
   expect spoken_count("Norway, 1879.") == 5
   expect spoken_count("…") == 0
 }
+
+test "a symbol that's read aloud counts as a word" {
+  expect spoken_count("Ann & Ben") == 3
+  expect spoken_count("A £5 note.") == 4
+}
