@@ -1,8 +1,10 @@
 // Compares the reader and the planner with a model that tries every plan for a small script. The
 // model works from the script's tokens, and shares no code with them.
 import random
+import ./booth
 import ./planner
 import ./reader
+import ./script { Script }
 
 data Note {
   rank: Int,  // 0 is the highest priority.
@@ -138,18 +140,21 @@ fn Play.best_score(self, made: List<Choice>, at: Int) -> List<Int> {
   best
 }
 
+fn as_choices(play: Script, plan: [planner.Placement]) -> List<Choice> {
+  plan.map(placement => Choice {
+    note: play.descriptions[placement.description].line - 1,
+    pause: play.pauses[placement.pause].line - 1,
+    wording: placement.wording,
+  })
+}
+
 test "the plan keeps every rule, and no other plan is better" {
   set_time_limit(120s)
   var placed = 0, dropped = 0, shortened = 0
   for seed in 0..3000 {
     model = random_play(seed)
     play = reader.read(model.text())
-    choices = planner.best_plan(play).map(placement => Choice {
-      note: play.descriptions[placement.description].line - 1,
-      pause: play.pauses[placement.pause].line - 1,
-      wording: placement.wording,
-    })
-
+    choices = as_choices(play, planner.best_plan(play))
     for at, choice in choices { expect model.allows(choices[..at], choice) }
     expect (seed, model.score(choices)) == (seed, model.best_score([], 0))
     placed += choices.size
@@ -159,4 +164,46 @@ test "the plan keeps every rule, and no other plan is better" {
 
   // The scripts are tight enough to force hard choices, and loose enough to allow some.
   expect placed > 3000 and dropped > 3000 and shortened > 1000
+}
+
+// What a booth script tells the describer. Each number but a word count is a token's position.
+type Printed = say(pause: Int, word_count: Int) | hold(Int) | left_out(Int)
+
+fn read_page(page: Str) -> List<Printed> {
+  var printed = List<Printed>(), entry = -1
+  for line in page.lines() {
+    if line.cut_text("(line ").1 is some(number) { entry = token_on_line(number.trim_suffix(")")) }
+    if line.starts_with("    SAY ") { printed.push(:say(entry, line.count("go"))) }
+    if line.starts_with("    HOLD ") { printed.push(:hold(entry)) }
+    if line.contains(" priority") and line.strip_prefix("Line ") is some(rest) {
+      printed.push(:left_out(token_on_line(rest.cut(',').0)))
+    }
+  }
+
+  printed
+}
+
+fn token_on_line(number: Str) -> Int { (number.to_int() else panic("a line has a number")) - 1 }
+
+test "the page shows the plan, every silence and everything that was left out" {
+  for seed in 0..1000 {
+    model = random_play(seed)
+    play = reader.read(model.text())
+    plan = planner.best_plan(play)
+    choices = as_choices(play, plan)
+
+    var entries = List<Printed>(), left_out = List<Printed>()
+    for at, token in model.tokens {
+      if token is :silence { entries.push(:hold(at)) }
+      if token is :note(_) and not choices.any(choice => choice.note == at) {
+        left_out.push(:left_out(at))
+      }
+
+      for choice in choices.filter(choice => choice.pause == at) {
+        entries.push(:say(at, model.note(choice).word_counts[choice.wording]))
+      }
+    }
+
+    expect (seed, read_page(booth.render(play, plan))) == (seed, entries + left_out)
+  }
 }
