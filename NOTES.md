@@ -32,3 +32,7 @@ SPEC.md is a short brief, so these were decided without the owner.
   which may follow a direction. Any other name counts as speech, which affects only quotes and cues.
 - A stage direction has to close in its paragraph, so that a stray bracket can't hide lines.
 - Control codes in a script are printed as U+FFFD, so that they can't act on the terminal.
+- Two pause marks in a row stay two pauses, and each has its own entry.
+- Shorter versions are preferred in the order that they're written, whatever their lengths.
+- A cue is the last six words spoken since the previous entry or heading. If those words are said
+  more than once in that time, the entry says so.
