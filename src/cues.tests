@@ -20,6 +20,12 @@ test "a short speech is cued with the end of the one before" {
     == ["ANN: … will you ever come back?", "BEN: No."]
 }
 
+test "a speaker isn't carried into the next scene" {
+  play = reader.read("ANN: Goodnight.\n# Two\nWho's there? \{pause 1} Speak!", pace: 60)
+  expect cue(play, 2, play.pauses[0].place).quotes == ["Who's there?"]
+  expect out_cue(play, play.pauses[0].place) == "Speak!"
+}
+
 test "a refrain is counted, so that a surprise isn't cued early" {
   refrain = "Here we go round the bush. "
   expect last_cue("{refrain} Again! {refrain} \{pause 1}").times_said == 2

@@ -29,6 +29,21 @@ test "a description with every option" {
     })
 }
 
+test "the options mean the same in every order" {
+  priority = each(Priority.all)
+  var left: List<Text> = [priority.name, "surprise", `after "a b"`, "before end"], options = ""
+  while not left.is_empty() { options += " " + left.remove(each(0..left.size)) }
+  :describe(note) = parse("describe{options}: Hi.") else panic("it's a description")
+  expect (note.priority, note.is_surprise) == (priority, true)
+  expect note.after == :quote("a b") and note.before == :scene_edge
+}
+
+test "an option's name means nothing inside a quote or a wording" {
+  expect parse(`describe after "high surprise": low surprise`) is :describe(note)
+    and note.priority == :medium
+    and not note.is_surprise
+}
+
 test "a misspelled surprise is refused, and not taken for an ordinary description" {
   expect refusal("describe suprise: He fires.")
     == "expected high, medium, low, surprise, after, before or a colon and the wordings, "

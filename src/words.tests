@@ -31,3 +31,15 @@ test "a symbol that's read aloud counts as a word" {
   expect spoken_count("Ann & Ben") == 3
   expect spoken_count("A £5 note.") == 4
 }
+
+test "each such symbol counts, alone, repeated or against a word" {
+  symbol = each("&", "%", "@", "+", "=", "$", "£", "€", "¥")
+  expect spoken_count(symbol) == 1
+  expect spoken_count("this {symbol} that") == 3
+  expect spoken_count("this{symbol}{symbol}that") == 4
+}
+
+test "other punctuation takes no time" {
+  mark = each(".", ",", ";", ":", "!", "?", "-", "—", "…", "\"", "'", "“", "(", "]")
+  expect spoken_count("{mark}this {mark} that{mark}") == 2
+}
