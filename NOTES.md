@@ -25,7 +25,8 @@ SPEC.md is a short brief, so these were decided without the owner.
 ## Other rules
 - A pause is rounded down to a tenth of a second, and speaking time is rounded up.
 - Any punctuation but an apostrophe ends a word, so "well-known" is two. Each digit counts as a
-  word, and so does each currency sign and each of `& % @ + =`.
+  word, and so does each currency sign, each numeral such as ½ or Ⅳ, and each of
+  `& % @ + = # ° × ÷`. Letters that touch a digit add nothing, so "3rd" is one word.
 - A pace is a whole number up to 65,535, and a pause is at most 429,496,729.5 seconds. These only
   keep the arithmetic in range.
 - A speaker's name has more capitals than small letters, begins its line and ends with a colon,

@@ -42,7 +42,8 @@ pub fn split(text: Str) -> List<Word> {
 }
 
 fn is_spoken_symbol(c: Char) -> Bool {
-  c is '&' | '%' | '@' | '+' | '=' or unicode.category(c) is :currency_symbol
+  c is '&' | '%' | '@' | '+' | '=' | '#' | '°' | '×' | '÷'
+    or unicode.category(c) is :currency_symbol | :other_number | :letter_number
 }
 
 // Counts the words that it takes to say `text`. A number takes longer to say than to write, so each

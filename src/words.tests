@@ -39,6 +39,13 @@ test "each such symbol counts, alone, repeated or against a word" {
   expect spoken_count("this{symbol}{symbol}that") == 4
 }
 
+test "fractions, numerals and the signs of measurement take time to say" {
+  expect spoken_count("A ½ pint") == 3
+  expect spoken_count("Henry Ⅳ") == 2
+  expect spoken_count("90° in room #2") == 7
+  expect spoken_count("3 × 4 ÷ 2²") == 6
+}
+
 test "other punctuation takes no time" {
   mark = each(".", ",", ";", ":", "!", "?", "-", "—", "…", "\"", "'", "“", "(", "]")
   expect spoken_count("{mark}this {mark} that{mark}") == 2
