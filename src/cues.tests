@@ -26,6 +26,11 @@ test "a speaker isn't carried into the next scene" {
   expect out_cue(play, play.pauses[0].place) == "Speak!"
 }
 
+test "the colon after a speaker's name isn't quoted" {
+  name = each("ANN:", "ANN :", "ANN (low):", "ANN [low] :")
+  expect last_cue("{name}“Go: now.” \{pause 1}").quotes == ["ANN: “Go: now.”"]
+}
+
 test "a refrain is counted, so that a surprise isn't cued early" {
   refrain = "Here we go round the bush. "
   expect last_cue("{refrain} Again! {refrain} \{pause 1}").times_said == 2

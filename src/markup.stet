@@ -20,6 +20,8 @@ type Reader {
   scanner: scan.Scanner,
   line: Int = 1,
   direction: OpenDirection? = none,
+  // A speaker's name has been read, and the colon after it hasn't.
+  awaits_colon: Bool = false,
   markup: Markup = Markup {},
 }
 
@@ -61,7 +63,9 @@ fn Reader.add_text(edit self, text: Str) {
   if edit @direction is some(open) {
     open.text.add(text)
   } else if not text.is_blank() {
-    @add(:speech(text))
+    speech = if @awaits_colon { text.trim_start().trim_prefix(":") } else { text }
+    @awaits_colon = false
+    @add(:speech(speech))
   }
 }
 
@@ -79,6 +83,7 @@ fn Reader.start_line(edit self) {
   } else if @direction is none and speaker_name(line) is some(name) {
     @add(:speaker(words.on_one_line(name)))
     _ = @scanner.eat(name)
+    @awaits_colon = true
   }
 }
 

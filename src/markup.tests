@@ -12,7 +12,7 @@ test "a script is cut into its pieces" {
   expect contents("## Act One\r\n\r\nMRS. LINDE: Nora! \{pause 2} [She\r\n  sits.]") == [
     :heading("Act One"),
     :speaker("MRS. LINDE"),
-    :speech(": Nora! "),
+    :speech(" Nora! "),
     :mark(:pause(20)),
     :direction("She sits."),
   ]
@@ -20,7 +20,7 @@ test "a script is cut into its pieces" {
 
 test "a speaker may have a direction before the colon" {
   expect contents("McDUFF (aside: low): No.")
-    == [:speaker("McDUFF"), :direction("aside: low"), :speech(": No.")]
+    == [:speaker("McDUFF"), :direction("aside: low"), :speech(" No.")]
 }
 
 test "other lines are speech" {
