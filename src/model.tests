@@ -1,164 +1,100 @@
 // Compares the reader and the planner with a model that tries every plan for a small script. The
 // model works from the script's tokens, and shares no code with them.
-import random
 import ./booth
+import ./drawn { Play }
 import ./planner
 import ./reader
-import ./script { Script }
-
-data Note {
-  rank: Int,  // 0 is the highest priority.
-  is_surprise: Bool,
-  // The positions of the quoted words. With none, the stretch runs to the edge of the scene.
-  after: Int?,
-  before: Int?,
-  word_counts: List<Int>,
-}
-
-type Token = word | heading | pause(Int) | silence | note(Note)
 
 // `note` and `pause` are positions among the tokens.
-data Choice { note: Int, pause: Int, wording: Int }
+pub data Choice { note: Int, pause: Int, wording: Int }
 
-data Play { pace: Int, tokens: List<Token> }
-
-fn random_play(seed: Int) -> Play {
-  var rng = random.new(u64(seed)), tokens = List<Token>()
-  for _ in 0..16 {
-    tokens.push(match rng.below(20) {
-      0 => :heading
-      1 => :silence
-      2..=7 => :pause(rng.below(40))
-      else => :word
-    })
-  }
-
-  var slots = List.filled_by(6, _ => rng.below(tokens.size))
-  for slot in slots { tokens[slot] = :silence }
-  for slot in slots {
-    tokens[slot] = :note(Note {
-      rank: rng.below(3),
-      is_surprise: rng.below(3) == 0,
-      after: random_word(edit rng, tokens, slot, step: -1),
-      before: random_word(edit rng, tokens, slot, step: 1),
-      word_counts: List.filled_by(1 + rng.below(3), _ => 1 + rng.below(6)),
-    })
-  }
-
-  Play { pace: 90 + rng.below(90), tokens }
+fn word_count(model: Play, choice: Choice) -> Int {
+  model.note(choice.note).wordings[choice.wording].word_count
 }
 
-// Walks away from a note, and stops at some word or at the edge of the scene.
-fn random_word(edit rng: random.Rng, tokens: [Token], start: Int, step: Int) -> Int? {
-  var at = start
-  while tokens.get(at) is some(token) and token is not :heading {
-    if token is :word and rng.below(3) == 0 { return at }
-    at += step
-  }
-
-  none
-}
-
-fn bound_text(word: Int?, edge: Str) -> Text {
-  if word is some(at) { "\"w{at}\"" } else { edge }
-}
-
-fn Note.text(self) -> Text {
-  priority = ["high", "medium", "low"][@rank]
-  surprise = if @is_surprise { "surprise" } else { "" }
-  stretch = "after {bound_text(@after, "start")} before {bound_text(@before, "end")}"
-  wordings = @word_counts.map(count => "go ".repeat(count)).join("|")
-  "\{describe {priority} {surprise} {stretch}: {wordings}}"
-}
-
-// Each token has a line to itself, so that its line number gives its position.
-fn Play.text(self) -> Text {
-  var text = ""
-  for at, token in @tokens {
-    text += match token {
-      :word => "w{at}\n"
-      :heading => "# Scene\n"
-      :pause(tenths) => "\{pause {tenths / 10}.{tenths % 10}}\n"
-      :silence => "\{silence 9}\n"
-      :note(note) => note.text() + "\n"
+// Returns the choices that would be allowed for a note if it were the only one.
+fn choices_for(model: Play, at: Int) -> List<Choice> {
+  note = model.note(at)
+  var choices = List<Choice>()
+  for pause in model.pauses_in_stretch(at) {
+    if note.is_surprise and pause < at { continue }
+    for wording in 0..note.wordings.size {
+      if holds(model, pause, note.wordings[wording].word_count) {
+        choices.push(Choice { note: at, pause, wording })
+      }
     }
   }
 
-  text + "\{pace {@pace}}"
+  choices
 }
 
-fn Play.note(self, choice: Choice) -> Note {
-  :note(note) = @tokens[choice.note] else panic("a choice names a note")
-  note
+fn holds(model: Play, pause: Int, words: Int) -> Bool {
+  model.tokens[pause] is :pause(tenths) and words * 600 <= tenths * model.pace
 }
 
-fn Play.between(self, choice: Choice) -> [Token] {
-  @tokens[min(choice.note, choice.pause)..max(choice.note, choice.pause)]
-}
-
-// Returns whether `choice` may follow those that have been made.
-fn Play.allows(self, made: [Choice], choice: Choice) -> Bool {
-  :pause(tenths) = @tokens[choice.pause] else return false
-  note = @note(choice)
+fn can_follow(model: Play, made: [Choice], choice: Choice) -> Bool {
   sharing = made.filter(other => other.pause == choice.pause) + [choice]
-  word_count = sharing.sum(other => @note(other).word_counts[other.wording])
 
-  word_count * 600 <= tenths * @pace
+  holds(model, choice.pause, sharing.sum(other => word_count(model, other)))
     and made.all(other => other.note < choice.note and other.pause <= choice.pause)
-    and (note.after else -1) < choice.pause < (note.before else @tokens.size)
-    and not @between(choice).has(:heading)
-    and not (note.is_surprise and choice.pause < choice.note)
 }
 
 // A greater score is better: most said, then least shortened, then nearest.
-fn Play.score(self, choices: [Choice]) -> List<Int> {
-  var score = List.filled(7, 0)
+fn score(model: Play, choices: [Choice]) -> List<Int> {
+  var total = List.filled(7, 0)
   for choice in choices {
-    rank = @note(choice).rank
-    score[rank] += 1
-    score[3 + rank] -= choice.wording
-    score[6] -= @between(choice).count(token => token is not :note(_))
+    rank = model.note(choice.note).rank
+    between = model.tokens[min(choice.note, choice.pause)..max(choice.note, choice.pause)]
+    total[rank] += 1
+    total[3 + rank] -= choice.wording
+    total[6] -= between.count(token => token is not :note(_) | :speaker(_))
   }
 
-  score
+  total
 }
 
-// Tries every way to go on from the token at `at`.
-fn Play.best_score(self, made: List<Choice>, at: Int) -> List<Int> {
-  token = @tokens.get(at) else return @score(made)
-  var best = @best_score(made, at + 1)
-  :note(note) = token else return best
-  for pause in 0..@tokens.size {
-    for wording in 0..note.word_counts.size {
-      choice = Choice { note: at, pause, wording }
-      if not @allows(made, choice) { continue }
-      score = @best_score(made + [choice], at + 1)
-      if score > best { best = score }
-    }
+// Tries every way to go on. `left` has the choices for each note that's still to come.
+fn best_score(model: Play, made: List<Choice>, left: [List<Choice>]) -> List<Int> {
+  choices = left.first() else return score(model, made)
+  var best = best_score(model, made, left[1..])
+  for choice in choices {
+    if not can_follow(model, made, choice) { continue }
+    found = best_score(model, made + [choice], left[1..])
+    if found > best { best = found }
   }
 
   best
 }
 
-fn as_choices(play: Script, plan: [planner.Placement]) -> List<Choice> {
+pub fn as_choices(model: Play, plan: [planner.Placement]) -> List<Choice> {
+  (notes, pauses) = (model.notes(), model.pauses())
   plan.map(placement => Choice {
-    note: play.descriptions[placement.description].line - 1,
-    pause: play.pauses[placement.pause].line - 1,
+    note: notes[placement.description],
+    pause: pauses[placement.pause],
     wording: placement.wording,
   })
+}
+
+// Returns the planner's choices, once they've been checked against the rules.
+fn checked_choices(model: Play) -> List<Choice> {
+  choices = as_choices(model, planner.best_plan(reader.read(model.text)))
+  for at, choice in choices {
+    expect choices_for(model, choice.note).has(choice) and can_follow(model, choices[..at], choice)
+  }
+
+  choices
 }
 
 test "the plan keeps every rule, and no other plan is better" {
   set_time_limit(120s)
   var placed = 0, dropped = 0, shortened = 0
   for seed in 0..3000 {
-    model = random_play(seed)
-    play = reader.read(model.text())
-    choices = as_choices(play, planner.best_plan(play))
-    for at, choice in choices { expect model.allows(choices[..at], choice) }
-    expect (seed, model.score(choices)) == (seed, model.best_score([], 0))
+    model = drawn.play(seed, size: 20, note_count: 6)
+    choices = checked_choices(model)
+    best = best_score(model, [], model.notes().map(note => choices_for(model, note)))
+    expect (seed, score(model, choices)) == (seed, best)
     placed += choices.size
-    dropped += play.descriptions.size - choices.size
+    dropped += model.notes().size - choices.size
     shortened += choices.count(choice => choice.wording > 0)
   }
 
@@ -166,41 +102,85 @@ test "the plan keeps every rule, and no other plan is better" {
   expect placed > 3000 and dropped > 3000 and shortened > 1000
 }
 
-// What a booth script tells the describer. Each number but a word count is a token's position.
-type Printed = say(pause: Int, word_count: Int) | hold(Int) | left_out(Int)
+test "each stretch holds the pauses that the model finds in it" {
+  set_time_limit(120s)
+  var long_quotes = 0
+  for seed in 0..300 {
+    model = drawn.play(seed, size: 80, note_count: 12)
+    play = reader.read(model.text)
+    expect play.descriptions.size == model.notes().size
+    for at, description in play.descriptions {
+      (start, end) = planner.pauses_in_stretch(play, description)
+      note = model.notes()[at]
+      expect (seed, model.pauses()[start..end]) == (seed, model.pauses_in_stretch(note)[..])
+      if model.note(note).after is :quote(words) and words.size > 1 { long_quotes += 1 }
+    }
+  }
+
+  expect long_quotes > 300
+}
+
+test "a script is refused for just the quotes that aren't said" {
+  var refused = 0
+  for seed in 0..500 {
+    model = drawn.careless_play(seed, size: 60, note_count: 3)
+    var expected = List<(Int, Bool)>(), found = List<(Int, Bool)>()
+    for at in model.notes() {
+      for (bound, step) in [(model.note(at).after, -1), (model.note(at).before, 1)] {
+        if drawn.stretch_edge(model.tokens, at, bound, step) is none {
+          expected.push((model.lines[at], step == 1))
+        }
+      }
+    }
+
+    _ = reader.read(model.text) catch :mistakes(mistakes) {
+      refused += 1
+      found = mistakes.map(each => (each.line, each.message.ends_with("later in this scene")))
+    }
+
+    expect (seed, found) == (seed, expected)
+  }
+
+  expect 50 < refused < 450
+}
+
+// What a booth script tells the describer. Each number is a line of the script.
+type Printed = say(pause: Int, wording: Text) | hold(Int) | left_out(Int)
 
 fn read_page(page: Str) -> List<Printed> {
   var printed = List<Printed>(), entry = -1
   for line in page.lines() {
-    if line.cut_text("(line ").1 is some(number) { entry = token_on_line(number.trim_suffix(")")) }
-    if line.starts_with("    SAY ") { printed.push(:say(entry, line.count("go"))) }
+    if line.cut_text("(line ").1 is some(number) { entry = line_number(number.trim_suffix(")")) }
+    if line.strip_prefix("    SAY    ") is some(wording) { printed.push(:say(entry, wording)) }
     if line.starts_with("    HOLD ") { printed.push(:hold(entry)) }
     if line.contains(" priority") and line.strip_prefix("Line ") is some(rest) {
-      printed.push(:left_out(token_on_line(rest.cut(',').0)))
+      printed.push(:left_out(line_number(rest.cut(',').0)))
     }
   }
 
   printed
 }
 
-fn token_on_line(number: Str) -> Int { (number.to_int() else panic("a line has a number")) - 1 }
+fn line_number(number: Str) -> Int { number.to_int() else panic("a line has a number") }
 
 test "the page shows the plan, every silence and everything that was left out" {
+  set_time_limit(120s)
   for seed in 0..1000 {
-    model = random_play(seed)
-    play = reader.read(model.text())
+    model = drawn.play(seed, size: 20, note_count: 6)
+    play = reader.read(model.text)
     plan = planner.best_plan(play)
-    choices = as_choices(play, plan)
+    choices = as_choices(model, plan)
 
     var entries = List<Printed>(), left_out = List<Printed>()
     for at, token in model.tokens {
-      if token is :silence { entries.push(:hold(at)) }
+      line = model.lines[at]
+      if token is :silence(_) { entries.push(:hold(line)) }
       if token is :note(_) and not choices.any(choice => choice.note == at) {
-        left_out.push(:left_out(at))
+        left_out.push(:left_out(line))
       }
 
       for choice in choices.filter(choice => choice.pause == at) {
-        entries.push(:say(at, model.note(choice).word_counts[choice.wording]))
+        entries.push(:say(line, model.note(choice.note).wordings[choice.wording].text))
       }
     }
 

@@ -1,0 +1,211 @@
+// Draws random scripts for the model tests. A script is a list of tokens, and what it means is
+// worked out from those, with none of the program's code. Every position here is among the tokens.
+import random
+
+// There are few words, so that quotes and cues are often said more than once.
+pub table Word | spellings: [Str; 3] {
+  oh           | ["oh", "Oh,", "OH!"]
+  dont         | ["don't", "Don’t.", "dont?"]
+  cafe         | ["café", "Cafe\u{301};", "‘CAFÉ’"]
+}
+
+pub type Bound = nearest_word | scene_edge | quote(List<Word>)
+
+pub data Wording { text: Text, word_count: Int }
+
+pub data Note {
+  rank: Int,  // 0 is the highest priority.
+  is_surprise: Bool,
+  after: Bound,
+  before: Bound,
+  wordings: List<Wording>,
+}
+
+pub type Token =
+  | heading(Text)
+  | speaker(Text)
+  | word(Word, spelling: Text)
+  | direction(Text)
+  | pause(Int)
+  | silence(Int)
+  | note(Note)
+
+// `lines` has each token's line in `text`.
+pub data Play { pace: Int, tokens: List<Token>, text: Text, lines: List<Int> }
+
+// Draws a script whose quotes are all said.
+pub fn play(seed: Int, size: Int, note_count: Int) -> Play {
+  var rng = random.new(u64(seed))
+  var tokens = random_tokens(edit rng, size, note_count)
+  for at in 0..size {
+    var :note(note) = tokens[at] else continue
+    if stretch_edge(tokens, at, note.after, step: -1) is none { note.after = :scene_edge }
+    if stretch_edge(tokens, at, note.before, step: 1) is none { note.before = :scene_edge }
+    tokens[at] = :note(note)
+  }
+
+  written(edit rng, tokens)
+}
+
+// Draws a script that may quote words which aren't said.
+pub fn careless_play(seed: Int, size: Int, note_count: Int) -> Play {
+  var rng = random.new(u64(seed))
+  tokens = random_tokens(edit rng, size, note_count)
+  written(edit rng, tokens)
+}
+
+fn random_tokens(edit rng: random.Rng, size: Int, note_count: Int) -> List<Token> {
+  // Some scripts are nearly all talk, and others have little but pauses.
+  talk = rng.between(5, 40)
+  var tokens = List<Token>()
+  for at in 0..size {
+    word = Word.all[rng.below(3)]
+    tokens.push(match rng.below(20 + talk) {
+      0 => :heading("Scene {at}")
+      1 | 2 => :silence(rng.below(90))
+      3 | 4 => :direction("Sound {at}.")
+      5..=7 => :speaker(["ANN", "McDUFF", "MRS. LINDE"][rng.below(3)])
+      8..=19 => :pause(rng.below(40))
+      else => :word(word, word.spellings[rng.below(3)])
+    })
+  }
+
+  for _ in 0..note_count {
+    at = rng.below(size)
+    tokens[at] = :note(Note {
+      rank: rng.below(3),
+      is_surprise: rng.below(3) == 0,
+      after: random_bound(edit rng),
+      before: random_bound(edit rng),
+      wordings: List.filled_by(1 + rng.below(3), version => random_wording(edit rng, at, version)),
+    })
+  }
+
+  tokens
+}
+
+fn random_bound(edit rng: random.Rng) -> Bound {
+  match rng.below(6) {
+    0 => :scene_edge
+    1 | 2 => :nearest_word
+    else => :quote(List.filled_by(1 + rng.below(3), _ => Word.all[rng.below(3)]))
+  }
+}
+
+const phrases = [("go", 1), ("she's", 1), ("&", 1), ("well-known", 2), ("5%", 2), ("£12", 3)]
+
+// The first word is like no other, so that a page can't show the wrong wording unnoticed.
+fn random_wording(edit rng: random.Rng, at: Int, version: Int) -> Wording {
+  letters = "{at}".bytes.map(digit => "{Char(digit - '0' + 'a')}").join("")
+  var text = "N{letters}'{"i".repeat(version + 1)}", word_count = 1
+  for _ in 0..rng.below(4) {
+    (phrase, count) = phrases[rng.below(phrases.size)]
+    text += " {phrase}"
+    word_count += count
+  }
+
+  Wording { text: text + ".", word_count }
+}
+
+fn written(edit rng: random.Rng, tokens: [Token]) -> Play {
+  pace = rng.between(90, 179)
+  var text = "", line = 1, lines = List<Int>()
+  for at, token in tokens {
+    needs_line = token is :heading(_) | :speaker(_) or (at > 0 and tokens[at - 1] is :heading(_))
+    gap: Str = if needs_line or rng.below(3) == 0 { "\n" } else { " " }
+    line += gap.count("\n")
+    lines.push(line)
+    token_text = token.text(edit rng)
+    line += token_text.count("\n")
+    text += gap + token_text
+  }
+
+  Play { pace, tokens: copy tokens, text: text + "\n\{pace {pace}}", lines }
+}
+
+fn Token.text(self, edit rng: random.Rng) -> Text {
+  match self {
+    :heading(title) => "# {title}"
+    :speaker(name) => "{name}:"
+    :word(_, spelling) => spelling
+    :direction(text) => if rng.below(2) == 0 { "[{text}]" } else { "({text})" }
+    :pause(tenths) => "\{pause {tenths / 10}.{tenths % 10}}"
+    :silence(tenths) => "\{silence {tenths / 10}.{tenths % 10}}"
+    :note(note) => note.text(edit rng)
+  }
+}
+
+pub fn Note.priority(self) -> Text { ["high", "medium", "low"][@rank] }
+
+fn Note.text(self, edit rng: random.Rng) -> Text {
+  var options: List<Text> = [
+    if @rank == 1 and rng.below(2) == 0 { "" } else { @priority() },
+    if @is_surprise { "surprise" } else { "" },
+    @after.text(edit rng, "after", edge: "start"),
+    @before.text(edit rng, "before", edge: "end"),
+  ]
+  rng.shuffle(edit options)
+  bar = ["|", " | ", "\n  | "][rng.below(3)]
+  "\{describe {options.join(" ")}: {@wordings.map(wording => wording.text).join(bar)}}"
+}
+
+fn Bound.text(self, edit rng: random.Rng, option: Str, edge: Str) -> Text {
+  match self {
+    :nearest_word => ""
+    :scene_edge => "{option} {edge}"
+    :quote(words) => "{option} \"{words.map(word => word.spellings[rng.below(3)]).join(" ")}\""
+  }
+}
+
+// Walks away from a note, and returns the first position that's outside its stretch. Returns none
+// if the bound is a quote that isn't said on that side.
+pub fn stretch_edge(tokens: [Token], note: Int, bound: Bound, step: Int) -> Int? {
+  var at = note, places = List<Int>(), said = List<Word>()
+  while tokens.get(at) is some(token) and token is not :heading(_) {
+    if token is :word(word, _) {
+      places.push(at)
+      said.push(word)
+    }
+
+    at += step
+  }
+
+  match bound {
+    :scene_edge => at
+    :nearest_word => places.first() else at
+    :quote(words) => {
+      wanted = if step == 1 { words } else { words.reversed() }
+      for first, place in places {
+        if said[first..].first_items(wanted.size) == wanted { return place }
+      }
+
+      none
+    }
+  }
+}
+
+pub fn Play.note(self, at: Int) -> read Note {
+  :note(note) = @tokens[at] else panic("there's a note here")
+  note
+}
+
+// Returns the positions of the tokens of one kind.
+pub fn Play.positions(self, is_wanted: fn(Token) -> Bool) -> List<Int> {
+  var found = List<Int>()
+  for at, token in @tokens {
+    if is_wanted(token) { found.push(at) }
+  }
+
+  found
+}
+
+pub fn Play.notes(self) -> List<Int> { @positions(token => token is :note(_)) }
+
+pub fn Play.pauses(self) -> List<Int> { @positions(token => token is :pause(_) | :silence(_)) }
+
+// Returns the pauses and silences in the stretch of the note at `at`.
+pub fn Play.pauses_in_stretch(self, at: Int) -> List<Int> {
+  after = stretch_edge(@tokens, at, @note(at).after, step: -1) else panic("its quote is said")
+  before = stretch_edge(@tokens, at, @note(at).before, step: 1) else panic("its quote is said")
+  @pauses().filter(pause => after < pause < before)
+}
