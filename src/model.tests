@@ -1,6 +1,5 @@
 // Compares the reader and the planner with a model that tries every plan for a small script. The
 // model works from the script's tokens, and shares no code with them.
-import ./booth
 import ./drawn { Play }
 import ./planner
 import ./reader
@@ -142,48 +141,4 @@ test "a script is refused for just the quotes that aren't said" {
   }
 
   expect 50 < refused < 450
-}
-
-// What a booth script tells the describer. Each number is a line of the script.
-type Printed = say(pause: Int, wording: Text) | hold(Int) | left_out(Int)
-
-fn read_page(page: Str) -> List<Printed> {
-  var printed = List<Printed>(), entry = -1
-  for line in page.lines() {
-    if line.cut_text("(line ").1 is some(number) { entry = line_number(number.trim_suffix(")")) }
-    if line.strip_prefix("    SAY    ") is some(wording) { printed.push(:say(entry, wording)) }
-    if line.starts_with("    HOLD ") { printed.push(:hold(entry)) }
-    if line.contains(" priority") and line.strip_prefix("Line ") is some(rest) {
-      printed.push(:left_out(line_number(rest.cut(',').0)))
-    }
-  }
-
-  printed
-}
-
-fn line_number(number: Str) -> Int { number.to_int() else panic("a line has a number") }
-
-test "the page shows the plan, every silence and everything that was left out" {
-  set_time_limit(120s)
-  for seed in 0..1000 {
-    model = drawn.play(seed, size: 20, note_count: 6)
-    play = reader.read(model.text)
-    plan = planner.best_plan(play)
-    choices = as_choices(model, plan)
-
-    var entries = List<Printed>(), left_out = List<Printed>()
-    for at, token in model.tokens {
-      line = model.lines[at]
-      if token is :silence(_) { entries.push(:hold(line)) }
-      if token is :note(_) and not choices.any(choice => choice.note == at) {
-        left_out.push(:left_out(line))
-      }
-
-      for choice in choices.filter(choice => choice.pause == at) {
-        entries.push(:say(line, model.note(choice.note).wordings[choice.wording].text))
-      }
-    }
-
-    expect (seed, read_page(booth.render(play, plan))) == (seed, entries + left_out)
-  }
 }

@@ -1,0 +1,229 @@
+// Compares the whole booth script, to the letter, with one that's written from the script's tokens
+// and the plan. It shares no code with the booth script, the cues or the reasons.
+import ./booth
+import ./drawn { Play, Word }
+import ./model { Choice }
+import ./planner
+import ./reader
+
+data Heard { speaker: Text, word: Word, spelling: Text }
+
+fn seconds(tenths: Int) -> Text { "{tenths / 10}.{tenths % 10}s".replace(".0s", "s") }
+
+fn row(label: Str, text: Str) -> Text {
+  var rows = "", line = "    {label}".pad_end(10)
+  for word in text.split(' ') {
+    if line.replace("\u{301}", "").char_count() + 1 + word.replace("\u{301}", "").char_count()
+        > 78 {
+      rows += line + "\n"
+      line = " ".repeat(10)
+    }
+
+    line += " {word}"
+  }
+
+  rows + line + "\n"
+}
+
+fn heard(play: Play, start: Int, end: Int) -> List<Heard> {
+  var found = List<Heard>(), speaker = ""
+  for at, token in play.tokens[..end] {
+    if token is :heading(_) { speaker = "" }
+    if token is :speaker(name) { speaker = name }
+    if token is :word(word, spelling) and at >= start {
+      found.push(Heard { speaker, word, spelling })
+    }
+  }
+
+  found
+}
+
+fn name_of(word: Heard) -> Text {
+  if word.speaker == "" { "" } else { "{word.speaker}: " }
+}
+
+// The rows that quote the last six words. `words` isn't empty.
+fn quote_rows(words: [Heard]) -> Text {
+  cue = words.last_items(6)
+  is_cut = words.size > 6 and words[words.size - 7].speaker == cue[0].speaker
+  var rows = "", label = "After", line = name_of(cue[0]) + if is_cut { "… " } else { "" }
+  for at, word in cue {
+    if at > 0 and word.speaker != cue[at - 1].speaker {
+      rows += row(label, line.trim_end())
+      (label, line) = ("", name_of(word))
+    }
+
+    line += word.spelling + " "
+  }
+
+  rows += row(label, line.trim_end())
+  var times = 0
+  for end in 0..=words.size {
+    if words[..end].last_items(6).map(each => each.word) == cue.map(each => each.word) {
+      times += 1
+    }
+  }
+
+  if times > 1 {
+    rows + row("", "(This is said {times} times. Go on the last.)")
+  } else {
+    rows
+  }
+}
+
+// The rows for what comes between the last word and the pause.
+fn step_rows(play: Play, since: Int, pause: Int) -> Text {
+  var rows = "", waited: Int? = none
+  for token in play.tokens[since..pause] {
+    if token is :word(_, _) { (rows, waited) = ("", none) }
+    if token is :pause(tenths) { waited = (waited else 0) + tenths }
+    if token is :direction(text) {
+      if waited.take() is some(tenths) { rows += row("Wait", seconds(tenths)) }
+      rows += row("Then", "[{text}]")
+    }
+  }
+
+  if waited is some(tenths) { rows + row("Wait", seconds(tenths)) } else { rows }
+}
+
+fn out_row(play: Play, pause: Int) -> Text {
+  stops = play.positions(token => token is :heading(_) | :pause(_) | :silence(_))
+  words = heard(play, pause, stops.first_where(at => at > pause) else play.tokens.size)
+  first = words.first() else return ""
+  speech = words[..words.find_where(word => word.speaker != first.speaker) else words.size]
+  text = speech.first_items(4).map(word => word.spelling).join(" ")
+  row("Out", name_of(first) + text + if speech.size > 4 { " …" } else { "" })
+}
+
+fn length(play: Play, pause: Int) -> Int {
+  (:pause(tenths) | :silence(tenths)) = play.tokens[pause] else panic("there's a pause here")
+  tenths
+}
+
+fn entries(play: Play, choices: [Choice]) -> Text {
+  var page = "", number = 0, since = 0, previous = "the start"
+  for at, token in play.tokens {
+    if token is :heading(title) {
+      page += "\n== {title} ==\n"
+      (since, previous) = (at + 1, "the start of the scene")
+    }
+
+    said = choices
+      .filter(choice => choice.pause == at)
+      .map(choice => play.note(choice.note).wordings[choice.wording])
+    if said.is_empty() and token is not :silence(_) { continue }
+
+    var needed = 0
+    while needed * play.pace < said.sum(wording => wording.word_count) * 600 { needed += 1 }
+    whole = seconds(length(play, at))
+    title = if token is :silence(_) {
+      "Protected silence of {whole}"
+    } else {
+      "Pause of {whole}, with {seconds(needed)} to say"
+    }
+
+    number += 1
+    words = heard(play, since, at)
+    page += "\n{number}. {title} (line {play.lines[at]})\n"
+    page += if words.is_empty() { row("After", previous) } else { quote_rows(words) }
+    page += step_rows(play, since, at)
+    if token is :silence(_) { page += row("HOLD", "Say nothing.") }
+    for wording in said { page += row("SAY", wording.text) }
+    page += out_row(play, at)
+    (since, previous) = (at + 1, "the whole {whole} of number {number}")
+  }
+
+  page
+}
+
+fn reason(play: Play, at: Int) -> Text {
+  note = play.note(at)
+  in_stretch = play.pauses_in_stretch(at)
+  open = in_stretch.filter(pause => play.tokens[pause] is :pause(_))
+  usable = open.filter(pause => pause > at or not note.is_surprise)
+  if in_stretch.is_empty() { return "No pause is marked in its stretch." }
+  if open.is_empty() { return "Its stretch has only protected silence." }
+  if usable.is_empty() {
+    return "Every open pause in its stretch comes before the surprise."
+  }
+
+  longest = usable.sorted_by(pause => -length(play, pause))[0]
+  room = length(play, longest) * play.pace / 600
+  fewest = note.wordings.map(wording => wording.word_count).sorted()[0]
+  if fewest <= room {
+    return "Saying it in order would push out a description of the same or higher priority."
+  }
+
+  "Its shortest wording has {fewest} word{if fewest == 1 { "" } else { "s" }}. The longest pause "
+    + "that it may use ({seconds(length(play, longest))}, line {play.lines[longest]}) holds {room}."
+}
+
+fn expected_page(play: Play, choices: [Choice]) -> Text {
+  var shortened = "", left_out = ""
+  for at in play.notes() {
+    note = play.note(at)
+    choice = choices.first_where(each => each.note == at) else {
+      surprise = if note.is_surprise { ", a surprise" } else { "" }
+      left_out += "\nLine {play.lines[at]}, {note.priority()} priority{surprise}\n"
+      left_out += row("Text", note.wordings[0].text) + row("Why", reason(play, at))
+      continue
+    }
+
+    if choice.wording > 0 {
+      shortened += "\nLine {play.lines[at]}\n"
+      shortened += row("From", note.wordings[0].text)
+        + row("To", note.wordings[choice.wording].text)
+    }
+  }
+
+  total = play.notes().size
+  "BOOTH SCRIPT\n{choices.size} of {total} description{if total == 1 { "" } else { "s" }} placed, "
+    + "at {play.pace} words a minute.\n"
+    + entries(play, choices)
+    + section("SHORTENED", shortened)
+    + section("DIDN'T FIT", left_out)
+}
+
+fn section(title: Str, body: Str) -> Text {
+  if body == "" { "" } else { "\n== {title} ==\n{body}" }
+}
+
+// Checks the pages of so many scripts, and returns them.
+fn checked_pages(count: Int, size: Int, note_count: Int) -> List<Text> {
+  List.filled_by(count, seed => {
+    drawn_play = drawn.play(seed, size, note_count)
+    play = reader.read(drawn_play.text)
+    plan = planner.best_plan(play)
+    page = booth.render(play, plan)
+    expect (seed, page) == (seed, expected_page(drawn_play, model.as_choices(drawn_play, plan)))
+    page
+  })
+}
+
+test "a crowded script's page has the right wordings, times, cues and reasons" {
+  set_time_limit(120s)
+  pages = checked_pages(1000, size: 20, note_count: 6)
+  for part in [
+    "HOLD",
+    "Then",
+    "Wait",
+    "the whole",
+    "the start of the scene",
+    "SHORTENED",
+    "No pause is",
+    "only protected",
+    "before the surprise",
+    "Its shortest",
+    "push out",
+  ] {
+    expect (part, pages.count(page => page.contains(part)) >= 20) == (part, true)
+  }
+}
+
+test "a long script's page is right too, with its cut and repeated cues" {
+  set_time_limit(120s)
+  pages = checked_pages(300, size: 150, note_count: 8)
+  for part in [": … ", " …\n", "This is said"] {
+    expect (part, pages.count(page => page.contains(part)) >= 3) == (part, true)
+  }
+}
