@@ -1,5 +1,5 @@
-// Compares the reader and the planner with a model that tries every plan for a small script. The
-// model works from the script's tokens, and shares no code with them.
+// Compares the reader and the planner with a model that tries every plan for a small script, and
+// fills in a table for a long one. It works from the script's tokens, and shares no code with them.
 import ./drawn { Play }
 import ./planner
 import ./reader
@@ -65,6 +65,27 @@ fn best_score(model: Play, made: List<Choice>, left: [List<Choice>]) -> List<Int
   best
 }
 
+// Keeps the best score for every pause and number of words in it that a plan could end with. Unlike
+// the planner, it never takes one ending to be better than another.
+fn tabled_score(model: Play) -> List<Int> {
+  var best = Map.of_pairs([((-1, 0), score(model, []))])
+  for note in model.notes() {
+    earlier = copy best
+    for choice in choices_for(model, note) {
+      gain = score(model, [choice])
+      for (pause, used), so_far in earlier {
+        words = word_count(model, choice) + if pause == choice.pause { used } else { 0 }
+        if pause > choice.pause or not holds(model, choice.pause, words) { continue }
+        total = List.filled_by(gain.size, at => so_far[at] + gain[at])
+        edit entry = best.get_or_insert((choice.pause, words), total)
+        if total > entry { entry = total }
+      }
+    }
+  }
+
+  best.values().sorted()[best.size - 1]
+}
+
 pub fn as_choices(model: Play, plan: [planner.Placement]) -> List<Choice> {
   (notes, pauses) = (model.notes(), model.pauses())
   plan.map(placement => Choice {
@@ -92,6 +113,7 @@ test "the plan keeps every rule, and no other plan is better" {
     choices = checked_choices(model)
     best = best_score(model, [], model.notes().map(note => choices_for(model, note)))
     expect (seed, score(model, choices)) == (seed, best)
+    expect (seed, tabled_score(model)) == (seed, best)
     placed += choices.size
     dropped += model.notes().size - choices.size
     shortened += choices.count(choice => choice.wording > 0)
@@ -99,6 +121,15 @@ test "the plan keeps every rule, and no other plan is better" {
 
   // The scripts are tight enough to force hard choices, and loose enough to allow some.
   expect placed > 3000 and dropped > 3000 and shortened > 1000
+}
+
+test "no other plan is better for a long script, whether it's crowded or roomy" {
+  set_time_limit(120s)
+  note_count = each(20, 60, 200)
+  for seed in 0..40 {
+    model = drawn.play(seed, size: 400, note_count)
+    expect (seed, score(model, checked_choices(model))) == (seed, tabled_score(model))
+  }
 }
 
 test "each stretch holds the pauses that the model finds in it" {
