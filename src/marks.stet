@@ -5,7 +5,11 @@ import ./words
 
 pub type Priority = high | medium | low
 
-pub data Wording { text: Text, word_count: Size }
+pub type Wording { pub readonly text: Text, pub readonly word_count: Size }
+  // A wording is timed by the very text that's printed for it.
+  claim @word_count == words.spoken_count(@text) and @word_count > 0
+
+Wording is Equal
 
 // One end of the stretch of text in which a description makes sense.
 pub type Bound = nearest_word | quote(Text) | scene_edge
@@ -52,31 +56,63 @@ fn parse_length(name: Str, text: Str) -> Tenths {
     else fail BadMark { message: "a {name} needs its length in seconds, as in \{{name} 2.5}" }
 }
 
+type Option = priority(Priority) | surprise | after(Bound) | before(Bound)
+
+table option_kind(option: Option) -> Str {
+  :priority(_) => "a priority"
+  :surprise    => "'surprise'"
+  :after(_)    => "'after'"
+  :before(_)   => "'before'"
+}
+
 // Reads what follows "describe": the options, in any order, and then a colon and the wordings.
 fn parse_note(text: Str) -> Note {
+  // It's a surprise just if that option was read, whatever came before or after it.
+  claim if succeeds {
+    result.is_surprise == any cut_option(_) returned cut { cut.0 is :surprise }
+  }
+
   var note = Note {}, given = Set<Text>(), rest = text
   while not rest.starts_with(":") {
-    (option, after_option) = cut_keyword(rest)
-    rest = after_option
-    priority = Priority.from_name(option)
-    if priority is some(level) {
-      note.priority = level
-    } else if option == "surprise" {
-      note.is_surprise = true
-    } else if option == "after" {
-      (note.after, rest) = cut_bound(rest, option, edge: "start")
-    } else if option == "before" {
-      (note.before, rest) = cut_bound(rest, option, edge: "end")
-    } else {
-      fail unknown_option(option)
-    }
+    invariant note.is_surprise == any cut_option(_) returned cut { cut.0 is :surprise }
 
-    kind = if priority is none { "'{option}'" } else { "a priority" }
+    (option, after_option) = cut_option(rest)
+    rest = after_option
+    kind = option_kind(option)
     if not given.add(kind) { fail BadMark { message: "{kind} is given twice" } }
+    match option {
+      :priority(priority) => note.priority = priority
+      :surprise => note.is_surprise = true
+      :after(bound) => note.after = bound
+      :before(bound) => note.before = bound
+    }
   }
 
   note.wordings = parse_wordings(rest.trim_prefix(":"))
   note
+}
+
+// Returns the option at the start of `text`, and what follows it.
+fn cut_option(text: Str) -> (Option, Str) {
+  from text
+  claim if succeeds {
+    (result.0 is :surprise) == (cut_keyword(text).0 == "surprise")
+  }
+
+  (name, rest) = cut_keyword(text)
+  if Priority.from_name(name) is some(priority) { return (:priority(priority), rest) }
+  match name {
+    "surprise" => (:surprise, rest)
+    "after" => {
+      (bound, after_bound) = cut_bound(rest, name, edge: "start")
+      (:after(bound), after_bound)
+    }
+    "before" => {
+      (bound, after_bound) = cut_bound(rest, name, edge: "end")
+      (:before(bound), after_bound)
+    }
+    else => fail unknown_option(name)
+  }
 }
 
 fn unknown_option(option: Str) -> BadMark {
@@ -109,11 +145,17 @@ fn cut_bound(text: Str, option: Str, edge: Str) -> (Bound, Str) {
 }
 
 fn parse_wordings(text: Str) -> List<Wording> {
+  claim if succeeds {
+    result.size == text.parts('|').size
+      and every at, wording in result { wording.text == text.parts('|')[at].trim() }
+  }
+
   var wordings = List<Wording>()
-  for wording in text.split('|') {
+  for part in text.split('|') {
+    wording = part.trim()
     word_count = words.spoken_count(wording)
     if word_count == 0 { fail BadMark { message: "a wording has no words" } }
-    wordings.push(Wording { text: wording.trim(), word_count })
+    wordings.push(Wording { text: wording, word_count })
   }
 
   wordings

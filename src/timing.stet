@@ -10,10 +10,16 @@ pub type Tenths = Int where 0 <= it <= 4_294_967_295
 const tenths_per_minute = 600
 
 // Returns how many words can be said in `length`.
-pub fn words_that_fit(length: Tenths, pace: Pace) -> Size { length * pace / tenths_per_minute }
+pub fn words_that_fit(length: Tenths, pace: Pace) -> Size {
+  claim result * 600 <= length * pace < (result + 1) * 600
+
+  length * pace / tenths_per_minute
+}
 
 // Returns the tenths of a second that it takes to say so many words.
 pub fn speaking_time(word_count: Size, pace: Pace) -> Int {
+  claim (result - 1) * pace < word_count * 600 <= result * pace
+
   (word_count * tenths_per_minute).ceil_div(pace)
 }
 

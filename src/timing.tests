@@ -34,3 +34,8 @@ test "a pace is a whole number above zero" {
   expect parse_pace("160") == 160
   expect parse_pace(each("0", "-160", "160.5", "fast", "")) is none
 }
+
+test "a length is never rounded up" (whole: u16, thousandths: u16) {
+  fraction = Int(thousandths) % 1000
+  expect parse_seconds("{whole}.{fraction.zero_pad(3)}") == Int(whole) * 10 + fraction / 100
+}

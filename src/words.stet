@@ -46,9 +46,19 @@ fn is_spoken_symbol(c: Char) -> Bool {
     or unicode.category(c) is :currency_symbol | :other_number | :letter_number
 }
 
+// The symbols that NOTES.md lists. The claim has a list of its own, so that none is dropped
+// unnoticed.
+spec fn is_read_aloud(c: Char) -> Bool {
+  ['&', '%', '@', '+', '=', '#', '°', '×', '÷'].has(c)
+    or unicode.category(c) is :currency_symbol | :other_number | :letter_number
+}
+
 // Counts the words that it takes to say `text`. A number takes longer to say than to write, so each
 // digit counts as a word, and so does a symbol such as &.
 pub fn spoken_count(text: Str) -> Size {
+  // No word and no symbol is said in no time.
+  claim result >= split(text).size + text.char_list().count(c => is_read_aloud(c))
+
   symbols = text.char_list().count(c => is_spoken_symbol(c))
   symbols + split(text).sum(word => max(word.key.char_list().count(c => unicode.is_digit(c)), 1))
 }
