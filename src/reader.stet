@@ -1,6 +1,7 @@
 // Turns a marked script's text into a Script, or lists its mistakes.
 import ./marks { Mark, Note }
-import ./markup { Mistake }
+import ./markup { Mistake, Piece }
+import ./reading
 import ./script { Beat, Description, Pause, Place, Script, Spoken }
 import ./stretches { Scene }
 import ./timing { Pace, Tenths }
@@ -24,9 +25,24 @@ type Draft {
 
 // `pace` takes the place of the script's own.
 pub fn read(text: Str, pace: Pace? = none) -> Script {
+  claim if succeeds { reading.has_pauses(markup.read(text).pieces, result.pauses) }
+  claim if succeeds { reading.has_beats(markup.read(text).pieces, result.beats) }
+  claim if succeeds { script.pauses_match_beats(result.pauses, result.beats) }
+
+  // A mark that couldn't be read is never passed over.
+  claim if succeeds { markup.read(text).mistakes.is_empty() }
+
+  // The pace is the caller's, or else the script's own.
+  claim if succeeds {
+    if pace is some(given) {
+      result.pace == given
+    } else {
+      reading.gives_pace(markup.read(text).pieces, result.pace)
+    }
+  }
+
   found = markup.read(text)
-  var draft = Draft { mistakes: found.mistakes }
-  for piece in found.pieces { draft.add(piece.line, piece.content) }
+  var draft = Draft.of(found.pieces, found.mistakes)
   descriptions = draft.find_stretches()
   if not draft.mistakes.is_empty() {
     fail BadScript.mistakes(draft.mistakes.sorted_by(mistake => mistake.line))
@@ -36,7 +52,34 @@ pub fn read(text: Str, pace: Pace? = none) -> Script {
   Script { pace: chosen_pace, beats: take draft.beats, pauses: take draft.pauses, descriptions }
 }
 
+fn Draft.of(pieces: [Piece], take mistakes: List<Mistake>) -> Draft {
+  claim reading.has_pauses(pieces, result.pauses)
+  claim reading.has_beats(pieces, result.beats)
+  claim script.pauses_match_beats(result.pauses, result.beats)
+  claim result.mistakes.size >= (old mistakes).size
+  claim if result.pace is some(pace) { reading.gives_pace(pieces, pace) }
+
+  var draft = Draft { mistakes }
+  for at, piece in pieces {
+    invariant draft.beats.size == reading.place_after(pieces[..at])
+    invariant reading.has_pauses(pieces[..at], draft.pauses)
+    invariant draft.speaker.bytes == reading.speaker_after(pieces[..at])
+    invariant reading.has_beats(pieces[..at], draft.beats)
+    invariant script.pauses_match_beats(draft.pauses, draft.beats)
+    invariant if draft.pace is some(pace) { reading.gives_pace(pieces, pace) }
+
+    spec before = draft.beats
+    draft.add(piece.line, piece.content)
+    proof reading.one_more_piece(pieces, at, before, draft.beats)
+  }
+
+  draft
+}
+
 fn Draft.add(edit self, line: Int, content: markup.Content) {
+  claim (old @beats).is_prefix_of(@beats)
+  claim reading.is_at(content, (old @speaker).bytes, @beats, (old @beats).size)
+
   match content {
     :heading(title) => {
       @beats.push(:heading(title))

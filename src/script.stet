@@ -38,3 +38,20 @@ pub data Script {
   pauses: List<Pause>,
   descriptions: List<Description>,
 }
+
+// Each pause has a beat of its own, and they're in the same order.
+pub spec fn pauses_match_beats(pauses: [Pause], beats: [Beat]) -> Bool {
+  (every at, pause in pauses {
+    beats.get(pause.place) is some(:pause(found)) and found == at
+  })
+    and (every place, beat in beats {
+      if beat is :pause(at) { at < pauses.size and pauses[at].place == place }
+    })
+    and is_in_order(pauses)
+}
+
+pub spec fn is_in_order(pauses: [Pause]) -> Bool {
+  every later in 0..pauses.size {
+    every earlier in 0..later { pauses[earlier].place < pauses[later].place }
+  }
+}
