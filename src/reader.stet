@@ -122,8 +122,8 @@ fn Draft.find_stretches(edit self) -> List<Description> {
   for marked in @notes {
     MarkedNote { line, event, note } = marked
     if not scene.holds(event) { scene = Scene.around(@beats, event) }
-    start = scene.stretch_start(event, note.after)
-    end = scene.stretch_end(event, note.before)
+    start = scene.stretch_start(event, note.after, proof_only(@beats))
+    end = scene.stretch_end(event, note.before, proof_only(@beats))
     if start is none and note.after is :quote(quote) {
       @mistakes.push(quote_not_found(line, quote, "earlier"))
     }

@@ -1,5 +1,6 @@
 // What it means for a Script to say what its pieces do, written for the prover. It shares no code
 // with the reader, apart from the splitting of speech into words.
+import ./marks { Bound }
 import ./markup { Content, Piece }
 import ./script { Beat, Description, Pause }
 import ./words { Word }
@@ -84,4 +85,72 @@ pub proof fn one_more_piece(pieces: [Piece], at: Int, before: [Beat], beats: [Be
   require beats.size == before.size + beat_count(pieces[at])
   require is_at(pieces[at].content, speaker_after(pieces[..at]), beats, before.size)
   claim has_beats(pieces[..at + 1], beats)
+}
+
+// Returns the first place in the scene that has a mark at `event`.
+pub spec fn scene_start(beats: [Beat], event: Int) -> Int {
+  claim if 0 <= event <= beats.size { 0 <= result <= event }
+  decreases event
+
+  if event <= 0 or event > beats.size or beats[event - 1] is :heading(_) { return event }
+  scene_start(beats, event - 1)
+}
+
+// Returns the first place past that scene.
+pub spec fn scene_end(beats: [Beat], event: Int) -> Int {
+  claim if 0 <= event <= beats.size { event <= result <= beats.size }
+  decreases beats.size - event
+
+  if event < 0 or event >= beats.size or beats[event] is :heading(_) { return event }
+  scene_end(beats, event + 1)
+}
+
+pub spec fn is_word(beats: [Beat], place: Int) -> Bool { beats.get(place) is some(:word(_)) }
+
+// Returns the keys of the words that are spoken from `start` up to `end`.
+pub spec fn heard(beats: [Beat], start: Int, end: Int) -> [Text] {
+  decreases end - start
+
+  if end <= start { return [] }
+  earlier = heard(beats, start, end - 1)
+  if beats.get(end - 1) is some(:word(spoken)) { earlier + [spoken.word.key] } else { earlier }
+}
+
+pub spec fn quoted(quote: Str) -> [Text] { words_in(quote).map(word => word.key) }
+
+// The words up to the one at `place` end with `keys`, in the scene that begins at `start`.
+pub spec fn quote_ends_at(beats: [Beat], start: Int, place: Int, keys: [Text]) -> Bool {
+  said = heard(beats, start, place + 1)
+  is_word(beats, place) and keys.size <= said.size and said[said.size - keys.size..] == keys
+}
+
+// The words from the one at `place` begin with `keys`, in the scene that stops at `end`.
+pub spec fn quote_starts_at(beats: [Beat], place: Int, end: Int, keys: [Text]) -> Bool {
+  is_word(beats, place) and keys.is_prefix_of(heard(beats, place, end))
+}
+
+// A stretch begins at the start of its scene, or after the last word or quote before its event.
+pub spec fn starts_stretch(beats: [Beat], event: Int, after: Bound, start: Int) -> Bool {
+  edge = scene_start(beats, event)
+  edge <= start <= event and match after {
+    :scene_edge => start == edge
+    :nearest_word => (start == edge or is_word(beats, start - 1))
+      and every place in start..event { not is_word(beats, place) }
+    :quote(quote) => edge < start
+      and quote_ends_at(beats, edge, start - 1, quoted(quote))
+      and every place in start..event { not quote_ends_at(beats, edge, place, quoted(quote)) }
+  }
+}
+
+// A stretch stops at the end of its scene, or at the first word or quote after its event.
+pub spec fn ends_stretch(beats: [Beat], event: Int, before: Bound, end: Int) -> Bool {
+  edge = scene_end(beats, event)
+  event <= end <= edge and match before {
+    :scene_edge => end == edge
+    :nearest_word => (end == edge or is_word(beats, end))
+      and every place in event..end { not is_word(beats, place) }
+    :quote(quote) => end < edge
+      and quote_starts_at(beats, end, edge, quoted(quote))
+      and every place in event..end { not quote_starts_at(beats, place, edge, quoted(quote)) }
+  }
 }

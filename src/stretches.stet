@@ -1,5 +1,8 @@
 // Finds the ends of a description's stretch. A stretch never leaves its scene.
+part proofs/stretches
+
 import ./marks { Bound }
+import ./reading { heard, is_word }
 import ./script { Beat, Place }
 import ./words
 
@@ -12,12 +15,47 @@ pub type Scene {
   word_keys: List<Text> = [],
 }
 
+// The scene runs from one heading to the next, and has just the words that are spoken there.
+pub spec fn Scene.is_in(self, beats: [Beat]) -> Bool {
+  @start <= @end <= beats.size
+    and (every event in @start..=@end {
+      reading.scene_start(beats, event) == @start and reading.scene_end(beats, event) == @end
+    })
+    and @has_words(beats, @end)
+}
+
+spec fn Scene.has_words(self, beats: [Beat], end: Int) -> Bool {
+  @word_keys == heard(beats, @start, end)
+    and @word_places.size == @word_keys.size
+    and (every at, place in @word_places {
+      @start <= place < end and is_word(beats, place) and heard(beats, @start, place).size == at
+    })
+    and (every place in @start..end {
+      if is_word(beats, place) {
+        @word_places.get(heard(beats, @start, place).size) is some(found) and found == place
+      }
+    })
+    and every later in 0..@word_places.size {
+      every earlier in 0..later { @word_places[earlier] < @word_places[later] }
+    }
+}
+
 // Returns the scene that holds a mark which comes just before the beat at `event`.
 pub fn Scene.around(beats: [Beat], event: Place) -> Scene {
+  claim result.is_in(beats) and result.holds(event)
+
   start = beats[..event].find_last_where(beat => beat is :heading(_)).map(at => at + 1) else 0
   end = beats[event..].find_where(beat => beat is :heading(_)).map(at => event + at) else beats.size
   var scene = Scene { start, end }
+  prove every place in start..=end {
+    reading.scene_start(beats, place) == start and reading.scene_end(beats, place) == end
+  } by {
+    between_headings(beats, start, end, place)
+  }
+
   for place in start..end {
+    invariant scene.start == start and scene.end == end and scene.has_words(beats, place)
+
     if beats[place] is :word(spoken) {
       scene.word_places.push(place)
       scene.word_keys.push(spoken.word.key)
@@ -36,14 +74,24 @@ fn Scene.words_before(self, event: Place) -> Size {
 fn quoted_keys(quote: Str) -> List<Text> { words.split(quote).map(word => word.key) }
 
 // Returns the first place in the stretch, or none if the quote isn't said before the event.
-pub fn Scene.stretch_start(self, event: Place, after: Bound) -> Place? {
+pub fn Scene.stretch_start(self, event: Place, after: Bound, beats: ProofOnly<[Beat]>) -> Place? {
+  proved require @is_in(beats) and @holds(event)
+  claim if result is some(start) { reading.starts_stretch(beats, event, after, start) }
+  claim result is not none or after is :quote(_)
+
   said = @words_before(event)
   match after {
     :scene_edge => @start
     :nearest_word => if said == 0 { @start } else { @word_places[said - 1] + 1 }
     :quote(quote) => {
       keys = quoted_keys(quote)
+      prove keys == reading.quoted(quote)
       for last in reverse keys.size - 1..said {
+        invariant every at in max(last, 0)..said {
+          not reading.quote_ends_at(beats, @start, @word_places[at], keys)
+        }
+
+        proof if last >= 0 { quote_at_word(self, beats, last, keys) }
         if @word_keys[last + 1 - keys.size..last + 1] == keys { return @word_places[last] + 1 }
       }
 
@@ -53,14 +101,24 @@ pub fn Scene.stretch_start(self, event: Place, after: Bound) -> Place? {
 }
 
 // Returns the first place past the stretch, or none if the quote isn't said after the event.
-pub fn Scene.stretch_end(self, event: Place, before: Bound) -> Place? {
+pub fn Scene.stretch_end(self, event: Place, before: Bound, beats: ProofOnly<[Beat]>) -> Place? {
+  proved require @is_in(beats) and @holds(event)
+  claim if result is some(end) { reading.ends_stretch(beats, event, before, end) }
+  claim result is not none or before is :quote(_)
+
   said = @words_before(event)
   match before {
     :scene_edge => @end
     :nearest_word => @word_places.get(said) else @end
     :quote(quote) => {
       keys = quoted_keys(quote)
+      prove keys == reading.quoted(quote)
       for first in said..=@word_keys.size - keys.size {
+        invariant every at in said..min(first, @word_places.size) {
+          not reading.quote_starts_at(beats, @word_places[at], @end, keys)
+        }
+
+        proof if first < @word_places.size { quote_at_word(self, beats, first, keys) }
         if @word_keys[first..first + keys.size] == keys { return @word_places[first] }
       }
 
