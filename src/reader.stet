@@ -27,6 +27,10 @@ type Draft {
 pub fn read(text: Str, pace: Pace? = none) -> Script {
   claim if succeeds { reading.has_pauses(markup.read(text).pieces, result.pauses) }
   claim if succeeds { reading.has_beats(markup.read(text).pieces, result.beats) }
+  claim if succeeds {
+    reading.has_descriptions(markup.read(text).pieces, result.beats, result.descriptions)
+  }
+
   claim if succeeds { script.pauses_match_beats(result.pauses, result.beats) }
 
   // A mark that couldn't be read is never passed over.
@@ -52,10 +56,29 @@ pub fn read(text: Str, pace: Pace? = none) -> Script {
   Script { pace: chosen_pace, beats: take draft.beats, pauses: take draft.pauses, descriptions }
 }
 
+spec fn has_notes(pieces: [Piece], notes: [MarkedNote]) -> Bool {
+  notes.size == pieces.count(piece => reading.is_note(piece)) and every at, piece in pieces {
+    if piece.content is :mark(:describe(note)) {
+      notes.get(pieces[..at].count(each => reading.is_note(each))) is some(marked)
+        and marked.line == piece.line
+        and marked.event == reading.place_after(pieces[..at])
+        and marked.note == note
+    }
+  }
+}
+
+spec fn describe_notes(descriptions: [Description], notes: [MarkedNote], beats: [Beat]) -> Bool {
+  descriptions.size == notes.size and every at, marked in notes {
+    reading.is_as_marked(descriptions[at], marked.note, marked.line, marked.event, beats)
+  }
+}
+
 fn Draft.of(pieces: [Piece], take mistakes: List<Mistake>) -> Draft {
   claim reading.has_pauses(pieces, result.pauses)
   claim reading.has_beats(pieces, result.beats)
   claim script.pauses_match_beats(result.pauses, result.beats)
+  claim has_notes(pieces, result.notes)
+  claim every marked in result.notes { marked.event <= result.beats.size }
   claim result.mistakes.size >= (old mistakes).size
   claim if result.pace is some(pace) { reading.gives_pace(pieces, pace) }
 
@@ -66,6 +89,8 @@ fn Draft.of(pieces: [Piece], take mistakes: List<Mistake>) -> Draft {
     invariant draft.speaker.bytes == reading.speaker_after(pieces[..at])
     invariant reading.has_beats(pieces[..at], draft.beats)
     invariant script.pauses_match_beats(draft.pauses, draft.beats)
+    invariant has_notes(pieces[..at], draft.notes)
+    invariant every marked in draft.notes { marked.event <= draft.beats.size }
     invariant if draft.pace is some(pace) { reading.gives_pace(pieces, pace) }
 
     spec before = draft.beats
@@ -118,8 +143,14 @@ fn Draft.add_pause(edit self, line: Int, length: Tenths, is_protected: Bool) {
 
 // Returns the descriptions, and adds a mistake for each quote that isn't found.
 fn Draft.find_stretches(edit self) -> List<Description> {
+  claim @mistakes.size >= (old @mistakes).size
+  claim if @mistakes.is_empty() { describe_notes(result, @notes, @beats) }
+
   var descriptions = List<Description>(), scene = Scene.around(@beats, 0)
-  for marked in @notes {
+  for at, marked in @notes {
+    invariant scene.is_in(@beats)
+    invariant if @mistakes.is_empty() { describe_notes(descriptions, @notes[..at], @beats) }
+
     MarkedNote { line, event, note } = marked
     if not scene.holds(event) { scene = Scene.around(@beats, event) }
     start = scene.stretch_start(event, note.after, proof_only(@beats))

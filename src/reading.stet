@@ -1,8 +1,8 @@
 // What it means for a Script to say what its pieces do, written for the prover. It shares no code
 // with the reader, apart from the splitting of speech into words.
-import ./marks { Bound }
+import ./marks { Bound, Note }
 import ./markup { Content, Piece }
-import ./script { Beat, Description, Pause }
+import ./script { Beat, Description, Pause, Script }
 import ./words { Word }
 
 pub spec fn is_pause(piece: Piece) -> Bool { piece.content is :mark(:pause(_) | :silence(_)) }
@@ -131,6 +131,7 @@ pub spec fn quote_starts_at(beats: [Beat], place: Int, end: Int, keys: [Text]) -
 
 // A stretch begins at the start of its scene, or after the last word or quote before its event.
 pub spec fn starts_stretch(beats: [Beat], event: Int, after: Bound, start: Int) -> Bool {
+  opaque
   edge = scene_start(beats, event)
   edge <= start <= event and match after {
     :scene_edge => start == edge
@@ -144,6 +145,7 @@ pub spec fn starts_stretch(beats: [Beat], event: Int, after: Bound, start: Int) 
 
 // A stretch stops at the end of its scene, or at the first word or quote after its event.
 pub spec fn ends_stretch(beats: [Beat], event: Int, before: Bound, end: Int) -> Bool {
+  opaque
   edge = scene_end(beats, event)
   event <= end <= edge and match before {
     :scene_edge => end == edge
@@ -153,4 +155,41 @@ pub spec fn ends_stretch(beats: [Beat], event: Int, before: Bound, end: Int) -> 
       and quote_starts_at(beats, end, edge, quoted(quote))
       and every place in event..end { not quote_starts_at(beats, place, edge, quoted(quote)) }
   }
+}
+
+// The description is what a note on this line, and at this place, asks for.
+pub spec fn is_as_marked(
+  description: Description,
+  note: Note,
+  line: Int,
+  event: Int,
+  beats: [Beat],
+) -> Bool {
+  description.line == line
+    and description.event == event
+    and description.priority == note.priority
+    and description.is_surprise == note.is_surprise
+    and description.wordings == note.wordings
+    and starts_stretch(beats, event, note.after, description.stretch_start)
+    and ends_stretch(beats, event, note.before, description.stretch_end)
+}
+
+// There's one description for each describe mark, in order, and its event is where the mark stands.
+pub spec fn has_descriptions(pieces: [Piece], beats: [Beat], descriptions: [Description]) -> Bool {
+  descriptions.size == pieces.count(piece => is_note(piece)) and every at, piece in pieces {
+    if piece.content is :mark(:describe(note)) {
+      descriptions.get(pieces[..at].count(each => is_note(each))) is some(description)
+        and is_as_marked(description, note, piece.line, place_after(pieces[..at]), beats)
+    }
+  }
+}
+
+// A pause counts as being after an event just if it's marked after that description.
+pub proof fn event_is_at_its_mark(pieces: [Piece], play: Script, note: Int, pause: Int) {
+  require has_pauses(pieces, play.pauses), has_descriptions(pieces, play.beats, play.descriptions)
+  require 0 <= note < pieces.size, is_note(pieces[note])
+  require 0 <= pause < pieces.size, is_pause(pieces[pause])
+  claim play.pauses.get(pieces[..pause].count(each => is_pause(each))) is some(found)
+    and play.descriptions.get(pieces[..note].count(each => is_note(each))) is some(description)
+    and (found.place >= description.event) == (pause > note)
 }
