@@ -3,8 +3,10 @@
 // It takes the descriptions in order, and keeps a frontier of partial plans. All that a partial
 // plan's future depends on is how far into the pauses it has reached. So it's only worth keeping if
 // it has more merit than every plan that has reached no further.
+part proofs/planner
+
 import ./marks { Priority }
-import ./rules
+import ./rules { Score, Tally }
 import ./script { Description, Pause, Script }
 import ./timing
 
@@ -39,7 +41,8 @@ spec fn trail_placements(trail: Frozen<Trail>?) -> [Placement] {
   trail_placements(step.earlier) + [step.last]
 }
 
-// The plan keeps the rules, places only the first `done` descriptions, and knows its own reach.
+// The plan keeps the rules, places only the first `done` descriptions, and knows its own reach and
+// merit.
 spec fn is_sound(play: Script, partial: Partial, done: Int) -> Bool {
   plan = trail_placements(partial.trail)
 
@@ -51,6 +54,7 @@ spec fn is_sound(play: Script, partial: Partial, done: Int) -> Bool {
     and rules.is_in_order(plan)
     and rules.never_overruns(play, plan)
     and partial.words_used == rules.words_said(play, plan, partial.pause)
+    and partial.merit.score() == rules.score(play, plan)
 }
 
 // Returns the placements in the order in which they're said.
@@ -58,21 +62,41 @@ pub fn best_plan(play: Script) -> List<Placement> {
   claim every placement in result { rules.is_allowed(play, placement) }
   claim rules.is_in_order(result)
   claim rules.never_overruns(play, result)
+  claim if script.is_in_order(play.pauses) { rules.is_best(play, result) }
 
   var frontier: List<Partial> = [Partial {}]
   for description in 0..play.descriptions.size {
     // Every plan on the frontier keeps the rules, so it is safe to return any of them.
     invariant every partial in frontier { is_sound(play, partial, description) }
+    invariant is_rising(frontier)
+    invariant if script.is_in_order(play.pauses) { is_complete(play, frontier, description) }
 
-    merge(edit frontier, ways_to_place(play, description, frontier))
+    ways = ways_to_place(play, description, frontier)
+    spec before = frontier
+    spec tried = ways
+    merge(edit frontier, ways)
+    proof if script.is_in_order(play.pauses) {
+      stays_complete(play, description, before, tried, frontier)
+    }
   }
 
   best = frontier.last() else panic("the frontier always has a plan")
+  proof if script.is_in_order(play.pauses) {
+    last_is_best(play, frontier, trail_placements(best.trail))
+  }
+
   best.placements()
 }
 
 // Returns the start and the end of the range of pauses that lie in a description's stretch.
 pub fn pauses_in_stretch(play: Script, description: Description) -> (Size, Size) {
+  claim if script.is_in_order(play.pauses) {
+    every at, pause in play.pauses {
+      (result.0 <= at < result.1)
+        == (description.stretch_start <= pause.place < description.stretch_end)
+    }
+  }
+
   start = play.pauses.partition_point(pause => pause.place < description.stretch_start)
   end = play.pauses.partition_point(pause => pause.place < description.stretch_end)
   (start, end)
@@ -91,29 +115,93 @@ pub fn may_go_in(description: Description, pause: Pause) -> Bool {
 // Returns the plans that are worth trying which add `description` to one on the frontier.
 fn ways_to_place(play: Script, description: Size, frontier: [Partial]) -> List<Partial> {
   proved require every partial in frontier { is_sound(play, partial, description) }
+  proved require is_rising(frontier)
   claim every way in result { is_sound(play, way, description + 1) }
+  claim every way in result { result[0].pause <= way.pause }
+  claim if script.is_in_order(play.pauses) { are_all_tried(play, description, frontier, result) }
 
   var ways = List<Partial>()
   (start, end) = pauses_in_stretch(play, play.descriptions[description])
   for pause in start..end {
-    // Of the plans that haven't reached this pause, the last is the best.
-    first = max(frontier.partition_point(partial => partial.pause < pause) - 1, 0)
-    for partial in frontier[first..] {
-      if partial.pause > pause { break }
-      for wording in 0..play.descriptions[description].wordings.size {
-        placement = Placement { description, pause, wording }
-        if partial.followed_by(play, placement) is some(way) { ways.push(way) }
-      }
+    invariant every way in ways {
+      is_sound(play, way, description + 1) and ways[0].pause <= way.pause < pause
+    }
+
+    invariant every earlier in start..pause {
+      is_pause_tried(play, description, earlier, frontier, ways)
+    }
+
+    spec before = ways
+    add_ways(play, description, pause, frontier, edit ways)
+    prove every earlier in start..pause {
+      is_pause_tried(play, description, earlier, frontier, ways)
+    } by {
+      pause_stays_tried(play, description, earlier, frontier, before, ways)
+    }
+  }
+
+  prove every placement: Placement {
+    if script.is_in_order(play.pauses) and placement.description == description {
+      every partial in frontier { is_tried(play, partial, placement, ways) }
+    }
+  } by {
+    prove if rules.is_allowed(play, placement) {
+      start <= placement.pause < end
+        and is_pause_tried(play, description, placement.pause, frontier, ways)
     }
   }
 
   ways
 }
 
+// Adds the plans that are worth trying which say `description` in `pause`.
+fn add_ways(
+  play: Script,
+  description: Size,
+  pause: Size,
+  frontier: [Partial],
+  edit ways: List<Partial>,
+) {
+  proved require every partial in frontier { is_sound(play, partial, description) }
+  proved require is_rising(frontier)
+  claim (old ways).is_prefix_of(ways)
+  claim every at in (old ways).size..ways.size {
+    is_sound(play, ways[at], description + 1) and ways[at].pause == pause
+  }
+
+  claim is_pause_tried(play, description, pause, frontier, ways)
+
+  // Of the plans that haven't reached this pause, the last is the best.
+  first = max(frontier.partition_point(partial => partial.pause < pause) - 1, 0)
+  for at in first..frontier.size {
+    invariant is_pause_tried(play, description, pause, frontier[first..at], ways)
+
+    partial = frontier[at]
+    if partial.pause > pause { break }
+    for wording in 0..play.descriptions[description].wordings.size {
+      invariant is_pause_tried(play, description, pause, frontier[first..at], ways)
+      invariant every placement: Placement {
+        if placement.description == description
+            and placement.pause == pause
+            and placement.wording < wording {
+          is_tried(play, partial, placement, ways)
+        }
+      }
+
+      placement = Placement { description, pause, wording }
+      if partial.followed_by(play, placement) is some(way) { ways.push(way) }
+    }
+  }
+
+  proof skipped_are_tried(play, description, pause, frontier, first, ways)
+}
+
 // Returns none if the placement isn't allowed, or if its words don't fit.
 fn Partial.followed_by(self, play: Script, placement: Placement) -> Partial? {
   proved require @pause <= placement.pause and is_sound(play, self, placement.description)
   claim if result is some(way) { is_sound(play, way, placement.description + 1) }
+  claim (result is not none) == @outcome().has_room(play, placement)
+  claim if result is some(way) { way.outcome() == @outcome().after(play, placement) }
 
   description = play.descriptions[placement.description]
   pause = play.pauses[placement.pause]
@@ -144,6 +232,9 @@ fn Partial.reach(self) -> (Size, Size) { (@pause, @words_used) }
 // Adds `ways` to the frontier, along which both reach and merit rise. The plans that are already
 // there stand for leaving the latest description out.
 fn merge(edit frontier: List<Partial>, take ways: List<Partial>) {
+  proved require is_rising(frontier) and every way in ways { ways[0].pause <= way.pause }
+  claim is_rising(frontier)
+  claim are_covered(old frontier, frontier) and are_covered(old ways, frontier)
   claim every partial in frontier { (old frontier).has(partial) or (old ways).has(partial) }
 
   // Only the end of the frontier can change, so a long play takes no longer for each description.
@@ -151,14 +242,35 @@ fn merge(edit frontier: List<Partial>, take ways: List<Partial>) {
   var rivals = frontier.split_off(frontier.partition_point(partial => partial.pause < earliest))
   rivals.append(ways)
   rivals.sort_by(partial => partial.reach())
-  for rival in take rivals {
-    if frontier.last() is some(last) {
-      if rival.merit <= last.merit { continue }
-      if rival.reach() == last.reach() { _ = frontier.pop() }
-    }
+  spec kept = frontier
+  spec sorted = rivals
+  for at, rival in take rivals {
+    invariant is_rising(frontier)
+    invariant every partial in frontier { kept.has(partial) or sorted[..at].has(partial) }
+    invariant are_covered(kept, frontier) and are_covered(sorted[..at], frontier)
 
-    frontier.push(rival)
+    spec before = frontier
+    admit(edit frontier, rival)
+    proof all_stay_covered(kept, before, frontier)
+    proof all_stay_covered(sorted[..at], before, frontier)
   }
+}
+
+// Puts `rival` at the end of the frontier, unless the plan that's there has as much merit.
+fn admit(edit frontier: List<Partial>, take rival: Partial) {
+  proved require is_rising(frontier)
+  proved require every partial in frontier { not partial.outcome().goes_past(rival.outcome()) }
+  claim is_rising(frontier)
+  claim are_covered(old frontier, frontier) and is_covered((old rival).outcome(), frontier)
+  claim every partial in frontier { (old frontier).has(partial) or partial == old rival }
+
+  if frontier.last() is some(last) {
+    proof merit_is_score(rival.merit, last.merit)
+    if rival.merit <= last.merit { return }
+    if rival.reach() == last.reach() { _ = frontier.pop() }
+  }
+
+  frontier.push(rival)
 }
 
 fn Partial.placements(self) -> List<Placement> {
