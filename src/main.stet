@@ -51,7 +51,7 @@ fn main() -> u8 {
   }
 
   page = booth.render(play, planner.best_plan(play))
-  io.with_stdout(add => add(page)) catch e {
+  io.with_stdout(add => add(page.text)) catch e {
     return report(exit_output_lost, "the booth script is incomplete: {e}")
   }
 

@@ -1,9 +1,7 @@
 // Compares the whole booth script, to the letter, with one that's written from the script's tokens
 // and the plan. It shares no code with the booth script, the cues or the reasons.
-import ./booth
 import ./drawn { Play, Word }
 import ./model { Choice }
-import ./planner
 import ./reader
 
 data Heard { speaker: Text, word: Word, spelling: Text }
@@ -194,7 +192,7 @@ fn checked_pages(count: Int, size: Int, note_count: Int) -> List<Text> {
     drawn_play = drawn.play(seed, size, note_count)
     play = reader.read(drawn_play.text)
     plan = planner.best_plan(play)
-    page = booth.render(play, plan)
+    page = render(play, plan).text
     expect (seed, page) == (seed, expected_page(drawn_play, model.as_choices(drawn_play, plan)))
     page
   })
