@@ -1,13 +1,20 @@
 // Lays out the booth script: what to say in each pause, what was shortened, and what didn't fit.
 import ./cues { Cue }
+import ./instructions { in_parts }
 import ./marks { Wording }
 import ./omissions
 import ./page { Entry, LeftOut, Page }
 import ./planner { Placement }
-import ./script { Description, Script }
+import ./rules
+import ./script { Description, Place, Script }
 import ./timing { seconds_text }
 
 pub fn render(play: Script, plan: [Placement]) -> Page {
+  // Only a plan that keeps every rule is ever laid out.
+  proved require rules.is_valid(play, plan) and rules.is_best(play, plan)
+  proved require script.pauses_match_beats(play.pauses, play.beats)
+  claim in_parts(result.parts) == instructions.for_plan(play, plan)
+
   var page = Page()
   page.add(:summary(plan.size, play.descriptions.size, play.pace))
   add_entries(edit page, play, plan)
@@ -24,6 +31,9 @@ fn chosen_wording(play: Script, placement: Placement) -> read Wording {
 
 // Returns the placements in each pause.
 fn by_pause(play: Script, plan: [Placement]) -> List<List<Placement>> {
+  claim result.size == play.pauses.size
+  claim every pause, said in result { said == instructions.placed_in(plan, pause) }
+
   var said_in = List.filled(play.pauses.size, List<Placement>())
   for placement in plan { said_in[placement.pause].push(placement) }
   said_in
@@ -31,36 +41,73 @@ fn by_pause(play: Script, plan: [Placement]) -> List<List<Placement>> {
 
 // Adds a numbered entry for each pause that's used, and for each protected silence.
 fn add_entries(edit page: Page, play: Script, plan: [Placement]) {
+  proved require rules.is_valid(play, plan) and script.pauses_match_beats(play.pauses, play.beats)
+  claim in_parts(page.parts)
+    == in_parts((old page).parts) + instructions.for_pauses(play, plan, play.pauses.size)
+
   said_in = by_pause(play, plan)
 
   // Each cue is worked out from the previous entry, or from the start of the scene.
   var number = 0, since = 0, previous = "the start"
+  spec var done = 0
   for place, beat in play.beats {
+    invariant 0 <= done <= play.pauses.size
+    invariant every at, pause in play.pauses { (at < done) == (pause.place < place) }
+    invariant in_parts(page.parts)
+      == in_parts((old page).parts) + instructions.for_pauses(play, plan, done)
+
     if beat is :heading(title) {
       page.add(:heading(title))
       (since, previous) = (place + 1, "the start of the scene")
     }
 
     :pause(at) = beat else continue
+    prove at == done
+    spec done += 1
     pause = play.pauses[at]
     if said_in[at].is_empty() and not pause.is_protected { continue }
     number += 1
-    word_count = said_in[at].sum(placement => chosen_wording(play, placement).word_count)
-    page.add(:entry(Entry { number, pause, needed: timing.speaking_time(word_count, play.pace) }))
-    add_cue(edit page, cues.cue(play, since, place), previous)
-    if pause.is_protected { page.add(:hold) }
-    add_wordings(edit page, play, said_in[at])
-    if cues.out_cue(play, place) is some(words) { page.add(:row(:out, words)) }
+    add_entry(edit page, play, at, said_in[at], number, since, previous, proof_only(plan))
     (since, previous) = (place + 1, "the whole {seconds_text(pause.length)} of number {number}")
   }
 }
 
+// Adds the entry for the pause at `at`. Its cue is from `since` on, or else is `previous`.
+fn add_entry(
+  edit page: Page,
+  play: Script,
+  at: Size,
+  said: [Placement],
+  number: Int,
+  since: Place,
+  previous: Str,
+  plan: ProofOnly<[Placement]>,
+) {
+  proved require rules.is_valid(play, plan) and said == instructions.placed_in(plan, at)
+  proved require at < play.pauses.size and (play.pauses[at].is_protected or said.size > 0)
+  claim in_parts(page.parts) == in_parts((old page).parts) + instructions.for_pause(play, plan, at)
+
+  pause = play.pauses[at]
+  word_count = said.sum(placement => chosen_wording(play, placement).word_count)
+  prove word_count == rules.words_said(play, plan, at)
+  prove if pause.is_protected { said.is_empty() }
+  page.add(:entry(Entry { number, pause, needed: timing.speaking_time(word_count, play.pace) }))
+  add_cue(edit page, cues.cue(play, since, pause.place), previous)
+  if pause.is_protected { page.add(:hold) }
+  add_wordings(edit page, play, said)
+  if cues.out_cue(play, pause.place) is some(words) { page.add(:row(:out, words)) }
+}
+
 fn add_wordings(edit page: Page, play: Script, said: [Placement]) {
+  claim in_parts(page.parts) == in_parts((old page).parts) + instructions.to_say(play, said)
+
   for placement in said { page.add(:say(chosen_wording(play, placement).text)) }
 }
 
 // `previous` is what to go on if nobody has spoken since.
 fn add_cue(edit page: Page, cue: Cue, previous: Str) {
+  claim in_parts(page.parts) == in_parts((old page).parts)
+
   if cue.quotes.is_empty() { page.add(:row(:after, previous)) }
   for at, quote in cue.quotes {
     page.add(:row(if at == 0 { :after } else { :continued }, quote))
@@ -79,9 +126,13 @@ fn add_cue(edit page: Page, cue: Cue, previous: Str) {
 }
 
 fn add_shortened(edit page: Page, play: Script, plan: [Placement]) {
+  claim in_parts(page.parts) == in_parts((old page).parts)
+
   shortened = plan.filter(placement => placement.wording > 0)
   if not shortened.is_empty() { page.add(:heading("SHORTENED")) }
   for placement in shortened {
+    invariant in_parts(page.parts) == in_parts((old page).parts)
+
     description = play.descriptions[placement.description]
     page.add(:shortened(description.line))
     page.add(:row(:full, description.wordings[0].text))
@@ -90,9 +141,17 @@ fn add_shortened(edit page: Page, play: Script, plan: [Placement]) {
 }
 
 fn add_left_out(edit page: Page, play: Script, plan: [Placement]) {
+  claim in_parts(page.parts)
+    == in_parts((old page).parts)
+      + rules.unplaced(play, plan).flat_map(at => instructions.for_left_out(play, at))
+
   left_out = omissions.left_out(play, plan)
   if not left_out.is_empty() { page.add(:heading("DIDN'T FIT")) }
-  for at in left_out {
+  for done, at in left_out {
+    invariant in_parts(page.parts)
+      == in_parts((old page).parts)
+        + rules.unplaced(play, plan)[..done].flat_map(each => instructions.for_left_out(play, each))
+
     description = play.descriptions[at]
     page.add(:left_out(LeftOut {
       line: description.line,

@@ -1,5 +1,6 @@
 // Finds the descriptions that a plan leaves out, and why.
 import ./planner { Placement }
+import ./rules
 import ./script { Description, Pause, Script }
 import ./timing
 
@@ -19,6 +20,8 @@ pub fn left_out(play: Script, plan: [Placement]) -> List<Size> {
     result.has(description) == not plan.any(placement => placement.description == description)
   }
 
+  claim result.map(at => Int(at)) == rules.unplaced(play, plan)
+
   var is_placed = List.filled(play.descriptions.size, false)
   for at, placement in plan {
     invariant every other in 0..is_placed.size {
@@ -30,6 +33,9 @@ pub fn left_out(play: Script, plan: [Placement]) -> List<Size> {
 
   var missing = List<Size>()
   for description in 0..play.descriptions.size {
+    invariant missing.map(at => Int(at))
+      == range_list(0, description).filter(at => not rules.is_placed(plan, at))
+
     if not is_placed[description] { missing.push(description) }
   }
 

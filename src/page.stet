@@ -3,6 +3,7 @@
 import printf
 import unicode
 import unicode/wrapping
+import ./instructions { in_part, in_parts }
 import ./marks { Priority }
 import ./script { Pause }
 import ./timing { seconds_text }
@@ -51,6 +52,7 @@ pub fn Page.new() -> Page {
 
 pub fn Page.add(edit self, part: Part) {
   claim @parts == old @parts + [part]
+  claim in_parts(@parts) == in_parts(old @parts) + in_part(part)
 
   @text.add(part.text())
   @parts = proof_only(@parts + [part])

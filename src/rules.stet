@@ -53,6 +53,15 @@ pub spec fn is_valid(play: Script, plan: [Placement]) -> Bool {
     and never_overruns(play, plan)
 }
 
+// Returns the positions of the descriptions that aren't in the plan, in order.
+pub spec fn unplaced(play: Script, plan: [Placement]) -> [Int] {
+  range_list(0, play.descriptions.size).filter(description => not is_placed(plan, description))
+}
+
+pub spec fn is_placed(plan: [Placement], description: Int) -> Bool {
+  plan.any(placement => placement.description == description)
+}
+
 // A number for each priority.
 pub spec data Tally { high: Int = 0, medium: Int = 0, low: Int = 0 }
 

@@ -1,0 +1,85 @@
+// What a booth script has to tell the describer, written for the prover. It shares no code with the
+// booth script. Cues, headings and reasons aren't instructions, and are only tested.
+import ./marks { Priority }
+import ./page { Part }
+import ./planner { Placement }
+import ./rules
+import ./script { Pause, Script }
+
+pub spec type Instruction =
+  | summary(placed: Int, total: Int, pace: Int)
+  | entry(Pause, needed: Int)
+  | say([u8])
+  | hold
+  | left_out(line: Int, Priority, is_surprise: Bool, text: [u8])
+
+pub spec fn in_part(part: Part) -> [Instruction] {
+  match part {
+    :summary(placed, total, pace) => [:summary(placed, total, pace)]
+    :entry(entry) => [:entry(entry.pause, entry.needed)]
+    :say(text) => [:say(text.bytes)]
+    :hold => [:hold]
+    :left_out(left) => [:left_out(left.line, left.priority, left.is_surprise, left.text.bytes)]
+    :heading(_) | :shortened(_) | :row(_, _) => []
+  }
+}
+
+pub spec fn in_parts(parts: [Part]) -> [Instruction] {
+  opaque
+
+  parts.flat_map(part => in_part(part))
+}
+
+pub spec fn wording_text(play: Script, description: Int, wording: Int) -> [u8] {
+  wordings = play.descriptions.get(description)?.wordings else return []
+  if wordings.get(wording) is some(found) { found.text.bytes } else { [] }
+}
+
+pub spec fn placed_in(plan: [Placement], pause: Int) -> [Placement] {
+  plan.filter(placement => placement.pause == pause)
+}
+
+pub spec fn to_say(play: Script, said: [Placement]) -> [Instruction] {
+  said.map(
+    placement => Instruction.say(wording_text(play, placement.description, placement.wording))
+  )
+}
+
+// A silence gets an entry that says to hold. A pause gets one if it's used, with its wordings in
+// the plan's order and their time rounded up.
+pub spec fn for_pause(play: Script, plan: [Placement], at: Int) -> [Instruction] {
+  pause = play.pauses.get(at) else return []
+  if pause.is_protected { return [:entry(pause, 0), :hold] }
+  if placed_in(plan, at).is_empty() { return [] }
+  needed = (rules.words_said(play, plan, at) * 600).ceil_div(play.pace)
+  [Instruction.entry(pause, needed)] + to_say(play, placed_in(plan, at))
+}
+
+pub spec fn for_pauses(play: Script, plan: [Placement], count: Int) -> [Instruction] {
+  decreases count
+
+  if count <= 0 {
+    []
+  } else {
+    for_pauses(play, plan, count - 1) + for_pause(play, plan, count - 1)
+  }
+}
+
+pub spec fn for_left_out(play: Script, at: Int) -> [Instruction] {
+  description = play.descriptions.get(at) else return []
+  [
+    :left_out(
+      description.line,
+      description.priority,
+      description.is_surprise,
+      wording_text(play, at, 0),
+    ),
+  ]
+}
+
+// The summary, then the pauses in order, and then every description that isn't in the plan.
+pub spec fn for_plan(play: Script, plan: [Placement]) -> [Instruction] {
+  [Instruction.summary(plan.size, play.descriptions.size, play.pace)]
+    + for_pauses(play, plan, play.pauses.size)
+    + rules.unplaced(play, plan).flat_map(at => for_left_out(play, at))
+}
