@@ -83,3 +83,15 @@ pub spec fn for_plan(play: Script, plan: [Placement]) -> [Instruction] {
     + for_pauses(play, plan, play.pauses.size)
     + rules.unplaced(play, plan).flat_map(at => for_left_out(play, at))
 }
+
+// No entry gives her more to say than its pause lasts, and a silence never gives her anything.
+pub proof fn no_entry_overruns(play: Script, plan: [Placement], at: Int) {
+  require rules.is_valid(play, plan), 0 <= at < play.pauses.size
+  claim every instruction in for_pause(play, plan, at) {
+    match instruction {
+      :entry(pause, needed) => needed <= pause.length
+      :say(_) => not play.pauses[at].is_protected
+      else => true
+    }
+  }
+}

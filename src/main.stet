@@ -7,6 +7,7 @@ import system
 import ./booth
 import ./planner
 import ./reader { BadScript }
+import ./script { Script }
 import ./timing { Pace }
 
 // Fits an audio describer's notes into the pauses of a play, and prints a booth script.
@@ -39,7 +40,32 @@ fn report_bad_script(problem: BadScript) -> u8 {
   }
 }
 
+fn print_booth_script(play: Script) fails io.Error {
+  proved require script.pauses_match_beats(play.pauses, play.beats)
+  claim if succeeds {
+    io.printed() == booth.render(play, planner.best_plan(play)).text
+  }
+
+  page = booth.render(play, planner.best_plan(play))
+  io.with_stdout(add => add(page.text))
+}
+
 fn main() -> u8 {
+  // What's printed is the booth script for the very script that was read, at the pace asked for.
+  claim before print_booth_script(play) { reader.read returned play }
+  claim before reader.read(text, _) {
+    any io.Reader.read_all returned bytes {
+      bytes == text.bytes or bytes == "\u{feff}".bytes + text.bytes
+    }
+  }
+
+  claim before reader.read(_, pace) {
+    any cli.read<Options>(_, _, _, _, _) returned options { pace == options.pace }
+  }
+
+  claim print_booth_script.calls.size <= 1
+  claim never uses Stdout except [print_booth_script, cli.read, cli.report]
+
   options = cli.read<Options>("between") catch e { return cli.report(e) }
   bytes = io.reader_or_stdin(options.script?.path()).read_all() catch e {
     return report(exit_unreadable, "{e}")
@@ -50,8 +76,7 @@ fn main() -> u8 {
     return report_bad_script(e)
   }
 
-  page = booth.render(play, planner.best_plan(play))
-  io.with_stdout(add => add(page.text)) catch e {
+  print_booth_script(play) catch e {
     return report(exit_output_lost, "the booth script is incomplete: {e}")
   }
 

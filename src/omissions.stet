@@ -43,11 +43,53 @@ pub fn left_out(play: Script, plan: [Placement]) -> List<Size> {
 }
 
 pub fn fewest_words(description: Description) -> Size {
+  claim every wording in description.wordings { result <= wording.word_count }
+  claim any wording in description.wordings { result == wording.word_count }
+
   description.wordings.map(wording => wording.word_count).min()
     else panic("a description has a wording")
 }
 
+spec fn is_in_stretch(description: Description, pause: Pause) -> Bool {
+  description.stretch_start <= pause.place < description.stretch_end
+}
+
+spec fn is_open(description: Description, pause: Pause) -> Bool {
+  is_in_stretch(description, pause) and not pause.is_protected
+}
+
+spec fn is_usable(description: Description, pause: Pause) -> Bool {
+  is_open(description, pause) and not (description.is_surprise and pause.place < description.event)
+}
+
+spec fn fits_alone(play: Script, description: Description) -> Bool {
+  any pause in play.pauses {
+    is_usable(description, pause) and any wording in description.wordings {
+      wording.word_count * 600 <= pause.length * play.pace
+    }
+  }
+}
+
+spec fn is_true(reason: Reason, play: Script, description: Description) -> Bool {
+  match reason {
+    :no_pause => not play.pauses.any(pause => is_in_stretch(description, pause))
+    :only_silence => play.pauses.any(pause => is_in_stretch(description, pause))
+      and not play.pauses.any(pause => is_open(description, pause))
+    :would_spoil => play.pauses.any(pause => is_open(description, pause))
+      and not play.pauses.any(pause => is_usable(description, pause))
+    :too_long(longest) => play.pauses.has(longest)
+      and is_usable(description, longest)
+      and play.pauses.all(
+        pause => not is_usable(description, pause) or pause.length <= longest.length
+      )
+      and not fits_alone(play, description)
+    :crowded_out => fits_alone(play, description)
+  }
+}
+
 pub fn reason(play: Script, description: Description) -> Reason {
+  claim if script.is_in_order(play.pauses) { is_true(result, play, description) }
+
   (start, end) = planner.pauses_in_stretch(play, description)
   in_stretch = play.pauses[start..end]
   if in_stretch.is_empty() { return :no_pause }
