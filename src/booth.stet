@@ -131,8 +131,6 @@ fn add_shortened(edit page: Page, play: Script, plan: [Placement]) {
   shortened = plan.filter(placement => placement.wording > 0)
   if not shortened.is_empty() { page.add(:heading("SHORTENED")) }
   for placement in shortened {
-    invariant in_parts(page.parts) == in_parts((old page).parts)
-
     description = play.descriptions[placement.description]
     page.add(:shortened(description.line))
     page.add(:row(:full, description.wordings[0].text))

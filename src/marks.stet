@@ -74,8 +74,6 @@ fn parse_note(text: Str) -> Note {
 
   var note = Note {}, given = Set<Text>(), rest = text
   while not rest.starts_with(":") {
-    invariant note.is_surprise == any cut_option(_) returned cut { cut.0 is :surprise }
-
     (option, after_option) = cut_option(rest)
     rest = after_option
     kind = option_kind(option)

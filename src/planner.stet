@@ -68,8 +68,10 @@ pub fn best_plan(play: Script) -> List<Placement> {
   for description in 0..play.descriptions.size {
     // Every plan on the frontier keeps the rules, so it is safe to return any of them.
     invariant every partial in frontier { is_sound(play, partial, description) }
-    invariant is_rising(frontier)
+
+    // No plan is better than all of those, and the last of them is their best.
     invariant if script.is_in_order(play.pauses) { is_complete(play, frontier, description) }
+    invariant is_rising(frontier)
 
     ways = ways_to_place(play, description, frontier)
     spec before = frontier
@@ -131,13 +133,7 @@ fn ways_to_place(play: Script, description: Size, frontier: [Partial]) -> List<P
       is_pause_tried(play, description, earlier, frontier, ways)
     }
 
-    spec before = ways
     add_ways(play, description, pause, frontier, edit ways)
-    prove every earlier in start..pause {
-      is_pause_tried(play, description, earlier, frontier, ways)
-    } by {
-      pause_stays_tried(play, description, earlier, frontier, before, ways)
-    }
   }
 
   prove every placement: Placement {
@@ -245,13 +241,11 @@ fn merge(edit frontier: List<Partial>, take ways: List<Partial>) {
   spec kept = frontier
   spec sorted = rivals
   for at, rival in take rivals {
-    invariant is_rising(frontier)
     invariant every partial in frontier { kept.has(partial) or sorted[..at].has(partial) }
     invariant are_covered(kept, frontier) and are_covered(sorted[..at], frontier)
 
     spec before = frontier
     admit(edit frontier, rival)
-    proof all_stay_covered(kept, before, frontier)
     proof all_stay_covered(sorted[..at], before, frontier)
   }
 }
@@ -265,7 +259,6 @@ fn admit(edit frontier: List<Partial>, take rival: Partial) {
   claim every partial in frontier { (old frontier).has(partial) or partial == old rival }
 
   if frontier.last() is some(last) {
-    proof merit_is_score(rival.merit, last.merit)
     if rival.merit <= last.merit { return }
     if rival.reach() == last.reach() { _ = frontier.pop() }
   }

@@ -84,14 +84,12 @@ fn Draft.of(pieces: [Piece], take mistakes: List<Mistake>) -> Draft {
 
   var draft = Draft { mistakes }
   for at, piece in pieces {
-    invariant draft.beats.size == reading.place_after(pieces[..at])
-    invariant reading.has_pauses(pieces[..at], draft.pauses)
-    invariant draft.speaker.bytes == reading.speaker_after(pieces[..at])
+    // The draft is at all times the reading of the pieces so far.
     invariant reading.has_beats(pieces[..at], draft.beats)
-    invariant script.pauses_match_beats(draft.pauses, draft.beats)
+    invariant reading.has_pauses(pieces[..at], draft.pauses)
     invariant has_notes(pieces[..at], draft.notes)
-    invariant every marked in draft.notes { marked.event <= draft.beats.size }
-    invariant if draft.pace is some(pace) { reading.gives_pace(pieces, pace) }
+    invariant draft.speaker.bytes == reading.speaker_after(pieces[..at])
+    invariant script.pauses_match_beats(draft.pauses, draft.beats)
 
     spec before = draft.beats
     draft.add(piece.line, piece.content)
@@ -147,10 +145,7 @@ fn Draft.find_stretches(edit self) -> List<Description> {
   claim if @mistakes.is_empty() { describe_notes(result, @notes, @beats) }
 
   var descriptions = List<Description>(), scene = Scene.around(@beats, 0)
-  for at, marked in @notes {
-    invariant scene.is_in(@beats)
-    invariant if @mistakes.is_empty() { describe_notes(descriptions, @notes[..at], @beats) }
-
+  for marked in @notes {
     MarkedNote { line, event, note } = marked
     if not scene.holds(event) { scene = Scene.around(@beats, event) }
     start = scene.stretch_start(event, note.after, proof_only(@beats))

@@ -138,6 +138,7 @@ pub proof fn none_is_dropped_needlessly(play: Script, plan: [Placement], other: 
   claim if medium > 0 { high < 0 }
   claim if low > 0 { high < 0 or medium < 0 }
 
+  // Both scores begin with these counts.
   score_counts_placements(play, plan)
   score_counts_placements(play, other)
 }

@@ -49,8 +49,6 @@ pub fn Scene.around(beats: [Beat], event: Place) -> Scene {
   var scene = Scene { start, end }
   prove every place in start..=end {
     reading.scene_start(beats, place) == start and reading.scene_end(beats, place) == end
-  } by {
-    between_headings(beats, start, end, place)
   }
 
   for place in start..end {

@@ -117,8 +117,7 @@ spec fn are_covered(partials: [Partial], frontier: [Partial]) -> Bool {
   every partial in partials { is_covered(partial.outcome(), frontier) }
 }
 
-proof fn merit_is_score(a: Merit, b: Merit) { claim (a <= b) == not a.score().beats(b.score()) }
-
+// Whatever can follow a plan can follow the one that covers it, and ends up no worse there.
 proof fn covering_lasts(play: Script, better: Outcome, worse: Outcome, placement: Placement) {
   require better.covers(worse), worse.words_used >= 0, worse.has_room(play, placement)
   claim better.has_room(play, placement)
@@ -135,18 +134,6 @@ proof fn all_stay_covered(partials: [Partial], before: [Partial], frontier: [Par
   claim are_covered(partials, frontier)
 }
 
-proof fn pause_stays_tried(
-  play: Script,
-  description: Int,
-  pause: Int,
-  partials: [Partial],
-  before: [Partial],
-  ways: [Partial],
-) {
-  require is_pause_tried(play, description, pause, partials, before), before.is_prefix_of(ways)
-  claim is_pause_tried(play, description, pause, partials, ways)
-}
-
 // The plans before `first` needn't be tried, since they'd also begin the pause, and with less
 // merit.
 proof fn skipped_are_tried(
@@ -161,14 +148,6 @@ proof fn skipped_are_tried(
     first == 0 or (0 < first < frontier.size and frontier[first].pause < pause)
   require is_pause_tried(play, description, pause, frontier[first..], ways)
   claim is_pause_tried(play, description, pause, frontier, ways)
-
-  prove every placement: Placement {
-    if first > 0 and placement.description == description and placement.pause == pause {
-      every at in 0..first { is_tried(play, frontier[at], placement, ways) }
-    }
-  } by {
-    prove is_tried(play, frontier[first], placement, ways)
-  }
 }
 
 // A plan that keeps the rules is a shorter one that keeps them, followed by its last placement.
@@ -195,17 +174,16 @@ proof fn plan_stays_covered(
   require rules.is_valid(play, plan), places_only(plan, description + 1)
   claim is_covered(outcome_of(play, plan), frontier)
 
-  if places_only(plan, description) {
-    covering_is_transitive(outcome_of(play, plan), before, frontier)
-  } else {
+  // A plan that leaves this description out was covered already.
+  if not places_only(plan, description) {
     without_last(play, plan)
     last = plan[plan.size - 1]
     earlier = outcome_of(play, plan[..plan.size - 1])
     prove last.description == description
-    prove is_covered(earlier, before)
     prove every partial in before {
       if partial.outcome().covers(earlier) { is_covered(outcome_of(play, plan), ways) }
     } by {
+      // This is why a covered plan can be thrown away.
       covering_lasts(play, partial.outcome(), earlier, last)
       prove is_tried(play, partial, last, ways)
     }

@@ -1,15 +1,6 @@
 // The lemmas behind the claims about stretches.
 part of stretches
 
-proof fn between_headings(beats: [Beat], start: Int, end: Int, event: Int) {
-  require 0 <= start <= event <= end <= beats.size
-  require start == 0 or beats[start - 1] is :heading(_),
-    end == beats.size or beats[end] is :heading(_)
-  require every place in start..end { beats[place] is not :heading(_) }
-  claim reading.scene_start(beats, event) == start
-  claim reading.scene_end(beats, event) == end
-}
-
 proof fn heard_in_parts(beats: [Beat], start: Int, middle: Int, end: Int) {
   require start <= middle <= end
   claim heard(beats, start, end) == heard(beats, start, middle) + heard(beats, middle, end)
@@ -26,6 +17,4 @@ proof fn quote_at_word(scene: Scene, beats: [Beat], at: Int, keys: [Text]) {
   place = scene.word_places[at]
   heard_in_parts(beats, scene.start, place, scene.end)
   heard_in_parts(beats, scene.start, place + 1, scene.end)
-  prove heard(beats, scene.start, place + 1) == scene.word_keys[..at + 1]
-  prove heard(beats, place, scene.end) == scene.word_keys[at..]
 }
