@@ -75,7 +75,11 @@ fn quoted_keys(quote: Str) -> List<Text> { words.split(quote).map(word => word.k
 pub fn Scene.stretch_start(self, event: Place, after: Bound, beats: ProofOnly<[Beat]>) -> Place? {
   proved require @is_in(beats) and @holds(event)
   claim if result is some(start) { reading.starts_stretch(beats, event, after, start) }
-  claim result is not none or after is :quote(_)
+  claim if result is none {
+    after is :quote(quote) and every place in @start..event {
+      not reading.quote_ends_at(beats, @start, place, reading.quoted(quote))
+    }
+  }
 
   said = @words_before(event)
   match after {
@@ -102,7 +106,11 @@ pub fn Scene.stretch_start(self, event: Place, after: Bound, beats: ProofOnly<[B
 pub fn Scene.stretch_end(self, event: Place, before: Bound, beats: ProofOnly<[Beat]>) -> Place? {
   proved require @is_in(beats) and @holds(event)
   claim if result is some(end) { reading.ends_stretch(beats, event, before, end) }
-  claim result is not none or before is :quote(_)
+  claim if result is none {
+    before is :quote(quote) and every place in event..@end {
+      not reading.quote_starts_at(beats, place, @end, reading.quoted(quote))
+    }
+  }
 
   said = @words_before(event)
   match before {
@@ -111,13 +119,20 @@ pub fn Scene.stretch_end(self, event: Place, before: Bound, beats: ProofOnly<[Be
     :quote(quote) => {
       keys = quoted_keys(quote)
       prove keys == reading.quoted(quote)
-      for first in said..=@word_keys.size - keys.size {
+      for first in said..@word_keys.size - keys.size + 1 {
         invariant every at in said..min(first, @word_places.size) {
           not reading.quote_starts_at(beats, @word_places[at], @end, keys)
         }
 
         proof if first < @word_places.size { quote_at_word(self, beats, first, keys) }
         if @word_keys[first..first + keys.size] == keys { return @word_places[first] }
+      }
+
+      // The last few words are too few to hold the quote.
+      prove every at in said..@word_places.size {
+        not reading.quote_starts_at(beats, @word_places[at], @end, keys)
+      } by {
+        quote_at_word(self, beats, at, keys)
       }
 
       none
