@@ -34,6 +34,7 @@ test "the colon after a speaker's name isn't quoted" {
 test "a refrain is counted, so that a surprise isn't cued early" {
   refrain = "Here we go round the bush. "
   expect last_cue("{refrain} Again! {refrain} \{pause 1}").times_said == 2
+  expect last_cue("{refrain.repeat(4)} \{pause 1}").times_said == 4
 }
 
 test "directions and unused pauses after the words are part of the cue" {

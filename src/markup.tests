@@ -38,6 +38,15 @@ test "a mark may run over several lines, and brackets in it mean nothing" {
     == [Piece { line: 1, content: :mark(:comment) }, Piece { line: 4, content: :mark(:pause(10)) }]
 }
 
+test "a bracket that's left open doesn't hide the next scene" {
+  expect mistakes("[Exit\n# Two\nANN: Well]") == ["1: this [ isn't closed in its paragraph"]
+}
+
+test "only a speaker's own colon is dropped" {
+  expect contents("ANN:: a\n# Two\n: b")
+    == [:speaker("ANN"), :speech(": a"), :heading("Two"), :speech(": b")]
+}
+
 test "every mistake is reported with its line" {
   text = `
     # One {pause 1}

@@ -9,6 +9,7 @@ test "punctuation ends a word, and an apostrophe doesn't" {
 test "an accent is part of its word, however it was typed" {
   expect keys("RE\u{301}SUME\u{301}") == keys("résumé")
   expect keys("résumé").size == 1
+  expect keys("किताब").size == 1
 }
 
 test "words keep their punctuation" {
@@ -25,6 +26,8 @@ test "each digit counts as a word" {
   expect spoken_count("She waves.") == 2
   expect spoken_count("Norway, 1879.") == 5
   expect spoken_count("…") == 0
+  expect spoken_count("Dial 02079460018") == 12
+  expect spoken_count("١٨٧٩") == 4
 }
 
 test "a symbol that's read aloud counts as a word" {
