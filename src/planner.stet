@@ -69,8 +69,10 @@ pub fn best_plan(play: Script) -> List<Placement> {
     // Every plan on the frontier keeps the rules, so it is safe to return any of them.
     invariant every partial in frontier { is_sound(play, partial, description) }
 
-    // No plan is better than all of those, and the last of them is their best.
+    // No plan is better than all of those.
     invariant if script.is_in_order(play.pauses) { is_complete(play, frontier, description) }
+
+    // The last of them is their best.
     invariant is_rising(frontier)
 
     ways = ways_to_place(play, description, frontier)

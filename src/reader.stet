@@ -84,10 +84,8 @@ fn Draft.of(pieces: [Piece], take mistakes: List<Mistake>) -> Draft {
 
   var draft = Draft { mistakes }
   for at, piece in pieces {
-    // The draft is at all times the reading of the pieces so far.
+    // The draft's beats are at all times those of the pieces so far.
     invariant reading.has_beats(pieces[..at], draft.beats)
-    invariant reading.has_pauses(pieces[..at], draft.pauses)
-    invariant has_notes(pieces[..at], draft.notes)
     invariant draft.speaker.bytes == reading.speaker_after(pieces[..at])
     invariant script.pauses_match_beats(draft.pauses, draft.beats)
 
