@@ -130,6 +130,41 @@ test "a script that was saved on Windows reads the same" with scenarios {
   })
 }
 
+const two_scenes = `
+  # One
+  ANN: Goodnight. {describe before end: She blows out the candle.}
+  # Two
+  BEN: Morning. {pause 5}
+  `
+
+test "a description stays in its scene, however the next heading was typed" with scenarios {
+  input = each(
+    two_scenes.replace("# ", "\u{feff}# "),  // Two files from Windows, joined.
+    two_scenes.replace("# Two", "\u{200b}# Two"),
+    two_scenes.replace("# Two", "#\u{a0}Two"),
+    two_scenes.replace("# Two", "#\tTwo"),
+    two_scenes.replace("\n# Two", "\r# Two"),
+    two_scenes.replace("\n# Two", "\u{2028}# Two"),
+  )
+  with_tool(() => {
+    expect run_command("-p 120", input: input).stdout == `
+      BOOTH SCRIPT
+      0 of 1 description placed, at 120 words a minute.
+
+      == One ==
+
+      == Two ==
+
+      == DIDN'T FIT ==
+
+      Line 2, medium priority
+          Text   She blows out the candle.
+          Why    No pause is marked in its stretch.
+
+      `
+  })
+}
+
 test "--pace takes the place of the script's pace" with scenarios {
   with_tool(() => {
     expect run_command("play.txt --pace 140").stdout.contains("SAY    Ben slips in, dripping wet.")
