@@ -107,6 +107,27 @@ fn random_wording(edit rng: random.Rng, at: Int, version: Int) -> Wording {
   Wording { text: text + ".", word_count }
 }
 
+// An editor shows all of these as a line's end, as a space, and as an empty margin.
+const line_ends = ["\n", "\r\n", "\r", "\u{b}", "\u{85}", "\u{2028}", "\u{2029}"]
+const spaces = [" ", " ", " ", "\t", "\u{a0}", "\u{202f}", "\u{3000}"]
+const margins = ["", "", " ", "\u{a0}", "\u{c}", "\u{feff}", "\u{200b}", " \u{200e} "]
+
+fn one_of(edit rng: random.Rng, choices: [Str]) -> Text { choices[rng.below(choices.size)] }
+
+// Types out `text` with any kind of space and line end.
+fn typed(edit rng: random.Rng, text: Str) -> Text {
+  var output = ""
+  for c in text.chars {
+    output += match c {
+      '\n' => one_of(edit rng, line_ends)
+      ' ' => one_of(edit rng, spaces)
+      else => "{c}"
+    }
+  }
+
+  output
+}
+
 fn written(edit rng: random.Rng, tokens: [Token]) -> Play {
   pace = rng.between(90, 179)
   var text = "", line = 1, lines = List<Int>()
@@ -117,10 +138,11 @@ fn written(edit rng: random.Rng, tokens: [Token]) -> Play {
     lines.push(line)
     token_text = token.text(edit rng)
     line += token_text.count("\n")
-    text += gap + token_text
+    text += gap + if token is :heading(_) | :speaker(_) { one_of(edit rng, margins) } else { "" }
+    text += token_text
   }
 
-  Play { pace, tokens: copy tokens, text: text + "\n\{pace {pace}}", lines }
+  Play { pace, tokens: copy tokens, text: typed(edit rng, text + "\n\{pace {pace}}"), lines }
 }
 
 fn Token.text(self, edit rng: random.Rng) -> Text {
