@@ -31,6 +31,8 @@ SPEC.md is a short brief, so these were decided without the owner.
   keep the arithmetic in range.
 - A speaker's name has more capitals than small letters, begins its line and ends with a colon,
   which may follow a direction. Any other name counts as speech, which affects only quotes and cues.
+- A line may end with LF, CR, both, or any of Unicode's line breaks. Any kind of space may follow a
+  heading's `#`, and invisible characters around a heading or a name are ignored.
 - A stage direction has to close in its paragraph, so that a stray bracket can't hide lines.
 - Control codes in a script are printed as U+FFFD, so that they can't act on the terminal.
 - Two pause marks in a row stay two pauses, and each has its own entry.

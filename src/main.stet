@@ -54,9 +54,7 @@ fn main() -> u8 {
   // What's printed is the booth script for the very script that was read, at the pace asked for.
   claim before print_booth_script(play) { reader.read returned play }
   claim before reader.read(text, _) {
-    any io.Reader.read_all returned bytes {
-      bytes == text.bytes or bytes == "\u{feff}".bytes + text.bytes
-    }
+    any io.Reader.read_all returned bytes { bytes == text.bytes }
   }
 
   claim before reader.read(_, pace) {
@@ -72,9 +70,7 @@ fn main() -> u8 {
   }
 
   text = bytes.utf8() else return report(exit_unreadable, "the script isn't plain text in UTF-8")
-  play = reader.read(text.trim_prefix("\u{feff}"), options.pace) catch e {
-    return report_bad_script(e)
-  }
+  play = reader.read(text, options.pace) catch e { return report_bad_script(e) }
 
   print_booth_script(play) catch e {
     return report(exit_output_lost, "the booth script is incomplete: {e}")

@@ -27,13 +27,27 @@ type Reader {
 
 const braces = ascii_set(`{}`)
 const special = ascii_set("\{}[]()\n")
+const other_line_ends = ["\r\n", "\r", "\u{b}", "\u{85}", "\u{2028}", "\u{2029}"]
 
 pub fn read(text: Str) -> Markup {
-  var reader = Reader { scanner: scan.new(text) }
+  plain = plain_text(text)
+  var reader = Reader { scanner: scan.new(plain) }
   reader.start_line()
   while not reader.scanner.is_at_end() { reader.read_next() }
   reader.end_paragraph()
   take reader.markup
+}
+
+// Ends every line with LF, and drops byte-order marks, which joined files have in the middle too.
+fn plain_text(text: Str) -> Text {
+  var plain = text.replace("\u{feff}", "")
+  for line_end in other_line_ends { plain = plain.replace(line_end, "\n") }
+  plain
+}
+
+// Removes whatever looks blank from both ends.
+fn trim(text: Str) -> Str {
+  unicode.trim_where(text, c => c.is_space() or unicode.is_default_ignorable(c))
 }
 
 fn Reader.add(edit self, take content: Content) {
@@ -62,8 +76,8 @@ fn Reader.read_next(edit self) {
 fn Reader.add_text(edit self, text: Str) {
   if edit @direction is some(open) {
     open.text.add(text)
-  } else if not text.is_blank() {
-    speech = if @awaits_colon { text.trim_start().trim_prefix(":") } else { text }
+  } else if not trim(text).is_empty() {
+    speech = if @awaits_colon { text.cut(':').1 else text } else { text }
     @awaits_colon = false
     @add(:speech(speech))
   }
@@ -73,7 +87,7 @@ fn Reader.add_text(edit self, text: Str) {
 fn Reader.start_line(edit self) {
   var ahead = copy @scanner
   line = ahead.eat_until('\n')
-  if unicode.trim(line).is_empty() {
+  if trim(line).is_empty() {
     @end_paragraph()
   } else if heading_title(line) is some(title) {
     @end_paragraph()
@@ -81,15 +95,16 @@ fn Reader.start_line(edit self) {
     @add(:heading(words.on_one_line(title)))
     @scanner = ahead
   } else if @direction is none and speaker_name(line) is some(name) {
-    @add(:speaker(words.on_one_line(name)))
+    @add(:speaker(words.on_one_line(trim(name))))
     _ = @scanner.eat(name)
     @awaits_colon = true
   }
 }
 
 fn heading_title(line: Str) -> Str? {
-  (hashes, title) = unicode.split_prefix_where(unicode.trim(line), c => c == '#')
-  if hashes.is_empty() or not title.starts_with(" ") { none } else { title }
+  (hashes, rest) = unicode.split_prefix_where(trim(line), c => c == '#')
+  (gap, title) = unicode.split_prefix_where(rest, c => c.is_space())
+  if hashes.is_empty() or gap.is_empty() { none } else { title }
 }
 
 // Finds the name in "NORA: …" or "NORA (laughing): …". It has to be mostly in capitals, which
@@ -104,7 +119,7 @@ fn speaker_name(line: Str) -> Str? {
 
   letters = name.char_list()
   is_name = letters.count(c => unicode.is_upper(c)) > letters.count(c => unicode.is_lower(c))
-  if is_name and after_direction.trim_start().starts_with(":") { name } else { none }
+  if is_name and trim(after_direction).starts_with(":") { name } else { none }
 }
 
 // Reads a mark whose opening brace has been read. A mark may run over several lines.
