@@ -31,6 +31,18 @@ test "the colon after a speaker's name isn't quoted" {
   expect last_cue("{name}“Go: now.” \{pause 1}").quotes == ["ANN: “Go: now.”"]
 }
 
+test "a name is a speaker's, whatever directions and marks come before its colon" {
+  between = each(
+    "(taking off her\ncoat)",
+    "(to Ann (her aunt))",
+    "(off) [calling]",
+    `{comment: the understudy}`,
+    `(turning {describe: She turns (slowly).})`,
+  )
+  expect last_cue("ANN: Who is it?\nNORA {between}: Only me. \{pause 1}").quotes
+    == ["ANN: Who is it?", "NORA: Only me."]
+}
+
 test "a refrain is counted, so that a surprise isn't cued early" {
   refrain = "Here we go round the bush. "
   expect last_cue("{refrain} Again! {refrain} \{pause 1}").times_said == 2
