@@ -63,7 +63,8 @@ fn random_tokens(edit rng: random.Rng, size: Int, note_count: Int) -> List<Token
     tokens.push(match rng.below(20 + talk) {
       0 => :heading("Scene {at}")
       1 | 2 => :silence(rng.below(90))
-      3 | 4 => :direction("Sound {at}.")
+      3 => :direction("Sound {at}.")
+      4 => :direction("Sound (off): [{at}].")
       5..=7 => :speaker(["ANN", "McDUFF", "MRS. LINDE"][rng.below(3)])
       8..=19 => :pause(rng.below(40))
       else => :word(word, word.spellings[rng.below(3)])
@@ -128,29 +129,42 @@ fn typed(edit rng: random.Rng, text: Str) -> Text {
   output
 }
 
+fn Token.is_mark(self) -> Bool { self is :pause(_) | :silence(_) | :note(_) }
+
 fn written(edit rng: random.Rng, tokens: [Token]) -> Play {
   pace = rng.between(90, 179)
-  var text = "", line = 1, lines = List<Int>()
+  var text = "", line = 1, lines = List<Int>(), owes_colon = false
   for at, token in tokens {
+    // A name's colon may come after any of the directions and marks that follow the name.
+    if owes_colon and (not (token.is_mark() or token is :direction(_)) or rng.below(3) == 0) {
+      text += one_of(edit rng, [":", " :"])
+      owes_colon = false
+    }
+
     needs_line = token is :heading(_) | :speaker(_) or (at > 0 and tokens[at - 1] is :heading(_))
-    gap: Str = if needs_line or rng.below(3) == 0 { "\n" } else { " " }
+    gap: Str = if needs_line or (not owes_colon and rng.below(3) == 0) { "\n" } else { " " }
     line += gap.count("\n")
     lines.push(line)
     token_text = token.text(edit rng)
     line += token_text.count("\n")
     text += gap + if token is :heading(_) | :speaker(_) { one_of(edit rng, margins) } else { "" }
     text += token_text
+    if token is :speaker(_) { owes_colon = true }
   }
 
+  if owes_colon { text += ":" }
   Play { pace, tokens: copy tokens, text: typed(edit rng, text + "\n\{pace {pace}}"), lines }
 }
 
 fn Token.text(self, edit rng: random.Rng) -> Text {
   match self {
     :heading(title) => "# {title}"
-    :speaker(name) => "{name}:"
+    :speaker(name) => name
     :word(_, spelling) => spelling
-    :direction(text) => if rng.below(2) == 0 { "[{text}]" } else { "({text})" }
+    :direction(text) => {
+      wrapped = text.replace(" ", one_of(edit rng, [" ", "\n"]))
+      if rng.below(2) == 0 { "[{wrapped}]" } else { "({wrapped})" }
+    }
     :pause(tenths) => "\{pause {tenths / 10}.{tenths % 10}}"
     :silence(tenths) => "\{silence {tenths / 10}.{tenths % 10}}"
     :note(note) => note.text(edit rng)
