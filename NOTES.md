@@ -30,7 +30,8 @@ SPEC.md is a short brief, so these were decided without the owner.
 - A pace is a whole number up to 65,535, and a pause is at most 429,496,729.5 seconds. These only
   keep the arithmetic in range.
 - A speaker's name has more capitals than small letters, begins its line and ends with a colon,
-  which may follow a direction. Any other name counts as speech, which affects only quotes and cues.
+  which may follow directions and marks. Any other name counts as speech, so it shows in cues, and
+  it ends a stretch as a spoken word does.
 - A line may end with LF, CR, both, or any of Unicode's line breaks. Any kind of space may follow a
   heading's `#`, and invisible characters around a heading or a name are ignored.
 - A stage direction has to close in its paragraph, so that a stray bracket can't hide lines.

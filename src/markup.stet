@@ -16,17 +16,24 @@ pub data Markup { pieces: List<Piece> = [], mistakes: List<Mistake> = [] }
 // A stage direction whose closing bracket is still to come.
 data OpenDirection { line: Int, opener: Char, closer: Char, depth: Int = 1, text: Text = "" }
 
+// How far the reader is into a line of dialogue.
+type Progress =
+  | at_start
+  // The line began with `name`, in the piece at `piece`. It's a speaker's if a colon is next.
+  | after_name(piece: Size, name: Text)
+  | in_speech
+
 type Reader {
   scanner: scan.Scanner,
   line: Int = 1,
   direction: OpenDirection? = none,
-  // A speaker's name has been read, and the colon after it hasn't.
-  awaits_colon: Bool = false,
+  progress: Progress = :at_start,
   markup: Markup = Markup {},
 }
 
 const braces = ascii_set(`{}`)
-const special = ascii_set("\{}[]()\n")
+const ends_speech = ascii_set("\{}[(\n")
+const ends_direction_text = ascii_set("\{}[]()\n")
 const other_line_ends = ["\r\n", "\r", "\u{b}", "\u{85}", "\u{2028}", "\u{2029}"]
 
 pub fn read(text: Str) -> Markup {
@@ -59,7 +66,8 @@ fn Reader.report(edit self, line: Int, message: Str) {
 }
 
 fn Reader.read_next(edit self) {
-  @add_text(@scanner.eat_until_one_of(special))
+  ends = if @direction is none { ends_speech } else { ends_direction_text }
+  @add_text(@scanner.eat_until_one_of(ends))
   c = @scanner.next() else return
   match c {
     '\n' => {
@@ -77,13 +85,34 @@ fn Reader.add_text(edit self, text: Str) {
   if edit @direction is some(open) {
     open.text.add(text)
   } else if not trim(text).is_empty() {
-    speech = if @awaits_colon { text.cut(':').1 else text } else { text }
-    @awaits_colon = false
-    @add(:speech(speech))
+    @add_dialogue(text)
   }
 }
 
-// Reads a heading or a speaker's name, if the line begins with one.
+// Directions and marks may come between a name and its colon, so a name stands as speech until the
+// colon has been read.
+fn Reader.add_dialogue(edit self, text: Str) {
+  (head, after_colon) = text.cut(':')
+  match replace(edit @progress, :in_speech) {
+    :at_start if is_name(head) => {
+      name = words.on_one_line(trim(head))
+      if after_colon is some(speech) {
+        @add(:speaker(name))
+        @add(:speech(speech))
+      } else {
+        @progress = :after_name(@markup.pieces.size, name)
+        @add(:speech(text))
+      }
+    }
+    :after_name(piece, name) if trim(head).is_empty() and after_colon is some(speech) => {
+      @markup.pieces[piece].content = :speaker(name)
+      @add(:speech(speech))
+    }
+    else => @add(:speech(text))
+  }
+}
+
+// Reads a heading, if the line is one.
 fn Reader.start_line(edit self) {
   var ahead = copy @scanner
   line = ahead.eat_until('\n')
@@ -94,11 +123,9 @@ fn Reader.start_line(edit self) {
     if title.find_in(braces) is not none { @report(@line, "a heading can't hold a mark") }
     @add(:heading(words.on_one_line(title)))
     @scanner = ahead
-  } else if @direction is none and speaker_name(line) is some(name) {
-    @add(:speaker(words.on_one_line(trim(name))))
-    _ = @scanner.eat(name)
-    @awaits_colon = true
   }
+
+  if @direction is none { @progress = :at_start }
 }
 
 fn heading_title(line: Str) -> Str? {
@@ -107,23 +134,15 @@ fn heading_title(line: Str) -> Str? {
   if hashes.is_empty() or gap.is_empty() { none } else { title }
 }
 
-// Finds the name in "NORA: …" or "NORA (laughing): …". It has to be mostly in capitals, which
-// allows "McDUFF:" and leaves "I said this: …" as speech.
-fn speaker_name(line: Str) -> Str? {
-  (name, rest) = unicode.split_prefix_where(line, c => c is not ':' | '(' | '[' | '{' | '}')
-  after_direction = match try rest.get(0) {
-    '(' => try rest.cut(')').1
-    '[' => try rest.cut(']').1
-    else => rest
-  }
-
-  letters = name.char_list()
-  is_name = letters.count(c => unicode.is_upper(c)) > letters.count(c => unicode.is_lower(c))
-  if is_name and trim(after_direction).starts_with(":") { name } else { none }
+// A name is mostly in capitals, which allows "McDUFF:" and leaves "I said this: …" as speech.
+fn is_name(text: Str) -> Bool {
+  letters = text.char_list()
+  letters.count(c => unicode.is_upper(c)) > letters.count(c => unicode.is_lower(c))
 }
 
 // Reads a mark whose opening brace has been read. A mark may run over several lines.
 fn Reader.read_mark(edit self) {
+  if @progress is :at_start { @progress = :in_speech }
   @flush_direction()
   inside = @scanner.eat_until_one_of(braces)
   if @scanner.eat("}") {
@@ -137,11 +156,9 @@ fn Reader.read_mark(edit self) {
 
 fn Reader.read_bracket(edit self, bracket: Char) {
   edit open = @direction else {
-    if bracket is '[' | '(' {
-      closer: Char = if bracket == '[' { ']' } else { ')' }
-      @direction = OpenDirection { line: @line, opener: bracket, closer }
-    }
-
+    if @progress is :at_start { @progress = :in_speech }
+    closer: Char = if bracket == '[' { ']' } else { ')' }
+    @direction = OpenDirection { line: @line, opener: bracket, closer }
     return
   }
 

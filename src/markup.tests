@@ -28,6 +28,15 @@ test "other lines are speech" {
   expect contents(line) == [:speech(line)]
 }
 
+test "capitals are only a name if they begin the line, and a colon is the next text on it" {
+  text = each("NO! (She stops.) Listen: go.", "NO! (She stops.)\n: go.", "[Off.] NO: go.")
+  expect not contents(text).any(content => content is :speaker(_))
+}
+
+test "a closing bracket with no opening one is ordinary text" {
+  expect contents("1) ANN: a] b") == [:speaker("1) ANN"), :speech(" a] b")]
+}
+
 test "a direction may hold brackets, marks and names" {
   expect contents("[He (slowly) [sic] turns \{silence 1} to\nNORA: his wife]")
     == [:direction("He (slowly) [sic] turns"), :mark(:silence(10)), :direction("to NORA: his wife")]
