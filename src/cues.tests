@@ -43,6 +43,12 @@ test "a name is a speaker's, whatever directions and marks come before its colon
     == ["ANN: Who is it?", "NORA: Only me."]
 }
 
+test "a mark in front of a name doesn't give the speech to the last speaker" {
+  mark = each(`{pause 2}`, `{comment: cut?}`, "\{describe: She enters.\n} \{silence 1}")
+  expect last_cue("ANN: Who is it?\n{mark} NORA: Only me. \{pause 1}").quotes
+    == ["ANN: Who is it?", "NORA: Only me."]
+}
+
 test "a refrain is counted, so that a surprise isn't cued early" {
   refrain = "Here we go round the bush. "
   expect last_cue("{refrain} Again! {refrain} \{pause 1}").times_said == 2

@@ -54,6 +54,10 @@ test "a stretch stops at the edges of its scene" {
   expect pauses_in_stretch("\{describe: Hi.}\{pause 1}\n# B\n\{pause 2}") == [1]
 }
 
+test "a mark in front of a heading doesn't join two scenes" {
+  expect pauses_in_stretch("\{describe before end: Hi.}\n\{pause 1} # Two\n\{pause 2}") == [1]
+}
+
 test "a quote has to be whole spoken words, on its own side and in its own scene" {
   quote = each("far away", "he turns", "hom", "B", "then go")
   expect mistakes(scene_with("after \"{quote}\" before \"later\"")) == [
