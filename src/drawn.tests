@@ -133,7 +133,7 @@ fn Token.is_mark(self) -> Bool { self is :pause(_) | :silence(_) | :note(_) }
 
 fn written(edit rng: random.Rng, tokens: [Token]) -> Play {
   pace = rng.between(90, 179)
-  var text = "", line = 1, lines = List<Int>(), owes_colon = false
+  var text = "", line = 1, lines = List<Int>(), owes_colon = false, line_has_text = false
   for at, token in tokens {
     // A name's colon may come after any of the directions and marks that follow the name.
     if owes_colon and (not (token.is_mark() or token is :direction(_)) or rng.below(3) == 0) {
@@ -141,7 +141,9 @@ fn written(edit rng: random.Rng, tokens: [Token]) -> Play {
       owes_colon = false
     }
 
-    needs_line = token is :heading(_) | :speaker(_) or (at > 0 and tokens[at - 1] is :heading(_))
+    // Only marks may come before a heading or a name on its line.
+    needs_line = (token is :heading(_) | :speaker(_) and line_has_text)
+      or (at > 0 and tokens[at - 1] is :heading(_))
     gap: Str = if needs_line or (not owes_colon and rng.below(3) == 0) { "\n" } else { " " }
     line += gap.count("\n")
     lines.push(line)
@@ -150,6 +152,7 @@ fn written(edit rng: random.Rng, tokens: [Token]) -> Play {
     text += gap + if token is :heading(_) | :speaker(_) { one_of(edit rng, margins) } else { "" }
     text += token_text
     if token is :speaker(_) { owes_colon = true }
+    line_has_text = not token.is_mark() or (line_has_text and gap == " ")
   }
 
   if owes_colon { text += ":" }
