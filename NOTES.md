@@ -32,6 +32,8 @@ SPEC.md is a short brief, so these were decided without the owner.
 - A speaker's name has more capitals than small letters, begins its line and ends with a colon,
   which may follow directions and marks. Any other name counts as speech, so it shows in cues, and
   it ends a stretch as a spoken word does.
+- Marks may stand in front of a name or a heading on its line. In front of a heading, they belong
+  to the scene before.
 - A line may end with LF, CR, both, or any of Unicode's line breaks. Any kind of space may follow a
   heading's `#`, and invisible characters around a heading or a name are ignored.
 - A stage direction has to close in its paragraph, so that a stray bracket can't hide lines.

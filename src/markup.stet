@@ -16,7 +16,7 @@ pub data Markup { pieces: List<Piece> = [], mistakes: List<Mistake> = [] }
 // A stage direction whose closing bracket is still to come.
 data OpenDirection { line: Int, opener: Char, closer: Char, depth: Int = 1, text: Text = "" }
 
-// How far the reader is into a line of dialogue.
+// How far the reader is into a line of dialogue. A mark never changes this.
 type Progress =
   | at_start
   // The line began with `name`, in the piece at `piece`. It's a speaker's if a colon is next.
@@ -52,10 +52,9 @@ fn plain_text(text: Str) -> Text {
   plain
 }
 
-// Removes whatever looks blank from both ends.
-fn trim(text: Str) -> Str {
-  unicode.trim_where(text, c => c.is_space() or unicode.is_default_ignorable(c))
-}
+fn looks_blank(c: Char) -> Bool { c.is_space() or unicode.is_default_ignorable(c) }
+
+fn trim(text: Str) -> Str { unicode.trim_where(text, c => looks_blank(c)) }
 
 fn Reader.add(edit self, take content: Content) {
   @markup.pieces.push(Piece { line: @line, content })
@@ -75,7 +74,10 @@ fn Reader.read_next(edit self) {
       @line += 1
       @start_line()
     }
-    '{' => @read_mark()
+    '{' => {
+      @read_mark()
+      if @progress is :at_start { @read_heading() }
+    }
     '}' => @report(@line, `this } has no { before it`)
     else => @read_bracket(c)
   }
@@ -112,20 +114,23 @@ fn Reader.add_dialogue(edit self, text: Str) {
   }
 }
 
-// Reads a heading, if the line is one.
 fn Reader.start_line(edit self) {
   var ahead = copy @scanner
-  line = ahead.eat_until('\n')
-  if trim(line).is_empty() {
-    @end_paragraph()
-  } else if heading_title(line) is some(title) {
-    @end_paragraph()
-    if title.find_in(braces) is not none { @report(@line, "a heading can't hold a mark") }
-    @add(:heading(words.on_one_line(title)))
-    @scanner = ahead
-  }
-
+  if trim(ahead.eat_until('\n')).is_empty() { @end_paragraph() }
+  @read_heading()
   if @direction is none { @progress = :at_start }
+}
+
+// Reads the rest of the line, if it's a heading.
+fn Reader.read_heading(edit self) {
+  var ahead = copy @scanner
+  _ = ahead.eat_chars_while(c => c != '\n' and looks_blank(c))
+  if ahead.peek() != '#' { return }
+  title = heading_title(ahead.eat_until('\n')) else return
+  @end_paragraph()
+  if title.find_in(braces) is not none { @report(@line, "a heading can't hold a mark") }
+  @add(:heading(words.on_one_line(title)))
+  @scanner = ahead
 }
 
 fn heading_title(line: Str) -> Str? {
@@ -142,7 +147,6 @@ fn is_name(text: Str) -> Bool {
 
 // Reads a mark whose opening brace has been read. A mark may run over several lines.
 fn Reader.read_mark(edit self) {
-  if @progress is :at_start { @progress = :in_speech }
   @flush_direction()
   inside = @scanner.eat_until_one_of(braces)
   if @scanner.eat("}") {
