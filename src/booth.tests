@@ -225,3 +225,23 @@ test "a long script's page is right too, with its cut and repeated cues" {
     expect (part, pages.count(page => page.contains(part)) >= 3) == (part, true)
   }
 }
+
+const sample: [u8] = embed "../examples/night-ferry.txt"
+
+fn page_for(text: Str) -> Text {
+  play = reader.read(text)
+  render(play, planner.best_plan(play)).text
+}
+
+test "the sample scene gets its booth script" {
+  page = page_for(sample.utf8_lossy())
+  expect page.contains("5 of 7 descriptions placed, at 160 words a minute.")
+  expect page.contains("Then   [She lifts the lid.]\n    SAY    Inside, a brass urn.\n")
+}
+
+test "a damaged sample is laid out or refused" (position: u16, removed: u8, inserted: Text) {
+  at = Int(position) % sample.size
+  damaged = concat([sample[..at], inserted, sample[min(at + removed % 8, sample.size)..]])
+  page = page_for(damaged.utf8_lossy()) catch reader.BadScript(_) { return }
+  expect page.starts_with("BOOTH SCRIPT\n")
+}

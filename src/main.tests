@@ -200,6 +200,14 @@ test "a script with mistakes gets a list of them, and no booth script" with scen
   })
 }
 
+test "a mistake's message is printed whole, and can't act on the terminal" with scenarios {
+  quote = "don’t go ".repeat(40)
+  with_tool(() => {
+    expect run_command("-p 99", input: "\{describe after \"{quote}\u{1b}[2J\": Hi.}").stderr
+      == "between: line 1: nobody says \"{quote}\\x1b[2J\" earlier in this scene\n"
+  })
+}
+
 test "a script that can't be read" with scenarios {
   with_tool(() => {
     expect run_command("x")
