@@ -10,7 +10,23 @@ SPEC.md is a short brief, so these were decided without the owner.
   before the surprise counts as too early.
 - **Is a count of words a good enough estimate of speaking time?** We take pace to be words a
   minute, with breaths included, and leave no margin of our own. A long word counts the same as a
-  short one, and a language that is written without spaces would be badly underestimated.
+  short one, and a language that is written without spaces would be badly underestimated: twenty
+  Chinese characters are one word. "FBI", "9pm" and "5km" are one word each too, so they can overrun
+  a tight pause. We could count letters that touch a digit, at the cost of overestimating "3rd".
+- **Should text that's nearly a heading or a name be refused?** We read it as speech, with no
+  warning. `#Two` or a bare `#` joins two scenes, so a description can be said in the wrong one.
+  `Ben:` or `[Enter Ben.] BEN:` gives Ben's speech to the last speaker. The other way round, a line
+  that begins `OK, 10:30` or `I SAY THIS:` names a speaker. A warning would catch these, but would
+  also flag real dialogue such as "#1 fan".
+- **Should a stage direction stop at the next speaker?** We let it run to its closing bracket. If a
+  `(` is left open and a stray `)` comes later in the paragraph, the lines between them are hidden.
+  Stopping would refuse a direction that wraps just before a name and a colon.
+- **Is a symbol by itself a word when an actor says it?** We only count it in a wording. A speech
+  that's just `½` is missing from the cue, so the describer could start before it. If it counted, a
+  divider such as `=====` would be speech too.
+- **How should a chant be cued?** We count overlapping repeats, so for seven "no"s the cue is six of
+  them, "said 2 times". A describer who waits for twelve will be late. We could give the length of
+  the run instead.
 
 ## Rules that must always hold
 1. I never talk over the actors: the descriptions in a pause never add up to more than its length.
@@ -26,7 +42,8 @@ SPEC.md is a short brief, so these were decided without the owner.
 - A pause is rounded down to a tenth of a second, and speaking time is rounded up.
 - Any punctuation but an apostrophe ends a word, so "well-known" is two. Each digit counts as a
   word, and so does each currency sign, each numeral such as ½ or Ⅳ, and each of
-  `& % @ + = # ° × ÷`. Letters that touch a digit add nothing, so "3rd" is one word.
+  `& % @ + = # ° × ÷`. Letters that touch a digit add nothing, so "3rd" is one word. A soft
+  hyphen ends a word too, and in a quote "we'll" and "well" are the same word.
 - A pace is a whole number up to 65,535, and a pause is at most 429,496,729.5 seconds. These only
   keep the arithmetic in range.
 - A speaker's name has more capitals than small letters, begins its line and ends with a colon,
@@ -36,9 +53,11 @@ SPEC.md is a short brief, so these were decided without the owner.
   to the scene before.
 - A line may end with LF, CR, both, or any of Unicode's line breaks. Any kind of space may follow a
   heading's `#`, and invisible characters around a heading or a name are ignored.
-- A stage direction has to close in its paragraph, so that a stray bracket can't hide lines.
+- A stage direction has to close in its paragraph, so that a stray bracket can't hide the rest of
+  the play. A closing bracket with no opening one is ordinary text.
 - Control codes in a script are printed as U+FFFD, so that they can't act on the terminal.
-- Two pause marks in a row stay two pauses, and each has its own entry.
+- Two pause marks in a row stay two pauses. Each one that's used has its own entry, and the first
+  has no `Out` row.
 - Shorter versions are preferred in the order that they're written, whatever their lengths.
 - A cue is the last six words spoken since the previous entry or heading. If those words are said
   more than once in that time, the entry says so.
