@@ -165,6 +165,23 @@ test "a description stays in its scene, however the next heading was typed" with
   })
 }
 
+test "a mistyped heading is refused, and doesn't join two scenes" with scenarios {
+  (heading, line) = each(("#Two", 3), ("\n\{pause 1} #", 4), ("#1 fan", 3))
+  input = `
+    # One
+    ANN: Hello. {pause 5} Goodbye.
+    HEADING
+    BEN: Good day. {describe after start: A ship at night.}
+    `.replace("HEADING", heading)
+  with_tool(() => {
+    expect run_command("-p 120", input: input) == CommandResult {
+      exit_code: 1,
+      stderr: "between: line {line}: a heading needs a space and a title after its #, "
+        + "and speech can't begin a line with #\n",
+    }
+  })
+}
+
 test "--pace takes the place of the script's pace" with scenarios {
   with_tool(() => {
     expect run_command("play.txt --pace 140").stdout.contains("SAY    Ben slips in, dripping wet.")
