@@ -29,6 +29,7 @@ pub type Token =
   | pause(Int)
   | silence(Int)
   | note(Note)
+  | mistyped_heading(Text)
 
 // `lines` has each token's line in `text`.
 pub data Play { pace: Int, tokens: List<Token>, text: Text, lines: List<Int> }
@@ -51,6 +52,20 @@ pub fn play(seed: Int, size: Int, note_count: Int) -> Play {
 pub fn careless_play(seed: Int, size: Int, note_count: Int) -> Play {
   var rng = random.new(u64(seed))
   tokens = random_tokens(edit rng, size, note_count)
+  written(edit rng, tokens)
+}
+
+// Draws a script in which some of the headings and names give way to a mistyped heading.
+pub fn play_with_mistyped_headings(seed: Int) -> Play {
+  var rng = random.new(u64(seed))
+  var tokens = random_tokens(edit rng, size: 40, note_count: 4)
+  for edit token in tokens {
+    if token is :heading(_) | :speaker(_) and rng.below(4) == 0 {
+      rest = one_of(edit rng, ["", " ", " \u{200b}", "Two", "1 fan", "2 GUARD:", "\u{200b} Two"])
+      token = :mistyped_heading("#".repeat(rng.between(1, 3)) + rest)
+    }
+  }
+
   written(edit rng, tokens)
 }
 
@@ -131,6 +146,10 @@ fn typed(edit rng: random.Rng, text: Str) -> Text {
 
 fn Token.is_mark(self) -> Bool { self is :pause(_) | :silence(_) | :note(_) }
 
+fn Token.is_whole_line(self) -> Bool { self is :heading(_) | :mistyped_heading(_) }
+
+fn Token.begins_line(self) -> Bool { @is_whole_line() or self is :speaker(_) }
+
 fn written(edit rng: random.Rng, tokens: [Token]) -> Play {
   pace = rng.between(90, 179)
   var text = "", line = 1, lines = List<Int>(), owes_colon = false, line_has_text = false
@@ -142,14 +161,14 @@ fn written(edit rng: random.Rng, tokens: [Token]) -> Play {
     }
 
     // Only marks may come before a heading or a name on its line.
-    needs_line = (token is :heading(_) | :speaker(_) and line_has_text)
-      or (at > 0 and tokens[at - 1] is :heading(_))
+    needs_line =
+      (token.begins_line() and line_has_text) or (at > 0 and tokens[at - 1].is_whole_line())
     gap: Str = if needs_line or (not owes_colon and rng.below(3) == 0) { "\n" } else { " " }
     line += gap.count("\n")
     lines.push(line)
     token_text = token.text(edit rng)
     line += token_text.count("\n")
-    text += gap + if token is :heading(_) | :speaker(_) { one_of(edit rng, margins) } else { "" }
+    text += gap + if token.begins_line() { one_of(edit rng, margins) } else { "" }
     text += token_text
     if token is :speaker(_) { owes_colon = true }
     line_has_text = not token.is_mark() or (line_has_text and gap == " ")
@@ -171,6 +190,7 @@ fn Token.text(self, edit rng: random.Rng) -> Text {
     :pause(tenths) => "\{pause {tenths / 10}.{tenths % 10}}"
     :silence(tenths) => "\{silence {tenths / 10}.{tenths % 10}}"
     :note(note) => note.text(edit rng)
+    :mistyped_heading(text) => text
   }
 }
 

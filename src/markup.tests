@@ -1,3 +1,5 @@
+import ./drawn
+
 fn contents(text: Str) -> List<Content> {
   markup = read(text)
   expect markup.mistakes.is_empty()
@@ -73,4 +75,19 @@ test "every mistake is reported with its line" {
     `5: this } has no { before it`,
     "6: this [ isn't closed in its paragraph",
   ]
+}
+
+test "each line that begins with # starts a scene or is reported, and no other is" {
+  var refused = 0
+  for seed in 0..500 {
+    play = drawn.play_with_mistyped_headings(seed)
+    markup = read(play.text)
+    headings = play.positions(token => token is :heading(_)).map(at => play.lines[at])
+    mistyped = play.positions(token => token is :mistyped_heading(_)).map(at => play.lines[at])
+    scenes = markup.pieces.filter(piece => piece.content is :heading(_)).map(piece => piece.line)
+    expect (seed, scenes, markup.mistakes.map(each => each.line)) == (seed, headings, mistyped)
+    if not mistyped.is_empty() { refused += 1 }
+  }
+
+  expect 100 < refused < 450
 }
