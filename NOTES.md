@@ -13,11 +13,9 @@ SPEC.md is a short brief, so these were decided without the owner.
   short one, and a language that is written without spaces would be badly underestimated: twenty
   Chinese characters are one word. "FBI", "9pm" and "5km" are one word each too, so they can overrun
   a tight pause. We could count letters that touch a digit, at the cost of overestimating "3rd".
-- **Should text that's nearly a heading or a name be refused?** We read it as speech, with no
-  warning. `#Two` or a bare `#` joins two scenes, so a description can be said in the wrong one.
-  `Ben:` or `[Enter Ben.] BEN:` gives Ben's speech to the last speaker. The other way round, a line
-  that begins `OK, 10:30` or `I SAY THIS:` names a speaker. A warning would catch these, but would
-  also flag real dialogue such as "#1 fan".
+- **Should text that's nearly a name be refused?** We read it as speech, with no warning. `Ben:` or
+  `[Enter Ben.] BEN:` gives Ben's speech to the last speaker. The other way round, a line that
+  begins `OK, 10:30` or `I SAY THIS:` names a speaker.
 - **Should a stage direction stop at the next speaker?** We let it run to its closing bracket. If a
   `(` is left open and a stray `)` comes later in the paragraph, the lines between them are hidden.
   Stopping would refuse a direction that wraps just before a name and a colon.
@@ -37,6 +35,7 @@ SPEC.md is a short brief, so these were decided without the owner.
 6. Nothing vanishes: each description is either in the booth script or listed as not fitting.
 7. Nothing is dropped or shortened needlessly, and nothing is dropped for the sake of descriptions
    of lower priority.
+8. A line that begins with `#` outside a mark or a direction starts a scene, or I'm told of it.
 
 ## Other rules
 - A pause is rounded down to a tenth of a second, and speaking time is rounded up.

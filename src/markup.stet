@@ -36,6 +36,9 @@ const ends_speech = ascii_set("\{}[(\n")
 const ends_direction_text = ascii_set("\{}[]()\n")
 const other_line_ends = ["\r\n", "\r", "\u{b}", "\u{85}", "\u{2028}", "\u{2029}"]
 
+const mistyped_heading =
+  "a heading needs a space and a title after its #, and speech can't begin a line with #"
+
 pub fn read(text: Str) -> Markup {
   plain = plain_text(text)
   var reader = Reader { scanner: scan.new(plain) }
@@ -121,12 +124,17 @@ fn Reader.start_line(edit self) {
   if @direction is none { @progress = :at_start }
 }
 
-// Reads the rest of the line, if it's a heading.
+// Reads the rest of the line, if it's a heading. Outside a direction, any other # here is a
+// mistake.
 fn Reader.read_heading(edit self) {
   var ahead = copy @scanner
   _ = ahead.eat_chars_while(c => c != '\n' and looks_blank(c))
   if ahead.peek() != '#' { return }
-  title = heading_title(ahead.eat_until('\n')) else return
+  title = heading_title(ahead.eat_until('\n')) else {
+    if @direction is none { @report(@line, mistyped_heading) }
+    return
+  }
+
   @end_paragraph()
   if title.find_in(braces) is not none { @report(@line, "a heading can't hold a mark") }
   @add(:heading(words.on_one_line(title)))

@@ -26,7 +26,7 @@ test "a speaker may have a direction before the colon" {
 }
 
 test "other lines are speech" {
-  line = each("I said this: go.", "NO!", "#1 fan", "10: ten")
+  line = each("I said this: go.", "NO!", "My #1 fan", "10: ten")
   expect contents(line) == [:speech(line)]
 }
 
@@ -51,6 +51,11 @@ test "a mark may run over several lines, and brackets in it mean nothing" {
 
 test "a bracket that's left open doesn't hide the next scene" {
   expect mistakes("[Exit\n# Two\nANN: Well]") == ["1: this [ isn't closed in its paragraph"]
+}
+
+test "a # means nothing later in a line, or inside a mark or a direction" {
+  text = each("ANN: #1 fan", "Oh \{pause 1} # Two", "[Door\n#5 \{pause 1} # 6]", "\{comment\n#5}")
+  expect not contents(text).any(content => content is :heading(_))
 }
 
 test "only a speaker's own colon is dropped" {
