@@ -49,6 +49,13 @@ test "a mark in front of a name doesn't give the speech to the last speaker" {
     == ["ANN: Who is it?", "NORA: Only me."]
 }
 
+test "a name is first on its line, wherever the direction or mark in front of it began" {
+  aside =
+    each("[She\nwaits.]", "\{describe: She\nwaits.}", "(She \{comment:\n} waits.) [Enter Nora.]")
+  expect last_cue("ANN: Who is it? {aside} NORA: Only me. \{pause 1}").quotes
+    == ["ANN: Who is it?", "NORA: Only me."]
+}
+
 test "a refrain is counted, so that a surprise isn't cued early" {
   refrain = "Here we go round the bush. "
   expect last_cue("{refrain} Again! {refrain} \{pause 1}").times_said == 2

@@ -182,6 +182,38 @@ test "a mistyped heading is refused, and doesn't join two scenes" with scenarios
   })
 }
 
+test "a direction in front of a name or a heading doesn't hide it" with scenarios {
+  input = `
+    # One
+    ANN: Hello. {describe: Ben enters.}
+    [Enter Ben.] BEN: {pause 2} Good day. {pause 5}
+    [Blackout.] # Two
+    BEN: Cold. {describe after start: A ship at night.}
+    `
+  expected = `
+    BOOTH SCRIPT
+    1 of 2 descriptions placed, at 120 words a minute.
+
+    == One ==
+
+    1. Pause of 2s, with 1s to say (line 3)
+        After  ANN: Hello.
+        Then   [Enter Ben.]
+        SAY    Ben enters.
+        Out    BEN: Good day.
+
+    == Two ==
+
+    == DIDN'T FIT ==
+
+    Line 5, medium priority
+        Text   A ship at night.
+        Why    No pause is marked in its stretch.
+
+    `
+  with_tool(() => expect run_command("-p 120", input: input) == CommandResult { stdout: expected })
+}
+
 test "--pace takes the place of the script's pace" with scenarios {
   with_tool(() => {
     expect run_command("play.txt --pace 140").stdout.contains("SAY    Ben slips in, dripping wet.")
