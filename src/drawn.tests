@@ -144,7 +144,7 @@ fn typed(edit rng: random.Rng, text: Str) -> Text {
   output
 }
 
-fn Token.is_mark(self) -> Bool { self is :pause(_) | :silence(_) | :note(_) }
+fn Token.is_aside(self) -> Bool { self is :direction(_) | :pause(_) | :silence(_) | :note(_) }
 
 fn Token.is_whole_line(self) -> Bool { self is :heading(_) | :mistyped_heading(_) }
 
@@ -155,15 +155,16 @@ fn written(edit rng: random.Rng, tokens: [Token]) -> Play {
   var text = "", line = 1, lines = List<Int>(), owes_colon = false, line_has_text = false
   for at, token in tokens {
     // A name's colon may come after any of the directions and marks that follow the name.
-    if owes_colon and (not (token.is_mark() or token is :direction(_)) or rng.below(3) == 0) {
+    if owes_colon and (not token.is_aside() or rng.below(3) == 0) {
       text += one_of(edit rng, [":", " :"])
-      owes_colon = false
+      (owes_colon, line_has_text) = (false, true)
     }
 
-    // Only marks may come before a heading or a name on its line.
+    // Only marks and directions may come before a heading or a name on its line.
     needs_line =
       (token.begins_line() and line_has_text) or (at > 0 and tokens[at - 1].is_whole_line())
     gap: Str = if needs_line or (not owes_colon and rng.below(3) == 0) { "\n" } else { " " }
+    gap_line = line
     line += gap.count("\n")
     lines.push(line)
     token_text = token.text(edit rng)
@@ -171,7 +172,7 @@ fn written(edit rng: random.Rng, tokens: [Token]) -> Play {
     text += gap + if token.begins_line() { one_of(edit rng, margins) } else { "" }
     text += token_text
     if token is :speaker(_) { owes_colon = true }
-    line_has_text = not token.is_mark() or (line_has_text and gap == " ")
+    line_has_text = not token.is_aside() or (line_has_text and line == gap_line)
   }
 
   if owes_colon { text += ":" }
