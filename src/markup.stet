@@ -16,18 +16,20 @@ pub data Markup { pieces: List<Piece> = [], mistakes: List<Mistake> = [] }
 // A stage direction whose closing bracket is still to come.
 data OpenDirection { line: Int, opener: Char, closer: Char, depth: Int = 1, text: Text = "" }
 
-// How far the reader is into a line of dialogue. A mark never changes this.
-type Progress =
-  | at_start
-  // The line began with `name`, in the piece at `piece`. It's a speaker's if a colon is next.
-  | after_name(piece: Size, name: Text)
-  | in_speech
+// Text that began a line, and is a speaker's name if a colon is next. It's in the piece at `piece`.
+data Name { piece: Size, text: Text }
+
+// How far the reader is into a line of dialogue. Marks and directions leave this as it is.
+data Progress {
+  text_line: Int = 0,  // The line on which there has been text, or 0 if there hasn't.
+  name: Name? = none,
+}
 
 type Reader {
   scanner: scan.Scanner,
   line: Int = 1,
   direction: OpenDirection? = none,
-  progress: Progress = :at_start,
+  progress: Progress = Progress {},
   markup: Markup = Markup {},
 }
 
@@ -77,14 +79,16 @@ fn Reader.read_next(edit self) {
       @line += 1
       @start_line()
     }
-    '{' => {
-      @read_mark()
-      if @progress is :at_start { @read_heading() }
-    }
+    '{' => @read_mark()
     '}' => @report(@line, `this } has no { before it`)
     else => @read_bracket(c)
   }
+
+  if c is '{' | ']' | ')' and @direction is none and @is_at_start() { @read_heading() }
 }
+
+// Returns true if the line has had nothing but marks and directions so far.
+fn Reader.is_at_start(self) -> Bool { @progress.text_line != @line }
 
 fn Reader.add_text(edit self, text: Str) {
   if edit @direction is some(open) {
@@ -98,22 +102,22 @@ fn Reader.add_text(edit self, text: Str) {
 // colon has been read.
 fn Reader.add_dialogue(edit self, text: Str) {
   (head, after_colon) = text.cut(':')
-  match replace(edit @progress, :in_speech) {
-    :at_start if is_name(head) => {
-      name = words.on_one_line(trim(head))
-      if after_colon is some(speech) {
-        @add(:speaker(name))
-        @add(:speech(speech))
-      } else {
-        @progress = :after_name(@markup.pieces.size, name)
-        @add(:speech(text))
-      }
-    }
-    :after_name(piece, name) if trim(head).is_empty() and after_colon is some(speech) => {
-      @markup.pieces[piece].content = :speaker(name)
+  begins_with_name = @is_at_start() and is_name(head)
+  waiting = replace(edit @progress, Progress { text_line: @line }).name
+  if begins_with_name {
+    name = words.on_one_line(trim(head))
+    if after_colon is some(speech) {
+      @add(:speaker(name))
       @add(:speech(speech))
+    } else {
+      @progress.name = Name { piece: @markup.pieces.size, text: name }
+      @add(:speech(text))
     }
-    else => @add(:speech(text))
+  } else if waiting is some(name) and trim(head).is_empty() and after_colon is some(speech) {
+    @markup.pieces[name.piece].content = :speaker(name.text)
+    @add(:speech(speech))
+  } else {
+    @add(:speech(text))
   }
 }
 
@@ -121,7 +125,7 @@ fn Reader.start_line(edit self) {
   var ahead = copy @scanner
   if trim(ahead.eat_until('\n')).is_empty() { @end_paragraph() }
   @read_heading()
-  if @direction is none { @progress = :at_start }
+  if @direction is none { @progress = Progress {} }
 }
 
 // Reads the rest of the line, if it's a heading. Outside a direction, any other # here is a
@@ -168,7 +172,6 @@ fn Reader.read_mark(edit self) {
 
 fn Reader.read_bracket(edit self, bracket: Char) {
   edit open = @direction else {
-    if @progress is :at_start { @progress = :in_speech }
     closer: Char = if bracket == '[' { ']' } else { ')' }
     @direction = OpenDirection { line: @line, opener: bracket, closer }
     return

@@ -31,7 +31,7 @@ test "other lines are speech" {
 }
 
 test "capitals are only a name if they begin the line, and a colon is the next text on it" {
-  text = each("NO! (She stops.) Listen: go.", "NO! (She stops.)\n: go.", "[Off.] NO: go.")
+  text = each("NO! (She stops.) Listen: go.", "NO! (She stops.)\n: go.", "Oh [off] NO: go.")
   expect not contents(text).any(content => content is :speaker(_))
 }
 
