@@ -214,6 +214,27 @@ test "a direction in front of a name or a heading doesn't hide it" with scenario
   with_tool(() => expect run_command("-p 120", input: input) == CommandResult { stdout: expected })
 }
 
+test "a time of day doesn't name a speaker" with scenarios {
+  input = `
+    NORA (to
+    ANN): When?
+    OK, 10:30 then. {describe: Door
+    #5 opens.} {pause 2}
+    ANN: #1 fan.
+    `
+  expected = `
+    BOOTH SCRIPT
+    1 of 1 description placed, at 120 words a minute.
+
+    1. Pause of 2s, with 2s to say (line 4)
+        After  NORA: When? OK, 10:30 then.
+        SAY    Door #5 opens.
+        Out    ANN: #1 fan.
+
+    `
+  with_tool(() => expect run_command("-p 120", input: input) == CommandResult { stdout: expected })
+}
+
 test "--pace takes the place of the script's pace" with scenarios {
   with_tool(() => {
     expect run_command("play.txt --pace 140").stdout.contains("SAY    Ben slips in, dripping wet.")
