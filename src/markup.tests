@@ -1,3 +1,4 @@
+import random
 import ./drawn
 
 fn contents(text: Str) -> List<Content> {
@@ -95,4 +96,31 @@ test "each line that begins with # starts a scene or is reported, and no other i
   }
 
   expect 100 < refused < 450
+}
+
+// Returns the pieces with each · in their text turned into a colon.
+fn with_colons(pieces: [Content]) -> List<Content> {
+  pieces.map(piece => match piece {
+    :speaker(name) => Content.speaker(name.replace("·", ":"))
+    :speech(text) => Content.speech(text.replace("·", ":"))
+    else => piece
+  })
+}
+
+test "a colon between two digits is read as other punctuation is" {
+  parts = ["OK", "then", " ", "\n", "(off)", ": ", " :", "7", "10·30", "1·2·3", "٩·٠٥"]
+  var rng = random.new(1), names_with_times = 0
+  for _ in 0..5000 {
+    text = List.filled_by(8, _ => parts[rng.below(parts.size)]).join("")
+    found = contents(text.replace("·", ":"))
+    expect (text, found) == (text, with_colons(contents(text)))
+    names_with_times += found.count(piece => piece is :speaker(name) and name.contains(":"))
+  }
+
+  expect names_with_times > 100
+}
+
+test "a colon with a digit on only one side ends a name" {
+  line = each("GUARD 1: 2 men", "GUARD 1 :2 men", "GUARD 1:Halt", "GUARD:2 men", "GUARD 1(off):2")
+  expect contents(line)[0] is :speaker(_)
 }
