@@ -14,8 +14,8 @@ SPEC.md is a short brief, so these were decided without the owner.
   Chinese characters are one word. "FBI", "9pm" and "5km" are one word each too, so they can overrun
   a tight pause. We could count letters that touch a digit, at the cost of overestimating "3rd".
 - **Should text that's nearly a name be refused?** We read it as speech, with no warning. `Ben:`
-  gives Ben's speech to the last speaker. The other way round, a line that begins `OK, 10:30` or
-  `I SAY THIS:` names a speaker.
+  gives Ben's speech to the last speaker. The other way round, a line that begins `I SAY THIS:`
+  names a speaker.
 - **Should a stage direction stop at the next speaker?** We let it run to its closing bracket. If a
   `(` is left open and a stray `)` comes later in the paragraph, the lines between them are hidden.
   Stopping would refuse a direction that wraps just before a name and a colon.
@@ -48,6 +48,8 @@ SPEC.md is a short brief, so these were decided without the owner.
 - A speaker's name has more capitals than small letters, begins its line and ends with a colon,
   which may follow directions and marks. Any other name counts as speech, so it shows in cues, and
   it ends a stretch as a spoken word does.
+- A colon directly between two digits never ends a name, so `OK, 10:30` is speech, and
+  `VOICE AT 10:30:` is a name.
 - Marks and directions may stand in front of a name or a `#` on its line, in any mix, even if one
   began on an earlier line. In front of a heading, they belong to the scene before.
 - A line may end with LF, CR, both, or any of Unicode's line breaks. Any kind of space may follow a

@@ -101,7 +101,7 @@ fn Reader.add_text(edit self, text: Str) {
 // Directions and marks may come between a name and its colon, so a name stands as speech until the
 // colon has been read.
 fn Reader.add_dialogue(edit self, text: Str) {
-  (head, after_colon) = text.cut(':')
+  (head, after_colon) = cut_at_colon(text)
   begins_with_name = @is_at_start() and is_name(head)
   waiting = replace(edit @progress, Progress { text_line: @line }).name
   if begins_with_name {
@@ -149,6 +149,19 @@ fn heading_title(line: Str) -> Str? {
   (hashes, rest) = unicode.split_prefix_where(trim(line), c => c == '#')
   (gap, title) = unicode.split_prefix_where(rest, c => c.is_space())
   if hashes.is_empty() or gap.is_empty() { none } else { title }
+}
+
+// Cuts text at the first colon that could end a name, which the one in "10:30" can't.
+fn cut_at_colon(text: Str) -> (Str, Str?) {
+  for at, byte in text.bytes {
+    if byte != ':' { continue }
+    (head, rest) = (text[..at], text[at + 1..])
+    (_, digits_before) = unicode.split_suffix_where(head, c => unicode.is_digit(c))
+    (digits_after, _) = unicode.split_prefix_where(rest, c => unicode.is_digit(c))
+    if digits_before.is_empty() or digits_after.is_empty() { return (head, rest) }
+  }
+
+  (text, none)
 }
 
 // A name is mostly in capitals, which allows "McDUFF:" and leaves "I said this: …" as speech.
