@@ -235,6 +235,20 @@ test "a time of day doesn't name a speaker" with scenarios {
   with_tool(() => expect run_command("-p 120", input: input) == CommandResult { stdout: expected })
 }
 
+test "an open bracket that would swallow an actor's line is refused" with scenarios {
+  input = `
+    ANN: Hello. {describe: She waves.} (She sits.
+    BEN: Two things: a) {pause 3} money.
+    ANN: Sit.
+    `
+  with_tool(() => {
+    expect run_command("-p 120", input: input) == CommandResult {
+      exit_code: 1,
+      stderr: "between: line 1: this ( isn't closed in its paragraph before line 2 names a speaker\n",
+    }
+  })
+}
+
 test "--pace takes the place of the script's pace" with scenarios {
   with_tool(() => {
     expect run_command("play.txt --pace 140").stdout.contains("SAY    Ben slips in, dripping wet.")
