@@ -30,6 +30,7 @@ pub type Token =
   | silence(Int)
   | note(Note)
   | mistyped_heading(Text)
+  | stray_bracket(Text)
 
 // `lines` has each token's line in `text`.
 pub data Play { pace: Int, tokens: List<Token>, text: Text, lines: List<Int> }
@@ -69,6 +70,18 @@ pub fn play_with_mistyped_headings(seed: Int) -> Play {
   written(edit rng, tokens)
 }
 
+// Draws a scene with a bracket that's left open, and a later one that happens to close it.
+pub fn play_with_stray_brackets(seed: Int) -> Play {
+  var rng = random.new(u64(seed))
+  var tokens = random_tokens(edit rng, size: 40, note_count: 4)
+  tokens.retain(token => token is not :heading(_))
+  (opener, closer) = [("(She sits.", "a)"), ("[", "]")][rng.below(2)]
+  start = rng.below(tokens.size)
+  tokens.insert(start, :stray_bracket(opener))
+  tokens.insert(rng.between(start + 1, tokens.size), :stray_bracket(closer))
+  written(edit rng, tokens)
+}
+
 fn random_tokens(edit rng: random.Rng, size: Int, note_count: Int) -> List<Token> {
   // Some scripts are nearly all talk, and others have little but pauses.
   talk = rng.between(5, 40)
@@ -78,7 +91,7 @@ fn random_tokens(edit rng: random.Rng, size: Int, note_count: Int) -> List<Token
     tokens.push(match rng.below(20 + talk) {
       0 => :heading("Scene {at}")
       1 | 2 => :silence(rng.below(90))
-      3 => :direction("Sound {at}.")
+      3 => :direction(one_of(edit rng, ["Sound {at}.", "To ANN"]))
       4 => :direction("Sound (off): [{at}].")
       5..=7 => :speaker(["ANN", "McDUFF", "MRS. LINDE"][rng.below(3)])
       8..=19 => :pause(rng.below(40))
@@ -191,7 +204,7 @@ fn Token.text(self, edit rng: random.Rng) -> Text {
     :pause(tenths) => "\{pause {tenths / 10}.{tenths % 10}}"
     :silence(tenths) => "\{silence {tenths / 10}.{tenths % 10}}"
     :note(note) => note.text(edit rng)
-    :mistyped_heading(text) => text
+    :mistyped_heading(text) | :stray_bracket(text) => text
   }
 }
 

@@ -98,6 +98,21 @@ test "each line that begins with # starts a scene or is reported, and no other i
   expect 100 < refused < 450
 }
 
+test "a direction is reported just if it would hide a name" {
+  var refused = 0
+  for seed in 0..3000 {
+    play = drawn.play_with_stray_brackets(seed)
+    markup = read(play.text)
+    [open, close] = play.positions(token => token is :stray_bracket(_)) else panic("there are two")
+    hides_name = play.tokens[open..close].any(token => token is :speaker(_))
+    expected: List<Int> = if hides_name { [play.lines[open]] } else { [] }
+    expect (seed, markup.mistakes.map(each => each.line)) == (seed, expected)
+    if hides_name { refused += 1 }
+  }
+
+  expect 1000 < refused < 2000
+}
+
 // Returns the pieces with each · in their text turned into a colon.
 fn with_colons(pieces: [Content]) -> List<Content> {
   pieces.map(piece => match piece {
