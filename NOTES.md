@@ -16,9 +16,6 @@ SPEC.md is a short brief, so these were decided without the owner.
 - **Should text that's nearly a name be refused?** We read it as speech, with no warning. `Ben:`
   gives Ben's speech to the last speaker. The other way round, a line that begins `I SAY THIS:`
   names a speaker.
-- **Should a stage direction stop at the next speaker?** We let it run to its closing bracket. If a
-  `(` is left open and a stray `)` comes later in the paragraph, the lines between them are hidden.
-  Stopping would refuse a direction that wraps just before a name and a colon.
 - **Is a symbol by itself a word when an actor says it?** We only count it in a wording. A speech
   that's just `½` is missing from the cue, so the describer could start before it. If it counted, a
   divider such as `=====` would be speech too.
@@ -36,6 +33,7 @@ SPEC.md is a short brief, so these were decided without the owner.
 7. Nothing is dropped or shortened needlessly, and nothing is dropped for the sake of descriptions
    of lower priority.
 8. A line that begins with `#` outside a mark or a direction starts a scene, or I'm told of it.
+9. A stage direction never hides a line that names a speaker.
 
 ## Other rules
 - A pause is rounded down to a tenth of a second, and speaking time is rounded up.
@@ -55,7 +53,9 @@ SPEC.md is a short brief, so these were decided without the owner.
 - A line may end with LF, CR, both, or any of Unicode's line breaks. Any kind of space may follow a
   heading's `#`, and invisible characters around a heading or a name are ignored.
 - A stage direction has to close in its paragraph, so that a stray bracket can't hide the rest of
-  the play. A closing bracket with no opening one is ordinary text.
+  the play. It also has to close before the colon of any line in it that names a speaker. Either
+  mistake is reported at the opening bracket's line. A closing bracket with no opening one is
+  ordinary text.
 - Control codes in a script are printed as U+FFFD, so that they can't act on the terminal.
 - Two pause marks in a row stay two pauses. Each one that's used has its own entry, and the first
   has no `Out` row.

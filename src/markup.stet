@@ -14,12 +14,20 @@ pub data Mistake { line: Int, message: Text }
 pub data Markup { pieces: List<Piece> = [], mistakes: List<Mistake> = [] }
 
 // A stage direction whose closing bracket is still to come.
-data OpenDirection { line: Int, opener: Char, closer: Char, depth: Int = 1, text: Text = "" }
+data OpenDirection {
+  line: Int,
+  opener: Char,
+  text: Text = "",
+  // For each bracket that's open, including the direction's own, the progress in front of it.
+  round: List<Progress> = [],
+  square: List<Progress> = [],
+}
 
-// Text that began a line, and is a speaker's name if a colon is next. It's in the piece at `piece`.
+// Text that began a line, and is a speaker's name if a colon is next. Its place among the pieces is
+// `piece`.
 data Name { piece: Size, text: Text }
 
-// How far the reader is into a line of dialogue. Marks and directions leave this as it is.
+// How far the reader is into a line. Marks and whole directions leave this as it is.
 data Progress {
   text_line: Int = 0,  // The line on which there has been text, or 0 if there hasn't.
   name: Name? = none,
@@ -35,11 +43,24 @@ type Reader {
 
 const braces = ascii_set(`{}`)
 const ends_speech = ascii_set("\{}[(\n")
-const ends_direction_text = ascii_set("\{}[]()\n")
+const ends_round = ascii_set("\{}[()\n")
+const ends_square = ascii_set("\{}[](\n")
+const ends_both = ascii_set("\{}[]()\n")
 const other_line_ends = ["\r\n", "\r", "\u{b}", "\u{85}", "\u{2028}", "\u{2029}"]
 
 const mistyped_heading =
   "a heading needs a space and a title after its #, and speech can't begin a line with #"
+
+// A closing bracket with no opening one is ordinary text.
+fn OpenDirection.text_ends(self) -> AsciiSet {
+  if @square.is_empty() { ends_round } else if @round.is_empty() { ends_square } else { ends_both }
+}
+
+fn OpenDirection.brackets_like(self, bracket: Char) -> edit List<Progress> {
+  if bracket is '[' | ']' { @square } else { @round }
+}
+
+fn OpenDirection.unclosed(self) -> Text { "this {@opener} isn't closed in its paragraph" }
 
 pub fn read(text: Str) -> Markup {
   plain = plain_text(text)
@@ -70,7 +91,7 @@ fn Reader.report(edit self, line: Int, message: Str) {
 }
 
 fn Reader.read_next(edit self) {
-  ends = if @direction is none { ends_speech } else { ends_direction_text }
+  ends = if @direction is some(open) { open.text_ends() } else { ends_speech }
   @add_text(@scanner.eat_until_one_of(ends))
   c = @scanner.next() else return
   match c {
@@ -81,7 +102,8 @@ fn Reader.read_next(edit self) {
     }
     '{' => @read_mark()
     '}' => @report(@line, `this } has no { before it`)
-    else => @read_bracket(c)
+    '[' | '(' => @open_bracket(c)
+    else => @close_bracket(c)
   }
 
   if c is '{' | ']' | ')' and @direction is none and @is_at_start() { @read_heading() }
@@ -90,34 +112,35 @@ fn Reader.read_next(edit self) {
 // Returns true if the line has had nothing but marks and directions so far.
 fn Reader.is_at_start(self) -> Bool { @progress.text_line != @line }
 
+// Directions and marks may come between a name and its colon, so a name stands as speech until the
+// colon has been read. Names are looked for inside a direction too, so that it can't hide one.
 fn Reader.add_text(edit self, text: Str) {
-  if edit @direction is some(open) {
-    open.text.add(text)
-  } else if not trim(text).is_empty() {
-    @add_dialogue(text)
+  if edit @direction is some(open) { open.text.add(text) }
+  if trim(text).is_empty() { return }
+
+  (head, after_colon) = cut_at_colon(text)
+  if @is_at_start() and is_name(head) {
+    @progress.name = Name { piece: @markup.pieces.size, text: words.on_one_line(trim(head)) }
+  } else if not trim(head).is_empty() {
+    @progress.name = none
+  }
+
+  @progress.text_line = @line
+  if after_colon is some(speech) and @progress.name.take() is some(name) {
+    @add_speaker(name)
+    @add(:speech(speech))
+  } else if @direction is none {
+    @add(:speech(text))
   }
 }
 
-// Directions and marks may come between a name and its colon, so a name stands as speech until the
-// colon has been read.
-fn Reader.add_dialogue(edit self, text: Str) {
-  (head, after_colon) = cut_at_colon(text)
-  begins_with_name = @is_at_start() and is_name(head)
-  waiting = replace(edit @progress, Progress { text_line: @line }).name
-  if begins_with_name {
-    name = words.on_one_line(trim(head))
-    if after_colon is some(speech) {
-      @add(:speaker(name))
-      @add(:speech(speech))
-    } else {
-      @progress.name = Name { piece: @markup.pieces.size, text: name }
-      @add(:speech(text))
-    }
-  } else if waiting is some(name) and trim(head).is_empty() and after_colon is some(speech) {
-    @markup.pieces[name.piece].content = :speaker(name.text)
-    @add(:speech(speech))
+fn Reader.add_speaker(edit self, name: Name) {
+  if @direction.take() is some(open) {
+    @report(open.line, "{open.unclosed()} before line {@line} names a speaker")
+  } else if edit @markup.pieces.get(name.piece) is some(piece) {
+    piece.content = :speaker(name.text)
   } else {
-    @add(:speech(text))
+    @add(:speaker(name.text))
   }
 }
 
@@ -125,7 +148,7 @@ fn Reader.start_line(edit self) {
   var ahead = copy @scanner
   if trim(ahead.eat_until('\n')).is_empty() { @end_paragraph() }
   @read_heading()
-  if @direction is none { @progress = Progress {} }
+  @progress = Progress {}
 }
 
 // Reads the rest of the line, if it's a heading. Outside a direction, any other # here is a
@@ -183,20 +206,30 @@ fn Reader.read_mark(edit self) {
   @line += inside.count("\n")
 }
 
-fn Reader.read_bracket(edit self, bracket: Char) {
-  edit open = @direction else {
-    closer: Char = if bracket == '[' { ']' } else { ')' }
-    @direction = OpenDirection { line: @line, opener: bracket, closer }
-    return
-  }
-
-  if bracket == open.opener { open.depth += 1 }
-  if bracket == open.closer { open.depth -= 1 }
-  if open.depth > 0 {
+fn Reader.open_bracket(edit self, bracket: Char) {
+  if edit @direction is some(open) {
     open.text.push_char(bracket)
   } else {
+    @direction = OpenDirection { line: @line, opener: bracket }
+  }
+
+  edit open = @direction else panic("a direction is open")
+  open.brackets_like(bracket).push(replace(edit @progress, Progress { text_line: @line }))
+}
+
+fn Reader.close_bracket(edit self, bracket: Char) {
+  // There's no direction if a name in the text just before this bracket has ended it.
+  edit open = @direction else return @add_text("{bracket}")
+  before = open.brackets_like(bracket).pop() else panic("a bracket like it is open")
+  inside = replace(edit @progress, before)
+  if open.brackets_like(open.opener).is_empty() {
     @flush_direction()
     @direction = none
+  } else {
+    open.text.push_char(bracket)
+
+    // The direction is still open, so it would hide a name whose colon follows this bracket.
+    if inside.name is not none { @progress.name = inside.name }
   }
 }
 
@@ -210,5 +243,5 @@ fn Reader.flush_direction(edit self) {
 // A bracket that stayed open would hide the actors' lines, so it has to close in its paragraph.
 fn Reader.end_paragraph(edit self) {
   open = @direction.take() else return
-  @report(open.line, "this {open.opener} isn't closed in its paragraph")
+  @report(open.line, open.unclosed())
 }

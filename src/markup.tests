@@ -41,8 +41,33 @@ test "a closing bracket with no opening one is ordinary text" {
 }
 
 test "a direction may hold brackets, marks and names" {
-  expect contents("[He (slowly) [sic] turns \{silence 1} to\nNORA: his wife]")
-    == [:direction("He (slowly) [sic] turns"), :mark(:silence(10)), :direction("to NORA: his wife")]
+  expect contents("[He (slowly) [sic] turns \{silence 1}\ntoward NORA: his wife]") == [
+    :direction("He (slowly) [sic] turns"),
+    :mark(:silence(10)),
+    :direction("toward NORA: his wife"),
+  ]
+}
+
+test "a line in a direction can't name a speaker, whatever is around the name" {
+  line = each(
+    "NORA: his wife",
+    "1) NORA: his wife",
+    "[Enter Nora.] \{pause 1} NORA (low: sad) \{comment: x} [off]: Hi",
+    "(Enter Nora.) VOICE AT 10:30 (a [b): Hi]",
+  )
+  expect mistakes("ANN: Hi.\n[He turns to\n{line}]")
+    == ["2: this [ isn't closed in its paragraph before line 3 names a speaker"]
+}
+
+test "an inner bracket that closes doesn't excuse the direction" {
+  expect mistakes(each("(He turns (to\nNORA): a)", "(He turns (to\nANN) NORA: a)"))
+    == ["1: this ( isn't closed in its paragraph before line 2 names a speaker"]
+}
+
+test "a direction may wrap before capitals, if they don't name a speaker inside it" {
+  line = each("NORA", "NORA, and slowly: sad", "NORA [low: sad]", "NORA 10:30", "(NORA: off)")
+  expect contents("ANN (to\n{line}): Hi.")
+    == [:speaker("ANN"), :direction("to {line}"), :speech(" Hi.")]
 }
 
 test "a mark may run over several lines, and brackets in it mean nothing" {
