@@ -249,6 +249,43 @@ test "an open bracket that would swallow an actor's line is refused" with scenar
   })
 }
 
+test "letters that touch a digit take time to say" with scenarios {
+  input = `
+    ANN: Look. {describe: 9pm, 5km. | 9pm.} {pause 1}
+    BEN: Where? {describe: 1920's B2B, 3rd FBI.} {pause 5.4}
+    ANN: There. {describe: 1920s A4.} {pause 3.5}
+    `
+  expected = `
+    BOOTH SCRIPT
+    2 of 3 descriptions placed, at 120 words a minute.
+
+    1. Pause of 1s, with 1s to say (line 1)
+        After  ANN: Look.
+        SAY    9pm.
+        Out    BEN: Where?
+
+    2. Pause of 3.5s, with 3.5s to say (line 3)
+        After  BEN: Where?
+               ANN: There.
+        SAY    1920s A4.
+
+    == SHORTENED ==
+
+    Line 1
+        From   9pm, 5km.
+        To     9pm.
+
+    == DIDN'T FIT ==
+
+    Line 2, medium priority
+        Text   1920's B2B, 3rd FBI.
+        Why    Its shortest wording has 11 words. The longest pause that it may
+               use (5.4s, line 2) holds 10.
+
+    `
+  with_tool(() => expect run_command("-p 120", input: input) == CommandResult { stdout: expected })
+}
+
 test "--pace takes the place of the script's pace" with scenarios {
   with_tool(() => {
     expect run_command("play.txt --pace 140").stdout.contains("SAY    Ben slips in, dripping wet.")

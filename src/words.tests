@@ -30,6 +30,17 @@ test "each digit counts as a word" {
   expect spoken_count("١٨٧٩") == 4
 }
 
+test "each run of letters that touches a digit counts as a word" {
+  expect spoken_count(each("9pm", "5km", "A4", "3rd", "9 pm")) == 2
+  expect spoken_count(each("B2B", "9p.m.", "3.5km")) == 3
+  expect spoken_count(each("1920s", "1920's", "1920’s")) == 5
+}
+
+test "letters alone are one word, however long they take to say" {
+  expect spoken_count(each("FBI", "她慢慢走到窗前")) == 1
+  expect spoken_count("F.B.I.") == 3
+}
+
 test "a symbol that's read aloud counts as a word" {
   expect spoken_count("Ann & Ben") == 3
   expect spoken_count("A £5 note.") == 4
