@@ -121,7 +121,16 @@ fn random_bound(edit rng: random.Rng) -> Bound {
   }
 }
 
-const phrases = [("go", 1), ("she's", 1), ("&", 1), ("well-known", 2), ("5%", 2), ("£12", 3)]
+const phrases = [
+  ("go", 1),
+  ("she's", 1),
+  ("&", 1),
+  ("well-known", 2),
+  ("5%", 2),
+  ("£12", 3),
+  ("9pm", 2),
+  ("B2B", 3),
+]
 
 // The first word is like no other, so that a page can't show the wrong wording unnoticed.
 fn random_wording(edit rng: random.Rng, at: Int, version: Int) -> Wording {

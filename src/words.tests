@@ -1,3 +1,5 @@
+import random
+
 fn keys(text: Str) -> List<Text> { split(text).map(word => word.key) }
 
 test "punctuation ends a word, and an apostrophe doesn't" {
@@ -34,6 +36,32 @@ test "each run of letters that touches a digit counts as a word" {
   expect spoken_count(each("9pm", "5km", "A4", "3rd", "9 pm")) == 2
   expect spoken_count(each("B2B", "9p.m.", "3.5km")) == 3
   expect spoken_count(each("1920s", "1920's", "1920’s")) == 5
+}
+
+test "digits and letters take as long to say together as they do apart" {
+  digits = ["0", "7", "٣"]
+  letters = ["s", "km", "B", "o'clock", "’s", "e\u{301}e", "किमी", "个人"]
+  var rng = random.new(1)
+  for _ in 0..2000 {
+    var parts = List<Text>(), is_after_letters = false
+    for _ in 0..rng.between(1, 6) {
+      is_after_letters = not is_after_letters and rng.below(2) == 0
+      parts.push(
+        if is_after_letters { letters[rng.below(letters.size)] } else { digits[rng.below(3)] }
+      )
+    }
+
+    text = parts.join("")
+    expect (text, spoken_count(text), spoken_count(parts.join(" ")))
+      == (text, parts.size, parts.size)
+
+    // Quotes and cues still take it as one word.
+    expect split(text).size == 1
+  }
+}
+
+test "an accent or an apostrophe on a digit isn't a word" {
+  expect spoken_count(each("5\u{301}", "5\u{fe0f}\u{20e3}", "5'")) == 1
 }
 
 test "letters alone are one word, however long they take to say" {
