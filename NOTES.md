@@ -11,8 +11,7 @@ SPEC.md is a short brief, so these were decided without the owner.
 - **Is a count of words a good enough estimate of speaking time?** We take pace to be words a
   minute, with breaths included, and leave no margin of our own. A long word counts the same as a
   short one, and a language that is written without spaces would be badly underestimated: twenty
-  Chinese characters are one word. "FBI", "9pm" and "5km" are one word each too, so they can overrun
-  a tight pause. We could count letters that touch a digit, at the cost of overestimating "3rd".
+  Chinese characters are one word. "FBI" is one word too, so it can overrun a tight pause.
 - **Should text that's nearly a name be refused?** We read it as speech, with no warning. `Ben:`
   gives Ben's speech to the last speaker. The other way round, a line that begins `I SAY THIS:`
   names a speaker.
@@ -39,8 +38,10 @@ SPEC.md is a short brief, so these were decided without the owner.
 - A pause is rounded down to a tenth of a second, and speaking time is rounded up.
 - Any punctuation but an apostrophe ends a word, so "well-known" is two. Each digit counts as a
   word, and so does each currency sign, each numeral such as ½ or Ⅳ, and each of
-  `& % @ + = # ° × ÷`. Letters that touch a digit add nothing, so "3rd" is one word. A soft
-  hyphen ends a word too, and in a quote "we'll" and "well" are the same word.
+  `& % @ + = # ° × ÷`. A soft hyphen ends a word too, and in a quote "we'll" and "well" are the
+  same word.
+- In a wording, each run of letters that touches a digit counts as a word besides the digits, so
+  "9pm" and "3rd" are two, "B2B" is three and "1920's" is five. In a quote or a cue, each is one.
 - A pace is a whole number up to 65,535, and a pause is at most 429,496,729.5 seconds. These only
   keep the arithmetic in range.
 - A speaker's name has more capitals than small letters, begins its line and ends with a colon,

@@ -53,6 +53,14 @@ spec fn is_read_aloud(c: Char) -> Bool {
     or unicode.category(c) is :currency_symbol | :other_number | :letter_number
 }
 
+// Counts a word's digits, and the runs of letters around them, so "9pm" is two. The key has no
+// apostrophes to break a run.
+fn spoken_parts(word: Word) -> Size {
+  runs = unicode.split_where(word.key, c => unicode.is_digit(c))
+  digits = word.key.char_list().count(c => unicode.is_digit(c))
+  digits + runs.count(run => run.char_list().any(c => unicode.is_letter(c)))
+}
+
 // Counts the words that it takes to say `text`. A number takes longer to say than to write, so each
 // digit counts as a word, and so does a symbol such as &.
 pub fn spoken_count(text: Str) -> Size {
@@ -60,5 +68,5 @@ pub fn spoken_count(text: Str) -> Size {
   claim result >= split(text).size + text.char_list().count(c => is_read_aloud(c))
 
   symbols = text.char_list().count(c => is_spoken_symbol(c))
-  symbols + split(text).sum(word => max(word.key.char_list().count(c => unicode.is_digit(c)), 1))
+  symbols + split(text).sum(word => max(spoken_parts(word), 1))
 }
