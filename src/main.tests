@@ -286,6 +286,48 @@ test "letters that touch a digit take time to say" with scenarios {
   with_tool(() => expect run_command("-p 120", input: input) == CommandResult { stdout: expected })
 }
 
+test "a chant is cued whole, with no count to wait for" with scenarios {
+  input = `
+    LEAR: No, no, no, no, no, no, no! {describe: He falls.} {pause 3}
+    ANN: Sit.
+    `
+  expected = `
+    BOOTH SCRIPT
+    1 of 1 description placed, at 120 words a minute.
+
+    1. Pause of 3s, with 1s to say (line 1)
+        After  LEAR: No, no, no, no, no, no, no!
+        SAY    He falls.
+        Out    ANN: Sit.
+
+    `
+  with_tool(() => expect run_command("-p 120", input: input) == CommandResult { stdout: expected })
+}
+
+test "a cue reaches back if any two of its sayings overlap, and only then" with scenarios {
+  input = `
+    ANN: Go, go, go, go, go, go, go!
+    BEN: Run! Oh, go, go, go, go, go, go! {describe: She runs.} {pause 1}
+    ANN: We will sail on the tide. I said we will sail on the tide. {describe: He nods.} {pause 1}
+    `
+  expected = `
+    BOOTH SCRIPT
+    2 of 2 descriptions placed, at 120 words a minute.
+
+    1. Pause of 1s, with 1s to say (line 2)
+        After  BEN: … Oh, go, go, go, go, go, go!
+        SAY    She runs.
+        Out    ANN: We will sail on …
+
+    2. Pause of 1s, with 1s to say (line 3)
+        After  ANN: … we will sail on the tide.
+               (This is said 2 times. Go on the last.)
+        SAY    He nods.
+
+    `
+  with_tool(() => expect run_command("-p 120", input: input) == CommandResult { stdout: expected })
+}
+
 test "--pace takes the place of the script's pace" with scenarios {
   with_tool(() => {
     expect run_command("play.txt --pace 140").stdout.contains("SAY    Ben slips in, dripping wet.")
