@@ -40,10 +40,33 @@ fn name_of(word: Heard) -> Text {
   if word.speaker == "" { "" } else { "{word.speaker}: " }
 }
 
-// The rows that quote the last six words. `words` isn't empty.
+// Returns where each saying of the last `size` words ends.
+fn sayings(words: [Heard], size: Int) -> List<Int> {
+  said = words.map(each => each.word)
+  var ends = List<Int>()
+  for end in 0..=said.size {
+    if said[..end].last_items(size) == said.last_items(size) { ends.push(end) }
+  }
+
+  ends
+}
+
+// A cue is six words. If any two sayings of them overlap, it grows until it's said just once.
+fn cue_size(words: [Heard]) -> Int {
+  var size = 6
+  ends = sayings(words, size)
+  if ends.any(one => ends.any(other => one < other < one + 6)) {
+    while sayings(words, size).size > 1 { size += 1 }
+  }
+
+  size
+}
+
+// The rows that quote the cue. `words` isn't empty.
 fn quote_rows(words: [Heard]) -> Text {
-  cue = words.last_items(6)
-  is_cut = words.size > 6 and words[words.size - 7].speaker == cue[0].speaker
+  size = cue_size(words)
+  cue = words.last_items(size)
+  is_cut = words.size > size and words[words.size - size - 1].speaker == cue[0].speaker
   var rows = "", label = "After", line = name_of(cue[0]) + if is_cut { "… " } else { "" }
   for at, word in cue {
     if at > 0 and word.speaker != cue[at - 1].speaker {
@@ -55,13 +78,7 @@ fn quote_rows(words: [Heard]) -> Text {
   }
 
   rows += row(label, line.trim_end())
-  var times = 0
-  for end in 0..=words.size {
-    if words[..end].last_items(6).map(each => each.word) == cue.map(each => each.word) {
-      times += 1
-    }
-  }
-
+  times = sayings(words, size).size
   if times > 1 {
     rows + row("", "(This is said {times} times. Go on the last.)")
   } else {
@@ -186,16 +203,17 @@ fn section(title: Str, body: Str) -> Text {
   if body == "" { "" } else { "\n== {title} ==\n{body}" }
 }
 
+fn checked_page(seed: Int, drawn_play: Play) -> Text {
+  play = reader.read(drawn_play.text)
+  plan = planner.best_plan(play)
+  page = render(play, plan).text
+  expect (seed, page) == (seed, expected_page(drawn_play, model.as_choices(drawn_play, plan)))
+  page
+}
+
 // Checks the pages of so many scripts, and returns them.
 fn checked_pages(count: Int, size: Int, note_count: Int) -> List<Text> {
-  List.filled_by(count, seed => {
-    drawn_play = drawn.play(seed, size, note_count)
-    play = reader.read(drawn_play.text)
-    plan = planner.best_plan(play)
-    page = render(play, plan).text
-    expect (seed, page) == (seed, expected_page(drawn_play, model.as_choices(drawn_play, plan)))
-    page
-  })
+  List.filled_by(count, seed => checked_page(seed, drawn.play(seed, size, note_count)))
 }
 
 test "a crowded script's page has the right wordings, times, cues and reasons" {
@@ -224,6 +242,21 @@ test "a long script's page is right too, with its cut and repeated cues" {
   for part in [": … ", " …\n", "This is said"] {
     expect (part, pages.count(page => page.contains(part)) >= 3) == (part, true)
   }
+}
+
+test "a chant's page is right, whether or not its cue's sayings overlap" {
+  set_time_limit(120s)
+  var longer = 0, counted = 0
+  for seed in 0..500 {
+    chant = drawn.chant(seed)
+    if checked_page(seed, chant).contains("This is said") { counted += 1 }
+    stops = chant.positions(token => token is :heading(_) | :silence(_))
+    if cue_size(heard(chant, stops.get(stops.size - 2) else 0, chant.tokens.size)) > 6 {
+      longer += 1
+    }
+  }
+
+  expect longer > 100 and counted > 100
 }
 
 const sample: [u8] = embed "../examples/night-ferry.txt"

@@ -56,6 +56,25 @@ pub fn careless_play(seed: Int, size: Int, note_count: Int) -> Play {
   written(edit rng, tokens)
 }
 
+// Draws a script that mostly repeats a short refrain, so that a cue's sayings often overlap.
+pub fn chant(seed: Int) -> Play {
+  var rng = random.new(u64(seed))
+  var tokens = List<Token>(), sung = 0
+  refrain = List.filled_by(rng.between(1, 7), _ => Word.all[rng.below(3)])
+  for other in random_tokens(edit rng, size: 30, note_count: 0) {
+    for _ in 0..rng.below(8) {
+      word = refrain[sung % refrain.size]
+      tokens.push(:word(word, word.spellings[rng.below(3)]))
+      sung += 1
+    }
+
+    tokens.push(other)
+  }
+
+  tokens.push(:silence(10))
+  written(edit rng, tokens)
+}
+
 // Draws a script in which some of the headings and names give way to a mistyped heading.
 pub fn play_with_mistyped_headings(seed: Int) -> Play {
   var rng = random.new(u64(seed))
