@@ -18,9 +18,6 @@ SPEC.md is a short brief, so these were decided without the owner.
 - **Is a symbol by itself a word when an actor says it?** We only count it in a wording. A speech
   that's just `½` is missing from the cue, so the describer could start before it. If it counted, a
   divider such as `=====` would be speech too.
-- **How should a chant be cued?** We count overlapping repeats, so for seven "no"s the cue is six of
-  them, "said 2 times". A describer who waits for twelve will be late. We could give the length of
-  the run instead.
 
 ## Rules that must always hold
 1. I never talk over the actors: the descriptions in a pause never add up to more than its length.
@@ -62,4 +59,5 @@ SPEC.md is a short brief, so these were decided without the owner.
   has no `Out` row.
 - Shorter versions are preferred in the order that they're written, whatever their lengths.
 - A cue is the last six words spoken since the previous entry or heading. If those words are said
-  more than once in that time, the entry says so.
+  more than once in that time, the entry says so. But if any two of those sayings overlap, the cue
+  reaches back, word by word, until its words are said just once in that time, and has no count.

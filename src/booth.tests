@@ -238,7 +238,7 @@ test "a crowded script's page has the right wordings, times, cues and reasons" {
 
 test "a long script's page is right too, with its cut and repeated cues" {
   set_time_limit(120s)
-  pages = checked_pages(300, size: 150, note_count: 8)
+  pages = checked_pages(900, size: 150, note_count: 8)
   for part in [": … ", " …\n", "This is said"] {
     expect (part, pages.count(page => page.contains(part)) >= 3) == (part, true)
   }

@@ -21,7 +21,8 @@ pub data Cue {
 pub fn cue(play: Script, since: Place, place: Place) -> Cue {
   beats = play.beats[since..place]
   spoken = spoken_words(beats)
-  first = max(spoken.size - cue_word_count, 0)
+  (size, times_said) = choose_words(spoken.map(each => each.word.key))
+  first = spoken.size - size
   var quotes = List<Text>()
   for speech in spoken[first..].chunks_by(word => word.speaker[..]) {
     is_cut = quotes.is_empty() and first > 0 and spoken[first - 1].speaker == speech[0].speaker
@@ -29,7 +30,7 @@ pub fn cue(play: Script, since: Place, place: Place) -> Cue {
   }
 
   after_words = beats.find_last_where(beat => beat is :word(_)).map(at => at + 1) else 0
-  Cue { quotes, times_said: times_said(spoken, first), steps: steps(play, beats[after_words..]) }
+  Cue { quotes, times_said, steps: steps(play, beats[after_words..]) }
 }
 
 // Returns the words that end the pause at `place`, or none if it runs into another pause or the end
@@ -62,15 +63,40 @@ fn quote(speech: [Spoken], lead_in: Str = "") -> Text {
   "{name}{lead_in}{text.trim_end()}"
 }
 
-// Counts the occurrences of the words from `first` to the end.
-fn times_said(spoken: [Spoken], first: Size) -> Size {
-  keys = spoken.map(each => each.word.key)
-  var count = 0
-  for start in 0..=first {
-    if keys[start..start + keys.size - first] == keys[first..] { count += 1 }
+// Returns how many of the last words make the cue, and how often they're said. Sayings that overlap
+// can't be counted by ear, so then the cue reaches back until it's said just once.
+fn choose_words(keys: [Text]) -> (Size, Size) {
+  size = min(keys.size, cue_word_count)
+  echoes = echo_sizes(keys)
+  var times_said = 0, clear_from = 0
+  for back, echo in echoes {
+    if echo < size { continue }
+    if back < clear_from {
+      return ((echoes[1..].max() else panic("there's an echo")) + 1, 1)
+    }
+
+    times_said += 1
+    clear_from = back + size
   }
 
-  if spoken.is_empty() { 0 } else { count }
+  (size, times_said)
+}
+
+// For each distance back from the end, returns how many of the last words were also said that much
+// earlier. This is the Z algorithm, run backward, so that a long chant takes linear time.
+fn echo_sizes(keys: [Text]) -> List<Size> {
+  var echoes: List<Size> = List.filled(keys.size, keys.size)
+
+  // The echo that reaches furthest back so far covers the distances from `start` up to `reach`.
+  var start = 0, reach = 0
+  for back in 1..keys.size {
+    known = if back < reach { min(echoes[back - start], reach - back) } else { 0 }
+    rest = keys[..keys.size - known]
+    echoes[back] = known + rest[..rest.size - back].common_suffix(rest).size
+    if back + echoes[back] > reach { (start, reach) = (back, back + echoes[back]) }
+  }
+
+  echoes
 }
 
 fn steps(play: Script, beats: [Beat]) -> List<Step> {

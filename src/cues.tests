@@ -62,6 +62,11 @@ test "a refrain is counted, so that a surprise isn't cued early" {
   expect last_cue("{refrain.repeat(4)} \{pause 1}").times_said == 4
 }
 
+test "a cue that has reached back may quote several speakers" {
+  expect last_cue("ANN: Stop. No, no, no, no!\nBEN: No, no, no, no! \{pause 1}")
+    == Cue { quotes: ["ANN: … No, no, no, no!", "BEN: No, no, no, no!"], times_said: 1, steps: [] }
+}
+
 test "directions and unused pauses after the words are part of the cue" {
   expect last_cue(`{pause 9} Go. {pause 1} {pause 1.5} [A shot.] {pause 2} {pause 3}`).steps
     == [:wait(25), :direction("A shot."), :wait(20)]

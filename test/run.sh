@@ -32,6 +32,12 @@ scene 1000 3 'after start before end' > roomy
 expect_text '1,000 of 1,000 descriptions placed'
 test "$(grep -c 'SAY    She walks slowly to the window.' out)" = 1000
 
+# A chant of a million words, all of which the cue has to quote.
+{ echo 'LEAR:'; yes 'no, no, no, no, no,' | head -n 200000; echo '{silence 1}'; } > chant
+"$PROGRAM" --pace 160 chant > out
+test "$(tr ' ' '\n' < out | grep -cx 'no,')" = 1000000
+test "$(grep -c 'This is said' out)" = 0
+
 # Output that can't be written is reported.
 if [ -w /dev/full ]; then
   code=0
