@@ -1,23 +1,10 @@
 # Notes
 
 ## Open questions
-SPEC.md is a short brief, so these were decided without the owner.
-
-- **Is it better to shorten an important description, or to drop a minor one?** We shorten. A
-  describer who wants a wording kept whole gives it no shorter version.
-- **Can a surprise share a pause with its event?** Only if the describer splits the pause at the
-  event. We can't tell when something happens inside one measured pause, so a pause that is marked
-  before the surprise counts as too early.
-- **Is a count of words a good enough estimate of speaking time?** We take pace to be words a
-  minute, with breaths included, and leave no margin of our own. A long word counts the same as a
-  short one, and a language that is written without spaces would be badly underestimated: twenty
-  Chinese characters are one word. "FBI" is one word too, so it can overrun a tight pause.
-- **Should text that's nearly a name be refused?** We read it as speech, with no warning. `Ben:`
-  gives Ben's speech to the last speaker. The other way round, a line that begins `I SAY THIS:`
-  names a speaker.
-- **Is a symbol by itself a word when an actor says it?** We only count it in a wording. A speech
-  that's just `½` is missing from the cue, so the describer could start before it. If it counted, a
-  divider such as `=====` would be speech too.
+- **Does the end of a wrapped direction stand in front of a name on its line?** We say that it does,
+  and that a wrapped mark's does too. If `ANN: Bye. [She goes` is followed by the line
+  `out.] BEN: Alone.`, then Ben speaks, and a `#` there would be a heading or a mistake. If it were
+  read as the rest of Ann's line, a name or a scene could be missed with no warning.
 
 ## Rules that must always hold
 1. I never talk over the actors: the descriptions in a pause never add up to more than its length.
@@ -32,6 +19,13 @@ SPEC.md is a short brief, so these were decided without the owner.
 9. A stage direction never hides a line that names a speaker.
 
 ## Other rules
+- A description is shortened before another is dropped, whatever their priorities. One that must be
+  said whole is given no shorter version.
+- A pause that's marked before a surprise is too early for it.
+- Time is a count of words, at a pace that includes breaths, with no margin added. "FBI" is one
+  word, and so is a run of Chinese.
+- `Ben:` is speech, a line that begins `I SAY THIS:` names a speaker, and a symbol alone isn't an
+  actor's word. None of these is warned of.
 - A pause is rounded down to a tenth of a second, and speaking time is rounded up.
 - Any punctuation but an apostrophe ends a word, so "well-known" is two. Each digit counts as a
   word, and so does each currency sign, each numeral such as ½ or Ⅳ, and each of

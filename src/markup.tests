@@ -27,8 +27,12 @@ test "a speaker may have a direction before the colon" {
 }
 
 test "other lines are speech" {
-  line = each("I said this: go.", "NO!", "My #1 fan", "10: ten")
+  line = each("I said this: go.", "I SAY THIS — go.", "Ben: Go.", "NO!", "My #1 fan", "10: ten")
   expect contents(line) == [:speech(line)]
+}
+
+test "any capitals that begin a line and end with a colon are a name" {
+  expect contents("I SAY THIS: go.") == [:speaker("I SAY THIS"), :speech(" go.")]
 }
 
 test "capitals are only a name if they begin the line, and a colon is the next text on it" {

@@ -5,7 +5,7 @@ fn keys(text: Str) -> List<Text> { split(text).map(word => word.key) }
 test "punctuation ends a word, and an apostrophe doesn't" {
   expect keys("A well-known face—no...yes/no") == ["a", "well", "known", "face", "no", "yes", "no"]
   expect keys("Don't, don’t! 'Tis") == ["dont", "dont", "tis"]
-  expect keys(" — ... ").is_empty()
+  expect keys(each(" — ... ", "½")).is_empty()
 }
 
 test "an accent is part of its word, however it was typed" {
