@@ -1,10 +1,9 @@
 # Notes
 
 ## Open questions
-- **Does the end of a wrapped direction stand in front of a name on its line?** We say that it does,
-  and that a wrapped mark's does too. If `ANN: Bye. [She goes` is followed by the line
-  `out.] BEN: Alone.`, then Ben speaks, and a `#` there would be a heading or a mistake. If it were
-  read as the rest of Ann's line, a name or a scene could be missed with no warning.
+- **Can a wording have two colons for its needs?** We say no: its needs end at the first colon, and
+  the rest is words to say. So `| needs "hat": needs "gun": He fires.` needs only "hat", and its SAY
+  row begins `needs "gun":`. It could instead be read as two needs, or refused.
 
 ## Rules that must always hold
 1. I never talk over the actors: the descriptions in a pause never add up to more than its length.
@@ -13,14 +12,18 @@
 4. A protected silence stays empty.
 5. A description is only said in the stretch of text where it makes sense.
 6. Nothing vanishes: each description is either in the booth script or listed as not fitting.
-7. Nothing is dropped or shortened needlessly, and nothing is dropped for the sake of descriptions
-   of lower priority.
+7. Nothing is dropped or shortened needlessly: no plan that keeps every rule is better. Each
+   description counts at its own priority, so a low source may displace a medium description when a
+   high one needs it.
 8. A line that begins with `#` outside a mark or a direction starts a scene, or I'm told of it.
 9. A stage direction never hides a line that names a speaker.
+10. I never say a wording unless I've already said the words that it needs, from their source. That
+    is the nearest earlier description, in any scene, that has them in one of its wordings.
+11. No need makes me talk over the actors, spoil a surprise or break a protected silence.
 
 ## Other rules
-- A description is shortened before another is dropped, whatever their priorities. One that must be
-  said whole is given no shorter version.
+- A description is shortened before another is dropped, whatever their priorities, unless a need
+  stands in the way. One that must be said whole is given no shorter version.
 - A pause that's marked before a surprise is too early for it.
 - Time is a count of words, at a pace that includes breaths, with no margin added. "FBI" is one
   word, and so is a run of Chinese.
@@ -40,8 +43,10 @@
   it ends a stretch as a spoken word does.
 - A colon directly between two digits never ends a name, so `OK, 10:30` is speech, and
   `VOICE AT 10:30:` is a name.
-- Marks and directions may stand in front of a name or a `#` on its line, in any mix, even if one
-  began on an earlier line. In front of a heading, they belong to the scene before.
+- Marks and directions may stand in front of a name or a `#` on its line, in any mix. In front of a
+  heading, they belong to the scene before.
+- The end of a wrapped direction or mark stands in front of a name or a `#` on its line. So if
+  `ANN: Bye. [She goes` is followed by the line `out.] BEN: Alone.`, then Ben speaks.
 - A line may end with LF, CR, both, or any of Unicode's line breaks. Any kind of space may follow a
   heading's `#`, and invisible characters around a heading or a name are ignored.
 - A stage direction has to close in its paragraph, so that a stray bracket can't hide the rest of
@@ -51,7 +56,21 @@
 - Control codes in a script are printed as U+FFFD, so that they can't act on the terminal.
 - Two pause marks in a row stay two pauses. Each one that's used has its own entry, and the first
   has no `Out` row.
-- Shorter versions are preferred in the order that they're written, whatever their lengths.
+- Shorter versions are preferred in the order that they're written, whatever their lengths. Any
+  wording after the first is listed under SHORTENED, even if it's longer.
 - A cue is the last six words spoken since the previous entry or heading. If those words are said
   more than once in that time, the entry says so. But if any two of those sayings overlap, the cue
   reaches back, word by word, until its words are said just once in that time, and has no count.
+- `needs` may be in any case, like the other keywords, so a wording that begins `Needs "` has a need
+  or is a mistake. A `|` ends a wording even inside the quotes of its own need.
+- A need's words have to be together in one wording of its source. Actors' words, directions, other
+  needs and marks that can't be read are never a source.
+- A wording's needs are in the order that they're written, so the mark's come before its own.
+- `Keep` rows are in the order that their needs are written. Under one `SAY`, identical rows are
+  printed once, but "gun" and "Gun" each get a row.
+- A description that would fit alone is left out for a need if every wording that would fit has an
+  unmet one, and the first unmet need of the first is named. Otherwise, if its mark has any need, it
+  "would push out what it needs, or a description of the same or higher priority".
+- A need is open between its source and its description, and not at either. So a description may
+  close eight needs and be the source of eight more. Only the first description that makes nine open
+  is reported.
