@@ -5,7 +5,12 @@ import ./words
 
 pub type Priority = high | medium | low
 
-pub type Wording { pub readonly text: Text, pub readonly word_count: Size }
+pub type Wording {
+  pub readonly text: Text,
+  pub readonly word_count: Size,
+  // The words that have to be said before it, as they were typed. The mark's come before its own.
+  pub readonly needs: List<Text> = [],
+}
   // A wording is timed by the very text that's printed for it.
   claim @word_count == words.spoken_count(@text) and @word_count > 0
 
@@ -56,13 +61,14 @@ fn parse_length(name: Str, text: Str) -> Tenths {
     else fail BadMark { message: "a {name} needs its length in seconds, as in \{{name} 2.5}" }
 }
 
-type Option = priority(Priority) | surprise | after(Bound) | before(Bound)
+type Option = priority(Priority) | surprise | after(Bound) | before(Bound) | needs(Text)
 
 table option_kind(option: Option) -> Str {
   :priority(_) => "a priority"
   :surprise    => "'surprise'"
   :after(_)    => "'after'"
   :before(_)   => "'before'"
+  :needs(_)    => "'needs'"
 }
 
 // Reads what follows "describe": the options, in any order, and then a colon and the wordings.
@@ -72,21 +78,25 @@ fn parse_note(text: Str) -> Note {
     result.is_surprise == any cut_option(_) returned cut { cut.0 is :surprise }
   }
 
-  var note = Note {}, given = Set<Text>(), rest = text
+  var note = Note {}, given = Set<Text>(), needs = List<Text>(), rest = text
   while not rest.starts_with(":") {
     (option, after_option) = cut_option(rest)
     rest = after_option
     kind = option_kind(option)
-    if not given.add(kind) { fail BadMark { message: "{kind} is given twice" } }
+    if option is not :needs(_) and not given.add(kind) {
+      fail BadMark { message: "{kind} is given twice" }
+    }
+
     match option {
       :priority(priority) => note.priority = priority
       :surprise => note.is_surprise = true
       :after(bound) => note.after = bound
       :before(bound) => note.before = bound
+      :needs(quote) => needs.push(quote)
     }
   }
 
-  note.wordings = parse_wordings(rest.trim_prefix(":"))
+  note.wordings = parse_wordings(rest.trim_prefix(":"), needs)
   note
 }
 
@@ -109,6 +119,10 @@ fn cut_option(text: Str) -> (Option, Str) {
       (bound, after_bound) = cut_bound(rest, name, edge: "end")
       (:before(bound), after_bound)
     }
+    "needs" => {
+      (quote, after_quote) = cut_need(rest)
+      (:needs(quote), after_quote)
+    }
     else => fail unknown_option(name)
   }
 }
@@ -116,7 +130,8 @@ fn cut_option(text: Str) -> (Option, Str) {
 fn unknown_option(option: Str) -> BadMark {
   found = if option.is_empty() { "" } else { ", but found '{option}'" }
   BadMark {
-    message: "expected high, medium, low, surprise, after, before or a colon and the wordings{found}",
+    message: "expected high, medium, low, surprise, after, before, needs or a colon and the "
+      + "wordings{found}",
   }
 }
 
@@ -130,30 +145,67 @@ fn cut_bound(text: Str, option: Str, edge: Str) -> (Bound, Str) {
   (keyword, after_keyword) = cut_keyword(text)
   if keyword == edge { return (:scene_edge, after_keyword) }
 
+  (quote, rest) = cut_quote(text) else fail BadMark {
+    message: "'{option}' needs some of the actors' words in double quotes, or the word {edge}",
+  }
+
+  (:quote(quote), rest)
+}
+
+// Returns the quoted words at the start of `text`, and what follows them.
+fn cut_quote(text: Str) -> (Str, Str)? {
   (opening, inside) = unicode.split_prefix_where(text, c => is_quotation_mark(c))
   (quote, at_closing) = unicode.split_prefix_where(inside, c => not is_quotation_mark(c))
   (closing, rest) = unicode.split_prefix_where(at_closing, c => is_quotation_mark(c))
-  if opening.is_empty() or closing.is_empty() or words.split(quote).is_empty() {
-    fail BadMark {
-      message: "'{option}' needs some of the actors' words in double quotes, or the word {edge}",
-    }
-  }
-
-  (:quote(quote), rest.trim_start())
+  if opening.is_empty() or closing.is_empty() or words.split(quote).is_empty() { return none }
+  (quote, rest.trim_start())
 }
 
-fn parse_wordings(text: Str) -> List<Wording> {
+// Reads what follows "needs".
+fn cut_need(text: Str) -> (Str, Str) {
+  cut_quote(text) else fail BadMark {
+    message: "'needs' takes some words of an earlier description, in double quotes",
+  }
+}
+
+// Returns what follows "needs", if `text` begins with that and a quotation mark.
+fn after_needs(text: Str) -> Str? {
+  (keyword, rest) = cut_keyword(text)
+  (opening, _) = unicode.split_prefix_where(rest, c => is_quotation_mark(c))
+  if keyword == "needs" and not opening.is_empty() { rest } else { none }
+}
+
+// Returns a wording's own needs, and its words to say.
+fn cut_own_needs(text: Str) -> (List<Text>, Str) {
+  var needs = List<Text>(), rest = text
+  while after_needs(rest) is some(at_quote) {
+    (quote, after_quote) = cut_need(at_quote)
+    needs.push(quote)
+    rest = after_quote
+  }
+
+  if needs.is_empty() { return (needs, text) }
+  to_say = rest.strip_prefix(":")
+    else fail BadMark { message: "a wording's needs end with a colon, before the words to say" }
+  (needs, to_say.trim_start())
+}
+
+// `shared_needs` are the mark's, which apply to every wording.
+fn parse_wordings(text: Str, shared_needs: List<Text>) -> List<Wording> {
   claim if succeeds {
-    result.size == text.parts('|').size
-      and every at, wording in result { wording.text == text.parts('|')[at].trim() }
+    result.size == text.parts('|').size and every at, wording in result {
+      cut_own_needs(text.parts('|')[at].trim()) returns (own_needs, to_say)
+        and wording.text == to_say
+        and wording.needs == shared_needs + own_needs
+    }
   }
 
   var wordings = List<Wording>()
   for part in text.split('|') {
-    wording = part.trim()
-    word_count = words.spoken_count(wording)
+    (own_needs, to_say) = cut_own_needs(part.trim())
+    word_count = words.spoken_count(to_say)
     if word_count == 0 { fail BadMark { message: "a wording has no words" } }
-    wordings.push(Wording { text: wording, word_count })
+    wordings.push(Wording { text: to_say, word_count, needs: shared_needs + own_needs })
   }
 
   wordings

@@ -46,7 +46,7 @@ test "an option's name means nothing inside a quote or a wording" {
 
 test "a misspelled surprise is refused, and not taken for an ordinary description" {
   expect refusal("describe suprise: He fires.")
-    == "expected high, medium, low, surprise, after, before or a colon and the wordings, "
+    == "expected high, medium, low, surprise, after, before, needs or a colon and the wordings, "
       + "but found 'suprise'"
 }
 
@@ -56,7 +56,7 @@ test "each mistake is explained" {
   expect refusal("silence long") == `a silence needs its length in seconds, as in {silence 2.5}`
   expect refusal("pace 0") == `a pace is a whole number of words a minute, as in {pace 160}`
   expect refusal("describe high")
-    == "expected high, medium, low, surprise, after, before or a colon and the wordings"
+    == "expected high, medium, low, surprise, after, before, needs or a colon and the wordings"
   expect refusal("describe high low: Hi.") == "a priority is given twice"
   expect refusal(`describe after "a" after "b": Hi.`) == "'after' is given twice"
   expect refusal(each("describe:", "describe: Hi. |", "describe: …")) == "a wording has no words"
@@ -66,4 +66,50 @@ test "a bound is a quote or the right edge of the scene" {
   bound = each("", "end", "home", `"home`, `""`, `"…"`)
   expect refusal("describe after {bound}: Hi.")
     == "'after' needs some of the actors' words in double quotes, or the word start"
+}
+
+// Lists each wording's needs, its text and the words that it's timed as.
+fn needs_of(inside: Str) -> List<Text> {
+  :describe(note) = parse(inside) else panic("it's a description")
+  note.wordings.map(wording => "{wording.needs.join("/")} > {wording.text} > {wording.word_count}")
+}
+
+test "a mark's needs apply to every wording, and come before a wording's own" {
+  expect needs_of(`describe needs "hat" low NEEDS “A gun!”: Bang. | needs "x" Needs"y" : He fires.`)
+    == ["hat/A gun! > Bang. > 1", "hat/A gun!/x/y > He fires. > 2"]
+  expect needs_of(`describe: needs "a letter": She burns it. | Fire.`)
+    == ["a letter > She burns it. > 3", " > Fire. > 1"]
+}
+
+test "only the first colon after a wording's needs ends them" {
+  expect needs_of(`describe needs "a|b": needs "sign: exit": It says: go.`)
+    == ["a|b/sign: exit > It says: go. > 3"]
+  expect needs_of(`describe: needs "hat": needs "gun": Bang.`) == [`hat > needs "gun": Bang. > 3`]
+}
+
+test "a wording has no needs unless it begins with the keyword and a quotation mark" {
+  text = each("Needs a wash: badly.", `He needs "help": now.`, `Needless "to say": no.`, "needs")
+  expect needs_of("describe: {text}")[0].starts_with(" > {text} > ")
+}
+
+test "a need has some words, in quotes" {
+  expect refusal(
+    each(
+      `describe needs: Hi.`,
+      `describe needs hat: Hi.`,
+      `describe needs "": Hi.`,
+      `describe needs " … ": Hi.`,
+      `describe needs "hat: Hi.`,
+      `describe: needs "": Hi.`,
+      `describe: Hello. | needs "hat: Hi.`,
+      `describe: needs "hat: Hello. | needs "hat": Hi.`,
+    )
+  ) == "'needs' takes some words of an earlier description, in double quotes"
+}
+
+test "a wording's needs are followed by a colon and words to say" {
+  rest = each("", " Hi.", " high: Hi.", " needs gun: Hi.", `, needs "gun": Hi.`, " | Hi: there.")
+  expect refusal("describe: needs \"hat\"{rest}")
+    == "a wording's needs end with a colon, before the words to say"
+  expect refusal(`describe: needs "hat":` + each("", " …", " | Hi.")) == "a wording has no words"
 }
