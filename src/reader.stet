@@ -2,7 +2,8 @@
 import ./marks { Mark, Note }
 import ./markup { Mistake, Piece }
 import ./reading
-import ./script { Beat, Description, Pause, Place, Script, Spoken }
+import ./script { Beat, Description, Need, Pause, Place, Script, Spoken }
+import ./sources
 import ./stretches { Scene }
 import ./timing { Pace, Tenths }
 import ./words
@@ -12,7 +13,7 @@ pub type BadScript =
   | no_pace
 
 // A description whose stretch can't be found until the rest of its scene has been read.
-data MarkedNote { line: Int, event: Place, note: Note }
+pub data MarkedNote { line: Int, event: Place, note: Note }
 
 type Draft {
   mistakes: List<Mistake>,
@@ -47,7 +48,8 @@ pub fn read(text: Str, pace: Pace? = none) -> Script {
 
   found = markup.read(text)
   var draft = Draft.of(found.pieces, found.mistakes)
-  descriptions = draft.find_stretches()
+  needs = sources.find_needs(draft.notes, edit draft.mistakes)
+  descriptions = draft.find_stretches(needs)
   if not draft.mistakes.is_empty() {
     fail BadScript.mistakes(draft.mistakes.sorted_by(mistake => mistake.line))
   }
@@ -138,12 +140,12 @@ fn Draft.add_pause(edit self, line: Int, length: Tenths, is_protected: Bool) {
 }
 
 // Returns the descriptions, and adds a mistake for each quote that isn't found.
-fn Draft.find_stretches(edit self) -> List<Description> {
+fn Draft.find_stretches(edit self, needs: [List<Need>]) -> List<Description> {
   claim @mistakes.size >= (old @mistakes).size
   claim if @mistakes.is_empty() { describe_notes(result, @notes, @beats) }
 
   var descriptions = List<Description>(), scene = Scene.around(@beats, 0)
-  for marked in @notes {
+  for at, marked in @notes {
     MarkedNote { line, event, note } = marked
     if not scene.holds(event) { scene = Scene.around(@beats, event) }
     start = scene.stretch_start(event, note.after, proof_only(@beats))
@@ -165,6 +167,7 @@ fn Draft.find_stretches(edit self) -> List<Description> {
       priority: note.priority,
       is_surprise: note.is_surprise,
       wordings: note.wordings,
+      needs: needs[at],
     })
   }
 

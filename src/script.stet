@@ -18,6 +18,12 @@ pub data Spoken { speaker: Text, word: Word }
 
 pub data Pause { line: Int, place: Place, length: Tenths, is_protected: Bool }
 
+// Some words in the description at `source`. `said_in` tells which of its wordings have them.
+pub data Mention { source: Size, said_in: List<Bool> }
+
+// The wording at this position may only be said after the mention has been.
+pub data Need { wording: Size, quote: Text, mention: Mention }
+
 pub data Description {
   line: Int,
   // The place of the first beat after the description's mark, which is where its event happens.
@@ -29,6 +35,8 @@ pub data Description {
   is_surprise: Bool,
   // The preferred wording, and then the shorter ones.
   wordings: List<Wording>,
+  // The needs of each wording in turn.
+  needs: List<Need>,
 }
 
 // Each list is in the order of the script.

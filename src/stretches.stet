@@ -69,8 +69,6 @@ fn Scene.words_before(self, event: Place) -> Size {
   @word_places.partition_point(place => place < event)
 }
 
-fn quoted_keys(quote: Str) -> List<Text> { words.split(quote).map(word => word.key) }
-
 // Returns the first place in the stretch, or none if the quote isn't said before the event.
 pub fn Scene.stretch_start(self, event: Place, after: Bound, beats: ProofOnly<[Beat]>) -> Place? {
   proved require @is_in(beats) and @holds(event)
@@ -86,7 +84,7 @@ pub fn Scene.stretch_start(self, event: Place, after: Bound, beats: ProofOnly<[B
     :scene_edge => @start
     :nearest_word => if said == 0 { @start } else { @word_places[said - 1] + 1 }
     :quote(quote) => {
-      keys = quoted_keys(quote)
+      keys = words.keys(quote)
       prove keys == reading.quoted(quote)
       for last in reverse keys.size - 1..said {
         invariant every at in max(last, 0)..said {
@@ -117,7 +115,7 @@ pub fn Scene.stretch_end(self, event: Place, before: Bound, beats: ProofOnly<[Be
     :scene_edge => @end
     :nearest_word => @word_places.get(said) else @end
     :quote(quote) => {
-      keys = quoted_keys(quote)
+      keys = words.keys(quote)
       prove keys == reading.quoted(quote)
       for first in said..@word_keys.size - keys.size + 1 {
         invariant every at in said..min(first, @word_places.size) {

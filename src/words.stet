@@ -41,6 +41,9 @@ pub fn split(text: Str) -> List<Word> {
   found
 }
 
+// Returns the words by which a quote is matched.
+pub fn keys(text: Str) -> List<Text> { split(text).map(word => word.key) }
+
 fn is_spoken_symbol(c: Char) -> Bool {
   c is '&' | '%' | '@' | '+' | '=' | '#' | '°' | '×' | '÷'
     or unicode.category(c) is :currency_symbol | :other_number | :letter_number

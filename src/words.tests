@@ -1,7 +1,5 @@
 import random
 
-fn keys(text: Str) -> List<Text> { split(text).map(word => word.key) }
-
 test "punctuation ends a word, and an apostrophe doesn't" {
   expect keys("A well-known face—no...yes/no") == ["a", "well", "known", "face", "no", "yes", "no"]
   expect keys("Don't, don’t! 'Tis") == ["dont", "dont", "tis"]

@@ -1,0 +1,63 @@
+// Lists each need as its description, its wording, its words and its source.
+fn found(text: Str) -> List<Text> {
+  var listed = List<Text>()
+  for at, description in reader.read(text, pace: 60).descriptions {
+    for need in description.needs {
+      listed.push("{at}.{need.wording} {need.quote}: {need.mention.source} {need.mention.said_in}")
+    }
+  }
+
+  listed
+}
+
+fn mistakes(text: Str) -> List<Text> {
+  _ = reader.read(text, pace: 60) catch :mistakes(listed) {
+    return listed.map(mistake => "{mistake.line}: {mistake.message}")
+  }
+
+  []
+}
+
+test "the source is the nearest earlier description with the words in any wording, in any scene" {
+  expect found(`
+    {describe: A gun.} {describe: A thing. | Gun. | It. | Her gun.} {describe: A hat.}
+    # Two
+    {describe needs "gun": Bang.}
+    {describe: Smoke. | needs "gun": The gun smokes.}
+    {describe needs "gun": Ow. | needs "hat": Oh.}
+    `)
+    == [
+      "3.0 gun: 1 [false, true, false, true]",
+      "4.1 gun: 1 [false, true, false, true]",
+      "5.0 gun: 4 [false, true]",
+      "5.1 gun: 4 [false, true]",
+      "5.1 hat: 2 [true]",
+    ]
+}
+
+test "a need matches whatever its case and punctuation" {
+  quote = each("ann's red hat", "ANNS RED-HAT!", "Ann’s", "hat")
+  expect found("\{describe: Ann's red, hat.} \{describe needs \"{quote}\": Oh.}")
+    == ["1.0 {quote}: 0 [true]"]
+}
+
+test "a source has whole words, together and in order, in one wording of an earlier description" {
+  quote = each("urn", "hat red", "red big", "hat box", "box box", "mind", "shakes", "own", "late")
+  expect mistakes(
+    `
+      ANN: Mind the urn. [It shakes.] {comment: urn} {describe: Urns, a red hat, big hat | box.}
+      {describe needs "QUOTE": Its own. | Words.}
+      {describe: Too late.}
+      `.replace("QUOTE", quote)
+  ) == ["2: no earlier description has the words \"{quote}\""]
+}
+
+test "another need is no source" {
+  expect found(`{describe: A hat.} {describe: needs "hat": Oh.} {describe needs "hat": Ah.}`)
+    == ["1.0 hat: 0 [true]", "2.0 hat: 0 [true]"]
+}
+
+test "a description whose stretch has a mistake is still a source" {
+  expect mistakes(`{describe after "tea": A hat.} {describe needs "hat": Oh.}`)
+    == [`1: nobody says "tea" earlier in this scene`]
+}
