@@ -4,6 +4,9 @@ import ./reader { MarkedNote }
 import ./script { Mention, Need }
 import ./words
 
+// The planner's work can double with each need that's open.
+const max_open_needs = 8
+
 // What was found for some words, among the descriptions before `end`.
 data Search { end: Size = 0, found: Mention? = none }
 
@@ -14,7 +17,8 @@ type Finder {
   searches: Map<List<Text>, Search> = Map(),
 }
 
-// Returns each note's needs, and adds a mistake for each that has no source.
+// Returns each note's needs, and adds a mistake for each that has no source, or if too many are
+// open.
 pub fn find_needs(notes: [MarkedNote], edit mistakes: List<Mistake>) -> List<List<Need>> {
   var finder = Finder {}, found = List<List<Need>>()
   for at, marked in notes {
@@ -39,7 +43,33 @@ pub fn find_needs(notes: [MarkedNote], edit mistakes: List<Mistake>) -> List<Lis
     found.push(needs)
   }
 
+  if first_over_limit(found) is some(at) {
+    mistakes.push(Mistake {
+      line: notes[at].line,
+      message: "this makes more than {max_open_needs} needs open at once: drop a need, or "
+        + "repeat its words in a nearer description",
+    })
+  }
+
   found
+}
+
+// Returns the first description whose needs leave too many open at some point.
+fn first_over_limit(needs: [List<Need>]) -> Size? {
+  // How many needs are open just after each description, and how far each need has been counted.
+  var open_counts = List.filled(needs.size, 0), counted_to = Map<(Size, List<Text>), Size>()
+  for at, own in needs {
+    for need in own {
+      source = need.mention.source
+      start = counted_to.put((source, words.keys(need.quote)), at) else source
+      for gap in start..at {
+        open_counts[gap] += 1
+        if open_counts[gap] > max_open_needs { return at }
+      }
+    }
+  }
+
+  none
 }
 
 // Looks for the words among the notes before `end`.

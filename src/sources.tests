@@ -61,3 +61,42 @@ test "a description whose stretch has a mistake is still a source" {
   expect mistakes(`{describe after "tea": A hat.} {describe needs "hat": Oh.}`)
     == [`1: nobody says "tea" earlier in this scene`]
 }
+
+// Each letter is a word, and each mark has a line of its own.
+fn giving(letters: Str, needing: Str = "") -> Text {
+  options = needing.words().map(letter => " needs \"{letter}\"").join("")
+  "\{describe{options}: {letters}}\n"
+}
+
+fn too_many(line: Int) -> List<Text> {
+  [
+    "{line}: this makes more than 8 needs open at once: drop a need, or repeat its words in a "
+      + "nearer description",
+  ]
+}
+
+test "eight needs may be open at once, and only the first description to make nine is reported" {
+  eight = giving("a b c d e f g h i j") + giving("x", "a b c d") + giving("x", "e f g h")
+  expect mistakes(eight).is_empty()
+  expect mistakes(eight + giving("x") + giving("x", "i") + giving("x", "j")) == too_many(5)
+}
+
+test "needs of matching words from one source count as one" {
+  eight = giving("a b c d e f g h") + giving("x", "a b c d e f g h A b!")
+  expect mistakes(eight + giving("x", "H a")).is_empty()
+  expect mistakes(eight + `{describe: x | needs "a b": x}`) == too_many(3)
+}
+
+test "a need isn't open at its source or at its description" {
+  first = giving("a b c d e f g h i")
+  second = giving("s t u v w x y z", "a b c d e f g h")
+  expect mistakes(first + second + giving("k", "s t u v w x y z")).is_empty()
+  expect mistakes(first + second + giving("k", "s t u v w x y i")) == too_many(3)
+}
+
+test "a need stays open until the last description that has it" {
+  play = giving("z") + giving("a b c d e f g h", "z") + giving("x", "a b c d e f g h")
+  expect mistakes(play).is_empty()
+  expect mistakes(play + giving("x", "z")) == too_many(4)
+  expect mistakes(play + giving("z") + giving("x", "z")).is_empty()
+}
