@@ -3,11 +3,14 @@
 // It takes the descriptions in order, and keeps a frontier of partial plans. All that a partial
 // plan's future depends on is how far into the pauses it has reached. So it's only worth keeping if
 // it has more merit than every plan that has reached no further.
+//
+// With needs, its future also depends on which of the open ones it has met. So there's a frontier
+// for each set of those, and plans only compete within one.
 part proofs/planner
 
 import ./marks { Priority }
 import ./rules { Score, Tally }
-import ./script { Description, Pause, Script }
+import ./script { Description, Mention, Pause, Script }
 import ./timing
 
 // Each field is a position: in the script's descriptions, in its pauses, and in that description's
@@ -36,6 +39,9 @@ type Partial {
   trail: Frozen<Trail>? = none,
 }
 
+// Each frontier is found by the open mentions that its plans have said.
+type Frontiers = Map<List<Mention>, List<Partial>>
+
 spec fn trail_placements(trail: Frozen<Trail>?) -> [Placement] {
   step = trail else return []
   trail_placements(step.earlier) + [step.last]
@@ -62,34 +68,80 @@ pub fn best_plan(play: Script) -> List<Placement> {
   claim every placement in result { rules.is_allowed(play, placement) }
   claim rules.is_in_order(result)
   claim rules.never_overruns(play, result)
+  claim rules.meets_needs(play, result)
   claim if script.is_in_order(play.pauses) { rules.is_best(play, result) }
 
-  var frontier: List<Partial> = [Partial {}]
+  open = open_mentions(play)
+  var frontiers: Frontiers = Map()
+  frontiers[[]] = [Partial {}]
   for description in 0..play.descriptions.size {
-    // Every plan on the frontier keeps the rules, so it is safe to return any of them.
-    invariant every partial in frontier { is_sound(play, partial, description) }
-
-    // No plan is better than all of those.
-    invariant if script.is_in_order(play.pauses) { is_complete(play, frontier, description) }
-
-    // The last of them is their best.
-    invariant is_rising(frontier)
-
-    ways = ways_to_place(play, description, frontier)
-    spec before = frontier
-    spec tried = ways
-    merge(edit frontier, ways)
-    proof if script.is_in_order(play.pauses) {
-      stays_complete(play, description, before, tried, frontier)
-    }
+    frontiers = advance(play, description, open[description + 1], frontiers)
   }
 
-  best = frontier.last() else panic("the frontier always has a plan")
-  proof if script.is_in_order(play.pauses) {
-    last_is_best(play, frontier, trail_placements(best.trail))
-  }
-
+  // No need is open at the end, so there's just one frontier.
+  best = frontiers.get([])?.last() else panic("the frontier always has a plan")
   best.placements()
+}
+
+// Returns the mentions that are still to be needed, just before each description and at the end.
+fn open_mentions(play: Script) -> List<List<Mention>> {
+  var open = List.filled(play.descriptions.size + 1, List<Mention>())
+  for at, description in reverse play.descriptions {
+    var mentions = copy open[at + 1]
+    for need in description.needs { mentions.push_unique(need.mention) }
+    open[at] = mentions.filter(mention => mention.source < at)
+  }
+
+  open
+}
+
+// Returns the frontiers once `description` has been said or left out. `open` is what's still to be
+// needed after it.
+fn advance(
+  play: Script,
+  description: Size,
+  open: [Mention],
+  take frontiers: Frontiers,
+) -> Frontiers {
+  var next: Frontiers = Map()
+  for (said, frontier) in take frontiers.into_list() {
+    var tried = List<(List<Mention>, List<Partial>)>()
+    for now_said, wordings in wordings_to_try(play, description, said, open) {
+      tried.push((now_said, ways_to_place(play, description, wordings, frontier)))
+    }
+
+    still_said = open.filter(mention => said.has(mention))
+    if edit next.get(still_said) is some(rivals) {
+      merge(edit rivals, frontier)
+    } else {
+      next[still_said] = frontier
+    }
+
+    for (now_said, ways) in take tried { merge(edit next.get_or_insert(now_said, []), ways) }
+  }
+
+  next
+}
+
+// Returns the wordings whose needs are all in `said`, by what of `open` has been said after them.
+fn wordings_to_try(
+  play: Script,
+  at: Size,
+  said: [Mention],
+  open: [Mention],
+) -> Map<List<Mention>, List<Size>> {
+  description = play.descriptions[at]
+  var groups = Map<List<Mention>, List<Size>>()
+  for wording in 0..description.wordings.size {
+    if description.needs.any(need => need.wording == wording and not said.has(need.mention)) {
+      continue
+    }
+
+    now_said = open.filter(mention => said.has(mention) or mention.is_said_by(at, wording))
+    groups.get_or_insert(now_said, []).push(wording)
+  }
+
+  groups
 }
 
 // Returns the start and the end of the range of pauses that lie in a description's stretch.
@@ -117,7 +169,12 @@ pub fn may_go_in(description: Description, pause: Pause) -> Bool {
 }
 
 // Returns the plans that are worth trying which add `description` to one on the frontier.
-fn ways_to_place(play: Script, description: Size, frontier: [Partial]) -> List<Partial> {
+fn ways_to_place(
+  play: Script,
+  description: Size,
+  wordings: [Size],
+  frontier: [Partial],
+) -> List<Partial> {
   proved require every partial in frontier { is_sound(play, partial, description) }
   proved require is_rising(frontier)
   claim every way in result { is_sound(play, way, description + 1) }
@@ -135,7 +192,7 @@ fn ways_to_place(play: Script, description: Size, frontier: [Partial]) -> List<P
       is_pause_tried(play, description, earlier, frontier, ways)
     }
 
-    add_ways(play, description, pause, frontier, edit ways)
+    add_ways(play, description, wordings, pause, frontier, edit ways)
   }
 
   prove every placement: Placement {
@@ -156,6 +213,7 @@ fn ways_to_place(play: Script, description: Size, frontier: [Partial]) -> List<P
 fn add_ways(
   play: Script,
   description: Size,
+  wordings: [Size],
   pause: Size,
   frontier: [Partial],
   edit ways: List<Partial>,
@@ -176,12 +234,12 @@ fn add_ways(
 
     partial = frontier[at]
     if partial.pause > pause { break }
-    for wording in 0..play.descriptions[description].wordings.size {
+    for done, wording in wordings {
       invariant is_pause_tried(play, description, pause, frontier[first..at], ways)
       invariant every placement: Placement {
         if placement.description == description
             and placement.pause == pause
-            and placement.wording < wording {
+            and wordings[..done].has(placement.wording) {
           is_tried(play, partial, placement, ways)
         }
       }

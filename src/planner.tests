@@ -58,3 +58,41 @@ test "a protected silence stays empty" {
 test "a script may have no descriptions or no pauses" {
   expect said(each("", `{pause 1}`, `{describe: a}`)).is_empty()
 }
+
+test "a wording is only said after what it needs, which may be in the same pause" {
+  play = `{describe: a a} {describe high: needs "a": b | c c} {pause N}`
+  expect said(play.replace("N", "3")) == ["0: a a", "0: b"]
+  expect said(play.replace("N", "2")) == ["0: c c"]
+}
+
+test "a need isn't met by a wording without its words, or by a description that isn't its source" {
+  expect said(`{describe: a a | b} {pause 1} Yes. {describe needs "a": c} {pause 1}`) == ["0: b"]
+  expect said(`{describe: a} {pause 1} Yes. {describe: a} No. {describe needs "a": c} {pause 1}`)
+    == ["0: a"]
+}
+
+test "a low source displaces a medium description for a high one, but not for another low one" {
+  play = `{describe: a} {describe low: b} {pause 1} Yes. {describe RANK needs "b": c} {pause 1}`
+  expect said(play.replace("RANK", "high")) == ["0: b", "1: c"]
+  expect said(play.replace("RANK", "low")) == ["0: a"]
+}
+
+test "a source stays long while another is shortened" {
+  expect said(`{describe low: a a | z} {describe high: b b | b} {describe needs "a": c} {pause 4}`)
+    == ["0: a a", "0: b", "0: c"]
+}
+
+test "a source may have needs too" {
+  play = `{describe low: a} {describe low needs "a": b} {describe high needs "b": c} {pause N}`
+  expect said(play.replace("N", "3")) == ["0: a", "0: b", "0: c"]
+  expect said(play.replace("N", "1")) == ["0: a"]
+}
+
+test "no need overruns a pause, spoils a surprise or breaks a silence" {
+  source = each(
+    `{describe: a a} {pause 1.9}`,
+    `{pause 9} {describe surprise: a}`,
+    `{describe: a} {silence 9}`,
+  )
+  expect said(source + ` Yes. {describe high needs "a": b} {pause 9}`).is_empty()
+}

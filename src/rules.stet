@@ -2,7 +2,7 @@
 // planner, so a slip there can't change them.
 import ./marks { Priority }
 import ./planner { Placement }
-import ./script { Script }
+import ./script { Mention, Script }
 
 pub spec fn is_in_script(play: Script, placement: Placement) -> Bool {
   placement.description < play.descriptions.size
@@ -47,10 +47,30 @@ pub spec fn never_overruns(play: Script, plan: [Placement]) -> Bool {
   }
 }
 
+// The plan has the mention's source, in a wording that has its words.
+pub spec fn is_said(plan: [Placement], mention: Mention) -> Bool {
+  any placement in plan {
+    placement.description == mention.source and mention.said_in.get(placement.wording) == true
+  }
+}
+
+// All that the placement's wording needs is said in `earlier`.
+pub spec fn may_follow(play: Script, earlier: [Placement], placement: Placement) -> Bool {
+  description = play.descriptions.get(placement.description) else return true
+  every need in description.needs {
+    if need.wording == placement.wording { is_said(earlier, need.mention) }
+  }
+}
+
+pub spec fn meets_needs(play: Script, plan: [Placement]) -> Bool {
+  every at, placement in plan { may_follow(play, plan[..at], placement) }
+}
+
 pub spec fn is_valid(play: Script, plan: [Placement]) -> Bool {
   (every placement in plan { is_allowed(play, placement) })
     and is_in_order(plan)
     and never_overruns(play, plan)
+    and meets_needs(play, plan)
 }
 
 // Returns the positions of the descriptions that aren't in the plan, in order.
@@ -143,9 +163,9 @@ pub proof fn none_is_dropped_needlessly(play: Script, plan: [Placement], other: 
   score_counts_placements(play, other)
 }
 
-// She isn't left with nothing to say, if any description would fit by itself.
+// She isn't left with nothing to say, if any description would fit by itself and needs nothing.
 pub proof fn something_is_said(play: Script, plan: [Placement], placement: Placement) {
-  require is_best(play, plan), is_allowed(play, placement)
+  require is_best(play, plan), is_allowed(play, placement), may_follow(play, [], placement)
   require word_count(play, placement) * 600 <= play.pauses[placement.pause].length * play.pace
   claim plan.size > 0
 

@@ -21,6 +21,10 @@ pub data Pause { line: Int, place: Place, length: Tenths, is_protected: Bool }
 // Some words in the description at `source`. `said_in` tells which of its wordings have them.
 pub data Mention { source: Size, said_in: List<Bool> }
 
+pub fn Mention.is_said_by(self, description: Size, wording: Size) -> Bool {
+  description == @source and @said_in[wording]
+}
+
 // The wording at this position may only be said after the mention has been.
 pub data Need { wording: Size, quote: Text, mention: Mention }
 
