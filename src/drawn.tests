@@ -11,7 +11,18 @@ pub table Word | spellings: [Str; 3] {
 
 pub type Bound = nearest_word | scene_edge | quote(List<Word>)
 
-pub data Wording { text: Text, word_count: Int }
+// The words that a need may quote. The actors say one of them too, which mustn't count.
+pub table Thing | spellings: [Str; 3] {
+  oh            | ["oh", "Oh,", "OH!"]
+  urn           | ["urn", "Urn:", "URN"]
+  urns          | ["urns", "urn's", "Urn’s"]
+  red           | ["red", "(red)", "Red…"]
+}
+
+pub data Need { things: List<Thing>, typed: Text }
+
+// `things` are the last words of `text`.
+pub data Wording { text: Text, word_count: Int, things: List<Thing> = [], needs: List<Need> = [] }
 
 pub data Note {
   rank: Int,  // 0 is the highest priority.
@@ -19,6 +30,7 @@ pub data Note {
   after: Bound,
   before: Bound,
   wordings: List<Wording>,
+  needs: List<Need> = [],
 }
 
 pub type Token =
@@ -38,6 +50,11 @@ pub data Play { pace: Int, tokens: List<Token>, text: Text, lines: List<Int> }
 // Draws a script whose quotes are all said.
 pub fn play(seed: Int, size: Int, note_count: Int) -> Play {
   var rng = random.new(u64(seed))
+  tokens = careful_tokens(edit rng, size, note_count)
+  written(edit rng, tokens)
+}
+
+fn careful_tokens(edit rng: random.Rng, size: Int, note_count: Int) -> List<Token> {
   var tokens = random_tokens(edit rng, size, note_count)
   for at in 0..size {
     var :note(note) = tokens[at] else continue
@@ -46,8 +63,70 @@ pub fn play(seed: Int, size: Int, note_count: Int) -> Play {
     tokens[at] = :note(note)
   }
 
+  tokens
+}
+
+// Draws a script with needs. One in `slip` of those that have no source is kept, or none if it's 0.
+pub fn play_with_needs(seed: Int, size: Int, note_count: Int, slip: Int = 0) -> Play {
+  var rng = random.new(u64(seed))
+  var tokens = careful_tokens(edit rng, size, note_count)
+  for at in 0..size {
+    // A source takes more words, so the pauses are longer.
+    if tokens[at] is :pause(tenths) { tokens[at] = :pause(tenths + 10) }
+    var :note(note) = tokens[at] else continue
+    note.needs = random_needs(edit rng, tokens, at, slip)
+    for edit wording in note.wordings {
+      wording.needs = random_needs(edit rng, tokens, at, slip)
+      wording.things = random_things(edit rng, count: rng.below(3))
+      wording.text = "{wording.text} {spelled(edit rng, wording.things)}".trim()
+      wording.word_count += wording.things.size
+    }
+
+    tokens[at] = :note(note)
+  }
+
   written(edit rng, tokens)
 }
+
+fn random_things(edit rng: random.Rng, count: Int) -> List<Thing> {
+  List.filled_by(count, _ => Thing.all[rng.below(Thing.all.size)])
+}
+
+fn spelled(edit rng: random.Rng, things: [Thing]) -> Text {
+  things.map(thing => thing.spellings[rng.below(3)]).join(" ")
+}
+
+fn random_needs(edit rng: random.Rng, tokens: [Token], at: Int, slip: Int) -> List<Need> {
+  var needs = List<Need>()
+  while rng.below(3) == 0 {
+    things = random_things(edit rng, count: if rng.below(4) == 0 { 2 } else { 1 })
+    need = Need { things, typed: spelled(edit rng, things) }
+    if source(tokens, at, need) is not none or (slip > 0 and rng.below(slip) == 0) {
+      needs.push(need)
+    }
+  }
+
+  needs
+}
+
+pub fn Wording.has(self, need: Need) -> Bool {
+  for first in 0..@things.size {
+    if @things[first..].starts_with(need.things) { return true }
+  }
+
+  false
+}
+
+// Returns the position of the source of a need of the note at `at`.
+pub fn source(tokens: [Token], at: Int, need: Need) -> Int? {
+  tokens[..at].find_last_where(
+    token => token is :note(note) and note.wordings.any(wording => wording.has(need))
+  )
+}
+
+pub fn Note.needs_of(self, wording: Int) -> List<Need> { @needs + @wordings[wording].needs }
+
+pub fn Note.all_needs(self) -> List<Need> { @needs + @wordings.flat_map(wording => wording.needs) }
 
 // Draws a script that may quote words which aren't said.
 pub fn careless_play(seed: Int, size: Int, note_count: Int) -> Play {
@@ -246,8 +325,25 @@ fn Note.text(self, edit rng: random.Rng) -> Text {
     @before.text(edit rng, "before", edge: "end"),
   ]
   rng.shuffle(edit options)
+  var place = 0
+  for need in @needs {
+    place = rng.between(place, options.size)
+    options.insert(place, need.text(edit rng))
+    place += 1
+  }
+
+  wordings = @wordings.map(wording => wording.marked(edit rng))
   bar = ["|", " | ", "\n  | "][rng.below(3)]
-  "\{describe {options.join(" ")}: {@wordings.map(wording => wording.text).join(bar)}}"
+  "\{describe {options.join(" ")}: {wordings.join(bar)}}"
+}
+
+fn Need.text(self, edit rng: random.Rng) -> Text {
+  one_of(edit rng, [`needs "_"`, `Needs “_”`, `needs"_"`]).replace("_", @typed)
+}
+
+fn Wording.marked(self, edit rng: random.Rng) -> Text {
+  if @needs.is_empty() { return @text }
+  @needs.map(need => need.text(edit rng)).join(" ") + one_of(edit rng, [": ", ":", " : "]) + @text
 }
 
 fn Bound.text(self, edit rng: random.Rng, option: Str, edge: Str) -> Text {

@@ -1,6 +1,6 @@
 // Compares the reader and the planner with a model that tries every plan for a small script, and
 // fills in a table for a long one. It works from the script's tokens, and shares no code with them.
-import ./drawn { Play }
+import ./drawn { Need, Play }
 import ./planner
 import ./reader
 
@@ -31,11 +31,26 @@ fn holds(model: Play, pause: Int, words: Int) -> Bool {
   model.tokens[pause] is :pause(tenths) and words * 600 <= tenths * model.pace
 }
 
+// Returns true if the need of the note at `at` is met by one of the choices.
+pub fn is_met(model: Play, made: [Choice], at: Int, need: Need) -> Bool {
+  made.any(choice => {
+    drawn.source(model.tokens, at, need) == choice.note
+      and model.note(choice.note).wordings[choice.wording].has(need)
+  })
+}
+
+fn has_its_needs(model: Play, made: [Choice], choice: Choice) -> Bool {
+  model.note(choice.note)
+    .needs_of(choice.wording)
+    .all(need => is_met(model, made, choice.note, need))
+}
+
 fn can_follow(model: Play, made: [Choice], choice: Choice) -> Bool {
   sharing = made.filter(other => other.pause == choice.pause) + [choice]
 
   holds(model, choice.pause, sharing.sum(other => word_count(model, other)))
     and made.all(other => other.note < choice.note and other.pause <= choice.pause)
+    and has_its_needs(model, made, choice)
 }
 
 // A greater score is better: most said, then least shortened, then nearest.
@@ -65,25 +80,64 @@ fn best_score(model: Play, made: List<Choice>, left: [List<Choice>]) -> List<Int
   best
 }
 
-// Keeps the best score for every pause and number of words in it that a plan could end with. Unlike
-// the planner, it never takes one ending to be better than another.
+// Keeps the best score for every pause and number of words in it that a plan could end with, and
+// every choice of wordings for the sources that are still needed. Unlike the planner, it never
+// takes one ending to be better than another.
 fn tabled_score(model: Play) -> List<Int> {
-  var best = Map.of_pairs([((-1, 0), score(model, []))])
+  var best = Map.of_pairs([((-1, 0, List<Choice>()), score(model, []))])
   for note in model.notes() {
-    earlier = copy best
-    for choice in choices_for(model, note) {
-      gain = score(model, [choice])
-      for (pause, used), so_far in earlier {
+    sources = open_needs(model, note, model.tokens.size).map(((source, _)) => source)
+    choices = choices_for(model, note).map(choice => (choice, score(model, [choice])))
+    for ((pause, used, made), so_far) in replace(edit best, Map()).into_list() {
+      kept = made.filter(other => sources.has(other.note))
+      keep_best(edit best, (pause, used, kept), so_far)
+      for (choice, gain) in choices {
         words = word_count(model, choice) + if pause == choice.pause { used } else { 0 }
         if pause > choice.pause or not holds(model, choice.pause, words) { continue }
+        if not has_its_needs(model, made, choice) { continue }
         total = List.filled_by(gain.size, at => so_far[at] + gain[at])
-        edit entry = best.get_or_insert((choice.pause, words), total)
-        if total > entry { entry = total }
+        now_made = if sources.has(note) { kept + [Choice { ..choice, pause: 0 }] } else { kept }
+        keep_best(edit best, (choice.pause, words, now_made), total)
       }
     }
   }
 
   best.values().sorted()[best.size - 1]
+}
+
+type Ending = (Int, Int, List<Choice>)
+
+fn keep_best(edit best: Map<Ending, List<Int>>, ending: Ending, total: List<Int>) {
+  edit entry = best.get_or_insert(ending, total)
+  if total > entry { entry = total }
+}
+
+// Returns the source and the words of each need that spans the point just after `point`, among the
+// notes up to `last`.
+fn open_needs(model: Play, point: Int, last: Int) -> List<(Int, List<drawn.Thing>)> {
+  var open = List<(Int, List<drawn.Thing>)>()
+  for at in model.notes().filter(at => point < at <= last) {
+    for need in model.note(at).all_needs() {
+      if drawn.source(model.tokens, at, need) is some(source) and source <= point {
+        open.push_unique((source, need.things))
+      }
+    }
+  }
+
+  open
+}
+
+// Returns the first note that makes more than eight needs open at once.
+fn first_with_too_many(model: Play) -> Int? {
+  notes = model.notes()
+  notes.first_where(last => notes.any(point => open_needs(model, point, last).size > 8))
+}
+
+// Draws scripts with needs, and returns those that are within the limit, with their seeds.
+pub fn plays_with_needs(count: Int, size: Int, note_count: Int) -> List<(Int, Play)> {
+  List
+    .filled_by(count, seed => (seed, drawn.play_with_needs(seed, size, note_count)))
+    .filter(((_, model)) => model.notes().all(at => open_needs(model, at, size).size <= 8))
 }
 
 pub fn as_choices(model: Play, plan: [planner.Placement]) -> List<Choice> {
@@ -172,4 +226,62 @@ test "a script is refused for just the quotes that aren't said" {
   }
 
   expect 50 < refused < 450
+}
+
+test "with needs, the plan keeps every rule, and no other plan is better" {
+  set_time_limit(120s)
+  var met = 0, blocked = 0
+  for (seed, model) in plays_with_needs(2000, size: 20, note_count: 7) {
+    choices = checked_choices(model)
+    best = best_score(model, [], model.notes().map(note => choices_for(model, note)))
+    expect (seed, score(model, choices)) == (seed, best)
+    expect (seed, tabled_score(model)) == (seed, best)
+    met += choices.sum(choice => model.note(choice.note).needs_of(choice.wording).size)
+    blocked += model.notes().count(
+      note => choices_for(model, note).any(choice => not has_its_needs(model, choices, choice))
+    )
+  }
+
+  expect met > 1000 and blocked > 1000
+}
+
+test "with needs, no other plan is better for a long script" {
+  set_time_limit(120s)
+  plays = plays_with_needs(40, size: 200, note_count: each(15, 40))
+  for (seed, model) in plays {
+    expect (seed, score(model, checked_choices(model))) == (seed, tabled_score(model))
+  }
+
+  expect plays.size >= 15
+}
+
+test "a script is refused for just the needs with no source, and the first that makes nine open" {
+  set_time_limit(120s)
+  var accepted = 0, unfound = 0, too_many = 0
+  for seed in 0..200 {
+    model = drawn.play_with_needs(seed, size: 80, note_count: 80, slip: 12)
+    var expected = List<(Int, Text)>(), found = List<(Int, Text)>()
+    for at in model.notes() {
+      needs = model.note(at).all_needs()
+      missing = needs.filter(need => drawn.source(model.tokens, at, need) is none)
+      for typed in Set.of(missing.map(need => need.typed)) {
+        expected.push((model.lines[at], "no earlier description has the words \"{typed}\""))
+        unfound += 1
+      }
+    }
+
+    if first_with_too_many(model) is some(at) {
+      expected.push((model.lines[at], "this makes more than 8 needs open at once"))
+      too_many += 1
+    }
+
+    _ = reader.read(model.text) catch :mistakes(mistakes) {
+      found = mistakes.map(each => (each.line, copy each.message.cut_text(": drop").0))
+    }
+
+    expect (seed, found.sorted()) == (seed, expected.sorted())
+    if found.is_empty() { accepted += 1 }
+  }
+
+  expect accepted > 20 and unfound > 20 and too_many > 20
 }
