@@ -39,6 +39,42 @@ fn by_pause(play: Script, plan: [Placement]) -> List<List<Placement>> {
   said_in
 }
 
+// Returns each pause's entry number, or none if it's neither used nor protected.
+fn entry_numbers(play: Script, said_in: [List<Placement>]) -> List<Int?> {
+  claim result.size == play.pauses.size
+  claim every at, pause in play.pauses {
+    (result[at] is none) == (said_in[at].is_empty() and not pause.is_protected)
+  }
+
+  var numbers = List<Int?>(), count = 0
+  for at, pause in play.pauses {
+    if said_in[at].is_empty() and not pause.is_protected {
+      numbers.push(none)
+    } else {
+      count += 1
+      numbers.push(count)
+    }
+  }
+
+  numbers
+}
+
+// The rows that say what mustn't be cut, for each description that has any.
+type Keeps = Map<Size, Set<Text>>
+
+fn keep_rows(play: Script, plan: [Placement], numbers: [Int?]) -> Keeps {
+  var keeps: Keeps = Map()
+  for placement in plan {
+    number = numbers[placement.pause] else panic("a pause that's used has an entry")
+    for need in play.descriptions[placement.description].needs {
+      if need.wording != placement.wording { continue }
+      keeps.get_or_insert(need.mention.source, Set()).add("\"{need.quote}\" for number {number}")
+    }
+  }
+
+  keeps
+}
+
 // Adds a numbered entry for each pause that's used, and for each protected silence.
 fn add_entries(edit page: Page, play: Script, plan: [Placement]) {
   proved require rules.is_valid(play, plan) and script.pauses_match_beats(play.pauses, play.beats)
@@ -46,9 +82,11 @@ fn add_entries(edit page: Page, play: Script, plan: [Placement]) {
     == in_parts((old page).parts) + instructions.for_pauses(play, plan, play.pauses.size)
 
   said_in = by_pause(play, plan)
+  numbers = entry_numbers(play, said_in)
+  keeps = keep_rows(play, plan, numbers)
 
   // Each cue is worked out from the previous entry, or from the start of the scene.
-  var number = 0, since = 0, previous = "the start"
+  var since = 0, previous = "the start"
   spec var done = 0
   for place, beat in play.beats {
     invariant 0 <= done <= play.pauses.size
@@ -65,9 +103,8 @@ fn add_entries(edit page: Page, play: Script, plan: [Placement]) {
     prove at == done
     spec done += 1
     pause = play.pauses[at]
-    if said_in[at].is_empty() and not pause.is_protected { continue }
-    number += 1
-    add_entry(edit page, play, at, said_in[at], number, since, previous, proof_only(plan))
+    number = numbers[at] else continue
+    add_entry(edit page, play, at, said_in[at], keeps, number, since, previous, proof_only(plan))
     (since, previous) = (place + 1, "the whole {seconds_text(pause.length)} of number {number}")
   }
 }
@@ -78,6 +115,7 @@ fn add_entry(
   play: Script,
   at: Size,
   said: [Placement],
+  keeps: Keeps,
   number: Int,
   since: Place,
   previous: Str,
@@ -94,14 +132,23 @@ fn add_entry(
   page.add(:entry(Entry { number, pause, needed: timing.speaking_time(word_count, play.pace) }))
   add_cue(edit page, cues.cue(play, since, pause.place), previous)
   if pause.is_protected { page.add(:hold) }
-  add_wordings(edit page, play, said)
+  add_wordings(edit page, play, said, keeps)
   if cues.out_cue(play, pause.place) is some(words) { page.add(:row(:out, words)) }
 }
 
-fn add_wordings(edit page: Page, play: Script, said: [Placement]) {
+fn add_wordings(edit page: Page, play: Script, said: [Placement], keeps: Keeps) {
   claim in_parts(page.parts) == in_parts((old page).parts) + instructions.to_say(play, said)
 
-  for placement in said { page.add(:say(chosen_wording(play, placement).text)) }
+  for placement in said {
+    page.add(:say(chosen_wording(play, placement).text))
+    if keeps.get(placement.description) is some(rows) { add_keeps(edit page, rows) }
+  }
+}
+
+fn add_keeps(edit page: Page, rows: Set<Text>) {
+  claim in_parts(page.parts) == in_parts((old page).parts)
+
+  for row in rows { page.add(:row(:keep, row)) }
 }
 
 // `previous` is what to go on if nobody has spoken since.

@@ -380,3 +380,145 @@ test "a script that can't be read" with scenarios {
       == CommandResult { exit_code: 2, stderr: "between: the script isn't plain text in UTF-8\n" }
   })
 }
+
+test "a source in an earlier scene is kept for a high description that needs it" with scenarios {
+  input = `
+    # One
+    ANN: Sit. {describe: Ben sits down.} {describe low: She hides a gun.} {pause 2}
+    BEN: Thanks.
+    # Two
+    BEN: What's this? {pause 3} {describe high surprise needs "A GUN": He finds it.} {silence 2} {pause 1.5}
+    `
+  expected = `
+    BOOTH SCRIPT
+    2 of 3 descriptions placed, at 120 words a minute.
+
+    == One ==
+
+    1. Pause of 2s, with 2s to say (line 2)
+        After  ANN: Sit.
+        SAY    She hides a gun.
+        Keep   "A GUN" for number 3
+        Out    BEN: Thanks.
+
+    == Two ==
+
+    2. Protected silence of 2s (line 5)
+        After  BEN: What's this?
+        Wait   3s
+        HOLD   Say nothing.
+
+    3. Pause of 1.5s, with 1.5s to say (line 5)
+        After  the whole 2s of number 2
+        SAY    He finds it.
+
+    == DIDN'T FIT ==
+
+    Line 2, medium priority
+        Text   Ben sits down.
+        Why    Saying it in order would push out a description of the same or
+               higher priority.
+
+    `
+  with_tool(() => expect run_command("-p 120", input: input) == CommandResult { stdout: expected })
+}
+
+test "a source stays long, and is marked to keep, in the pause that needs it" with scenarios {
+  input = `
+    ANN: Look. {describe low: She lifts out a brass urn. | She stoops.}
+    {describe high: Ben takes a step back. | Ben recoils.}
+    {describe low needs “brass urn”: It gleams.} {pause 5}
+    BEN: Oh.
+    `
+  expected = `
+    BOOTH SCRIPT
+    3 of 3 descriptions placed, at 120 words a minute.
+
+    1. Pause of 5s, with 5s to say (line 3)
+        After  ANN: Look.
+        SAY    She lifts out a brass urn.
+        Keep   "brass urn" for number 1
+        SAY    Ben recoils.
+        SAY    It gleams.
+        Out    BEN: Oh.
+
+    == SHORTENED ==
+
+    Line 2
+        From   Ben takes a step back.
+        To     Ben recoils.
+
+    `
+  with_tool(() => expect run_command("-p 120", input: input) == CommandResult { stdout: expected })
+}
+
+test "the rows to keep are in the order of their needs, and none is repeated" with scenarios {
+  input = `
+    ANN: Look. {describe: A red hat, a gun.} {pause 3}
+    BEN: Mine. {describe needs "gun" needs "red hat": He takes both.}
+    {describe needs "gun": He aims it.} {pause 3}
+    ANN: Stop. {describe: needs "red hat": He doffs it and fires. | needs "Gun" needs "aims": It fires.} {pause 1}
+    `
+  expected = `
+    BOOTH SCRIPT
+    4 of 4 descriptions placed, at 120 words a minute.
+
+    1. Pause of 3s, with 2.5s to say (line 1)
+        After  ANN: Look.
+        SAY    A red hat, a gun.
+        Keep   "gun" for number 2
+        Keep   "red hat" for number 2
+        Keep   "Gun" for number 3
+        Out    BEN: Mine.
+
+    2. Pause of 3s, with 3s to say (line 3)
+        After  BEN: Mine.
+        SAY    He takes both.
+        SAY    He aims it.
+        Keep   "aims" for number 3
+        Out    ANN: Stop.
+
+    3. Pause of 1s, with 1s to say (line 4)
+        After  ANN: Stop.
+        SAY    It fires.
+
+    == SHORTENED ==
+
+    Line 4
+        From   He doffs it and fires.
+        To     It fires.
+
+    `
+  with_tool(() => expect run_command("-p 120", input: input) == CommandResult { stdout: expected })
+}
+
+test "a need with no source is refused" with scenarios {
+  input = `
+    ANN: Mind the urn. [An urn.] {describe: She turns to the urns.} {pause 3}
+    BEN: Yes. {describe: He lifts the urn. | needs "urn": He lifts it.} {pause 3}
+    ANN: Careful. {describe: The urn cracks.} {pause 3}
+    `
+  with_tool(() => {
+    expect run_command("-p 120", input: input) == CommandResult {
+      exit_code: 1,
+      stderr: `between: line 2: no earlier description has the words "urn"` + "\n",
+    }
+  })
+}
+
+test "a ninth open need is refused" with scenarios {
+  input = `
+    ANN: Look. {describe: Cup, pen, key, map, hat, gun, urn, rope, lamp.} {pause 5}
+    BEN: Mine. {describe needs "cup" needs "pen" needs "key" needs "map": He takes four.} {pause 2}
+    ANN: Mine. {describe needs "hat" needs "gun" needs "urn" needs "rope": She takes four.} {pause 2}
+    BEN: Tea? {describe needs "CUP": He drinks.} {pause 2}
+    ANN: Dark. {describe needs "lamp": She lights it.} {pause 2}
+    `
+  with_tool(() => {
+    expect run_command("-p 120", input: input) == CommandResult {
+      exit_code: 1,
+      stderr: "between: line 5: this makes more than 8 needs open at once: drop a need, or "
+        + "repeat its words in a nearer description\n",
+    }
+  })
+}

@@ -16,6 +16,7 @@ pub table Label | text: Str {
   continued     | ""
   then          | "Then"
   wait          | "Wait"
+  keep          | "Keep"
   out           | "Out"
   full          | "From"
   shorter       | "To"
