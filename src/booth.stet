@@ -205,12 +205,12 @@ fn add_left_out(edit page: Page, play: Script, plan: [Placement]) {
       text: description.wordings[0].text,
     }))
 
-    page.add(:row(:why, explanation(play, description)))
+    page.add(:row(:why, explanation(play, plan, description)))
   }
 }
 
-fn explanation(play: Script, description: Description) -> Text {
-  match omissions.reason(play, description) {
+fn explanation(play: Script, plan: [Placement], description: Description) -> Text {
+  match omissions.reason(play, plan, description) {
     :no_pause => "No pause is marked in its stretch."
     :only_silence => "Its stretch has only protected silence."
     :would_spoil => "Every open pause in its stretch comes before the surprise."
@@ -220,6 +220,13 @@ fn explanation(play: Script, description: Description) -> Text {
       "Its shortest wording has {needed}. The longest pause that it may use "
         + "({seconds_text(pause.length)}, line {pause.line}) holds {room}."
     }
+    :unmet(need) => {
+      line = play.descriptions[need.mention.source].line
+      "It needs \"{need.quote}\" from line {line}, which isn't said."
+    }
+    :crowded_out if not description.needs.is_empty() =>
+      "Saying it in order would push out what it needs, or a description of the same or higher "
+        + "priority."
     :crowded_out =>
       "Saying it in order would push out a description of the same or higher priority."
   }

@@ -115,6 +115,23 @@ fn length(play: Play, pause: Int) -> Int {
   tenths
 }
 
+fn rows_to_keep(play: Play, choices: [Choice], source: Int) -> Text {
+  var rows = List<Text>()
+  for choice in choices {
+    for need in play.note(choice.note).needs_of(choice.wording) {
+      if drawn.source(play.tokens, choice.note, need) != source { continue }
+      number = play.pauses().count(at => {
+        at <= choice.pause
+          and (play.tokens[at] is :silence(_) or choices.any(other => other.pause == at))
+      })
+
+      rows.push_unique(row("Keep", "\"{need.typed}\" for number {number}"))
+    }
+  }
+
+  rows.join("")
+}
+
 fn entries(play: Play, choices: [Choice]) -> Text {
   var page = "", number = 0, since = 0, previous = "the start"
   for at, token in play.tokens {
@@ -123,9 +140,8 @@ fn entries(play: Play, choices: [Choice]) -> Text {
       (since, previous) = (at + 1, "the start of the scene")
     }
 
-    said = choices
-      .filter(choice => choice.pause == at)
-      .map(choice => play.note(choice.note).wordings[choice.wording])
+    here = choices.filter(choice => choice.pause == at)
+    said = here.map(choice => play.note(choice.note).wordings[choice.wording])
     if said.is_empty() and token is not :silence(_) { continue }
 
     var needed = 0
@@ -143,7 +159,10 @@ fn entries(play: Play, choices: [Choice]) -> Text {
     page += if words.is_empty() { row("After", previous) } else { quote_rows(words) }
     page += step_rows(play, since, at)
     if token is :silence(_) { page += row("HOLD", "Say nothing.") }
-    for wording in said { page += row("SAY", wording.text) }
+    for index, choice in here {
+      page += row("SAY", said[index].text) + rows_to_keep(play, choices, choice.note)
+    }
+
     page += out_row(play, at)
     (since, previous) = (at + 1, "the whole {whole} of number {number}")
   }
@@ -151,7 +170,26 @@ fn entries(play: Play, choices: [Choice]) -> Text {
   page
 }
 
-fn reason(play: Play, at: Int) -> Text {
+// The reason for a note that has a wording of at most `room` words.
+fn reason_if_it_fits(play: Play, choices: [Choice], at: Int, room: Int) -> Text {
+  note = play.note(at)
+  var unmet = List<List<drawn.Need>>()
+  for index, wording in note.wordings {
+    if wording.word_count <= room {
+      unmet.push(note.needs_of(index).filter(need => not model.is_met(play, choices, at, need)))
+    }
+  }
+
+  if unmet.all(needs => needs.size > 0) {
+    source = drawn.source(play.tokens, at, unmet[0][0]) else panic("it has a source")
+    return "It needs \"{unmet[0][0].typed}\" from line {play.lines[source]}, which isn't said."
+  }
+
+  own = if note.all_needs().is_empty() { "" } else { "what it needs, or " }
+  "Saying it in order would push out {own}a description of the same or higher priority."
+}
+
+fn reason(play: Play, choices: [Choice], at: Int) -> Text {
   note = play.note(at)
   in_stretch = play.pauses_in_stretch(at)
   open = in_stretch.filter(pause => play.tokens[pause] is :pause(_))
@@ -165,9 +203,7 @@ fn reason(play: Play, at: Int) -> Text {
   longest = usable.sorted_by(pause => -length(play, pause))[0]
   room = length(play, longest) * play.pace / 600
   fewest = note.wordings.map(wording => wording.word_count).sorted()[0]
-  if fewest <= room {
-    return "Saying it in order would push out a description of the same or higher priority."
-  }
+  if fewest <= room { return reason_if_it_fits(play, choices, at, room) }
 
   "Its shortest wording has {fewest} word{if fewest == 1 { "" } else { "s" }}. The longest pause "
     + "that it may use ({seconds(length(play, longest))}, line {play.lines[longest]}) holds {room}."
@@ -180,7 +216,7 @@ fn expected_page(play: Play, choices: [Choice]) -> Text {
     choice = choices.first_where(each => each.note == at) else {
       surprise = if note.is_surprise { ", a surprise" } else { "" }
       left_out += "\nLine {play.lines[at]}, {note.priority()} priority{surprise}\n"
-      left_out += row("Text", note.wordings[0].text) + row("Why", reason(play, at))
+      left_out += row("Text", note.wordings[0].text) + row("Why", reason(play, choices, at))
       continue
     }
 
@@ -241,6 +277,15 @@ test "a long script's page is right too, with its cut and repeated cues" {
   pages = checked_pages(900, size: 150, note_count: 8)
   for part in [": … ", " …\n", "This is said"] {
     expect (part, pages.count(page => page.contains(part)) >= 3) == (part, true)
+  }
+}
+
+test "a page with needs has the right rows to keep, and the right reasons" {
+  set_time_limit(120s)
+  pages = model.plays_with_needs(600, size: 40, note_count: 10)
+    .map(((seed, play)) => checked_page(seed, play))
+  for part in ["Keep", "It needs", "push out what it needs", "push out a description"] {
+    expect (part, pages.count(page => page.contains(part)) >= 50) == (part, true)
   }
 }
 

@@ -522,3 +522,119 @@ test "a ninth open need is refused" with scenarios {
     }
   })
 }
+
+test "a chain of needs is left out with its first source" with scenarios {
+  input = `
+    ANN: Look. {describe: She draws a sealed letter from her coat.} {pause 2}
+    BEN: Give it here. {describe high needs "letter": He snatches it.} {pause 2}
+    ANN: No! {describe needs "snatches": She grabs it back.} {pause 2}
+    BEN: Ow. {describe: needs "grabs it": She burns it. | Ann burns a letter.} {pause 2}
+    `
+  expected = `
+    BOOTH SCRIPT
+    1 of 4 descriptions placed, at 120 words a minute.
+
+    1. Pause of 2s, with 2s to say (line 4)
+        After  ANN: Look.
+               BEN: Give it here.
+               ANN: No!
+               BEN: Ow.
+        SAY    Ann burns a letter.
+
+    == SHORTENED ==
+
+    Line 4
+        From   She burns it.
+        To     Ann burns a letter.
+
+    == DIDN'T FIT ==
+
+    Line 1, medium priority
+        Text   She draws a sealed letter from her coat.
+        Why    Its shortest wording has 8 words. The longest pause that it may use
+               (2s, line 1) holds 4.
+
+    Line 2, high priority
+        Text   He snatches it.
+        Why    It needs "letter" from line 1, which isn't said.
+
+    Line 3, medium priority
+        Text   She grabs it back.
+        Why    It needs "snatches" from line 2, which isn't said.
+
+    `
+  with_tool(() => expect run_command("-p 120", input: input) == CommandResult { stdout: expected })
+}
+
+test "a source that's shortened past the needed words doesn't meet the need" with scenarios {
+  input = `
+    ANN: Post! {describe: A letter drops.} {pause 2}
+    BEN: Mine. {describe: Ben picks up the letter. | Ben stoops.} {pause 1}
+    ANN: Read the letter. [The letter shakes.]
+    {describe: Ben slowly tears his post in half. | needs "letter": He tears it.} {pause 2}
+    BEN: No. {describe needs "stoops" needs "letter": He drops it.} {pause 2}
+    `
+  expected = `
+    BOOTH SCRIPT
+    2 of 4 descriptions placed, at 120 words a minute.
+
+    1. Pause of 2s, with 1.5s to say (line 1)
+        After  ANN: Post!
+        SAY    A letter drops.
+        Out    BEN: Mine.
+
+    2. Pause of 1s, with 1s to say (line 2)
+        After  BEN: Mine.
+        SAY    Ben stoops.
+        Out    ANN: Read the letter.
+
+    == SHORTENED ==
+
+    Line 2
+        From   Ben picks up the letter.
+        To     Ben stoops.
+
+    == DIDN'T FIT ==
+
+    Line 4, medium priority
+        Text   Ben slowly tears his post in half.
+        Why    It needs "letter" from line 2, which isn't said.
+
+    Line 5, medium priority
+        Text   He drops it.
+        Why    It needs "letter" from line 2, which isn't said.
+
+    `
+  with_tool(() => expect run_command("-p 120", input: input) == CommandResult { stdout: expected })
+}
+
+test "a description that would push out its own source is left out" with scenarios {
+  input = `
+    ANN: Look. {describe low: She has a knife.}
+    {describe high needs "knife": She drops it.} {pause 3}
+    BEN: Oh. {describe needs "drops": He kicks it under the sofa.} {pause 1}
+    `
+  expected = `
+    BOOTH SCRIPT
+    1 of 3 descriptions placed, at 120 words a minute.
+
+    1. Pause of 3s, with 2s to say (line 2)
+        After  ANN: Look.
+        SAY    She has a knife.
+        Out    BEN: Oh.
+
+    == DIDN'T FIT ==
+
+    Line 2, high priority
+        Text   She drops it.
+        Why    Saying it in order would push out what it needs, or a description
+               of the same or higher priority.
+
+    Line 3, medium priority
+        Text   He kicks it under the sofa.
+        Why    Its shortest wording has 6 words. The longest pause that it may use
+               (1s, line 3) holds 2.
+
+    `
+  with_tool(() => expect run_command("-p 120", input: input) == CommandResult { stdout: expected })
+}

@@ -1,7 +1,7 @@
 // Finds the descriptions that a plan leaves out, and why.
 import ./planner { Placement }
 import ./rules
-import ./script { Description, Pause, Script }
+import ./script { Description, Need, Pause, Script }
 import ./timing
 
 pub type Reason =
@@ -10,8 +10,10 @@ pub type Reason =
   // The only open pauses come before the surprise.
   | would_spoil
   | too_long(longest: Pause)
-  // It would fit by itself. Since the plan is the best one, it can't be added without losing a
-  // description of at least its own priority.
+  // Each wording that would fit by itself has an unmet need, and this is the first of the first.
+  | unmet(Need)
+  // It would fit by itself, in a wording whose needs are met. Since the plan is the best one, it
+  // can't be added without losing what it needs, or a description of at least its own priority.
   | crowded_out
 
 // Returns the positions of the descriptions that aren't in the plan.
@@ -62,15 +64,20 @@ spec fn is_usable(description: Description, pause: Pause) -> Bool {
   is_open(description, pause) and not (description.is_surprise and pause.place < description.event)
 }
 
-spec fn fits_alone(play: Script, description: Description) -> Bool {
-  any pause in play.pauses {
-    is_usable(description, pause) and any wording in description.wordings {
-      wording.word_count * 600 <= pause.length * play.pace
-    }
+spec fn fits_alone(play: Script, description: Description, wording: Int) -> Bool {
+  0 <= wording < description.wordings.size and any pause in play.pauses {
+    is_usable(description, pause)
+      and description.wordings[wording].word_count * 600 <= pause.length * play.pace
   }
 }
 
-spec fn is_true(reason: Reason, play: Script, description: Description) -> Bool {
+spec fn lacks_a_need(plan: [Placement], description: Description, wording: Int) -> Bool {
+  any need in description.needs {
+    need.wording == wording and not rules.is_said(plan, need.mention)
+  }
+}
+
+spec fn is_true(reason: Reason, play: Script, plan: [Placement], description: Description) -> Bool {
   match reason {
     :no_pause => not play.pauses.any(pause => is_in_stretch(description, pause))
     :only_silence => play.pauses.any(pause => is_in_stretch(description, pause))
@@ -82,13 +89,24 @@ spec fn is_true(reason: Reason, play: Script, description: Description) -> Bool 
       and play.pauses.all(
         pause => not is_usable(description, pause) or pause.length <= longest.length
       )
-      and not fits_alone(play, description)
-    :crowded_out => fits_alone(play, description)
+      and every wording in 0..description.wordings.size {
+        not fits_alone(play, description, wording)
+      }
+    :unmet(need) => description.needs.has(need)
+      and not rules.is_said(plan, need.mention)
+      and fits_alone(play, description, need.wording)
+      and every wording in 0..description.wordings.size {
+        if fits_alone(play, description, wording) { lacks_a_need(plan, description, wording) }
+      }
+    :crowded_out => any wording in 0..description.wordings.size {
+      fits_alone(play, description, wording) and not lacks_a_need(plan, description, wording)
+    }
   }
 }
 
-pub fn reason(play: Script, description: Description) -> Reason {
-  claim if script.is_in_order(play.pauses) { is_true(result, play, description) }
+pub fn reason(play: Script, plan: [Placement], description: Description) -> Reason {
+  proved require rules.is_in_order(plan)
+  claim if script.is_in_order(play.pauses) { is_true(result, play, plan, description) }
 
   (start, end) = planner.pauses_in_stretch(play, description)
   in_stretch = play.pauses[start..end]
@@ -99,5 +117,24 @@ pub fn reason(play: Script, description: Description) -> Reason {
   allowed = open.filter(pause => planner.may_go_in(description, pause))
   longest = allowed.max_by(pause => pause.length) else return :would_spoil
   room = timing.words_that_fit(longest.length, play.pace)
-  if fewest_words(description) > room { :too_long(longest) } else { :crowded_out }
+  if fewest_words(description) > room { return :too_long(longest) }
+  if need_in_the_way(plan, description, room) is some(need) { :unmet(need) } else { :crowded_out }
+}
+
+// Returns the first unmet need of the first wording that fits in `room` words, or none if any such
+// wording has all that it needs.
+fn need_in_the_way(plan: [Placement], description: Description, room: Size) -> Need? {
+  var first: Need? = none
+  for at, wording in description.wordings {
+    if wording.word_count > room { continue }
+    unmet = try description.needs.first_where(need => need.wording == at and not is_met(plan, need))
+    if first is none { first = unmet }
+  }
+
+  first
+}
+
+fn is_met(plan: [Placement], need: Need) -> Bool {
+  at = plan.partition_point(placement => placement.description < need.mention.source)
+  plan.get(at) is some(found) and need.mention.is_said_by(found.description, found.wording)
 }

@@ -2,7 +2,8 @@ import ./reader
 
 fn reasons(text: Str) -> List<Reason> {
   play = reader.read(text, pace: 60)
-  left_out(play, planner.best_plan(play)).map(at => reason(play, play.descriptions[at]))
+  plan = planner.best_plan(play)
+  left_out(play, plan).map(at => reason(play, plan, play.descriptions[at]))
 }
 
 test "a description that's placed isn't listed" {
@@ -24,4 +25,17 @@ test "one that would fit by itself was crowded out, for time or for order" {
   expect reasons(`{describe: a a a | a a} {describe high: b} {pause 2}`) == [:crowded_out]
   expect reasons(`{describe before end: a a} {describe high: b} {pause 1} No. {pause 2}`)
     == [:crowded_out]
+}
+
+test "the need that's named is the first unmet one of the first wording that would fit" {
+  found = reasons(`
+    {describe: x y z} Yes. {describe: w} {pause 1} No.
+    {describe needs "w": needs "x": a a | needs "y" needs "x": a | needs "z": a} {pause 1}
+    `)
+  expect found is [:no_pause, :unmet(need)] and need.quote == "y"
+}
+
+test "no need is named if a wording that would fit has all that it needs" {
+  expect reasons(`{describe: x} Yes. {describe low: needs "x": a | b} {describe: c} {pause 1}`)
+    == [:no_pause, :crowded_out]
 }
