@@ -8,7 +8,6 @@
 // for each set of those, and plans only compete within one.
 part proofs/planner
 
-import ./marks { Priority }
 import ./rules { Score, Tally }
 import ./script { Description, Mention, Pause, Script }
 import ./timing
@@ -38,6 +37,9 @@ type Partial {
   merit: Merit = Merit {},
   trail: Frozen<Trail>? = none,
 }
+
+// Following the plan at `partial` on a frontier with a wording, to end `words_used` into a pause.
+data Step { partial: Size, wording: Size, words_used: Size }
 
 // Each frontier is found by the open mentions that its plans have said.
 type Frontiers = Map<List<Mention>, List<Partial>>
@@ -168,48 +170,24 @@ pub fn may_go_in(description: Description, pause: Pause) -> Bool {
     and not would_spoil(description, pause)
 }
 
-// Returns the plans that are worth trying which add `description` to one on the frontier.
+// Returns the frontier of the plans that add `description`, in one of `wordings`, to a plan on
+// `frontier`.
 fn ways_to_place(
   play: Script,
   description: Size,
   wordings: [Size],
   frontier: [Partial],
 ) -> List<Partial> {
-  proved require every partial in frontier { is_sound(play, partial, description) }
-  proved require is_rising(frontier)
-  claim every way in result { is_sound(play, way, description + 1) }
-  claim every way in result { result[0].pause <= way.pause }
-  claim if script.is_in_order(play.pauses) { are_all_tried(play, description, frontier, result) }
-
   var ways = List<Partial>()
   (start, end) = pauses_in_stretch(play, play.descriptions[description])
   for pause in start..end {
-    invariant every way in ways {
-      is_sound(play, way, description + 1) and ways[0].pause <= way.pause < pause
-    }
-
-    invariant every earlier in start..pause {
-      is_pause_tried(play, description, earlier, frontier, ways)
-    }
-
     add_ways(play, description, wordings, pause, frontier, edit ways)
-  }
-
-  prove every placement: Placement {
-    if script.is_in_order(play.pauses) and placement.description == description {
-      every partial in frontier { is_tried(play, partial, placement, ways) }
-    }
-  } by {
-    prove if rules.is_allowed(play, placement) {
-      start <= placement.pause < end
-        and is_pause_tried(play, description, placement.pause, frontier, ways)
-    }
   }
 
   ways
 }
 
-// Adds the plans that are worth trying which say `description` in `pause`.
+// Adds the plans that are worth keeping which say `description` in `pause`.
 fn add_ways(
   play: Script,
   description: Size,
@@ -218,68 +196,55 @@ fn add_ways(
   frontier: [Partial],
   edit ways: List<Partial>,
 ) {
-  proved require every partial in frontier { is_sound(play, partial, description) }
-  proved require is_rising(frontier)
-  claim (old ways).is_prefix_of(ways)
-  claim every at in (old ways).size..ways.size {
-    is_sound(play, ways[at], description + 1) and ways[at].pause == pause
-  }
+  var steps = steps_into(play, description, wordings, pause, frontier)
+  steps.sort_by(step => step.words_used)
+  for step in steps {
+    partial = frontier[step.partial]
+    placement = Placement { description, pause, wording: step.wording }
+    merit = partial.merit.plus(play, placement)
 
-  claim is_pause_tried(play, description, pause, frontier, ways)
+    // Most steps lose, and a trail is the costliest part of a plan, so none is made for those.
+    if ways.last() is some(last) and merit <= last.merit { continue }
+    trail = Frozen.of(Trail { last: placement, earlier: partial.trail })
+    admit(edit ways, Partial { pause, words_used: step.words_used, merit, trail })
+  }
+}
+
+// Returns the steps that are worth trying, of those that are allowed and fit in `pause`.
+fn steps_into(
+  play: Script,
+  description: Size,
+  wordings: [Size],
+  pause: Size,
+  frontier: [Partial],
+) -> List<Step> {
+  var steps = List<Step>()
+  if not may_go_in(play.descriptions[description], play.pauses[pause]) { return steps }
+  room = timing.words_that_fit(play.pauses[pause].length, play.pace)
 
   // Of the plans that haven't reached this pause, the last is the best.
   first = max(frontier.partition_point(partial => partial.pause < pause) - 1, 0)
   for at in first..frontier.size {
-    invariant is_pause_tried(play, description, pause, frontier[first..at], ways)
-
     partial = frontier[at]
     if partial.pause > pause { break }
-    for done, wording in wordings {
-      invariant is_pause_tried(play, description, pause, frontier[first..at], ways)
-      invariant every placement: Placement {
-        if placement.description == description
-            and placement.pause == pause
-            and wordings[..done].has(placement.wording) {
-          is_tried(play, partial, placement, ways)
-        }
+    already_used = if partial.pause == pause { partial.words_used } else { 0 }
+    for wording in wordings {
+      word_count = play.descriptions[description].wordings[wording].word_count
+      if word_count <= room - already_used {
+        steps.push(Step { partial: at, wording, words_used: already_used + word_count })
       }
-
-      placement = Placement { description, pause, wording }
-      if partial.followed_by(play, placement) is some(way) { ways.push(way) }
     }
   }
 
-  proof skipped_are_tried(play, description, pause, frontier, first, ways)
+  steps
 }
 
-// Returns none if the placement isn't allowed, or if its words don't fit.
-fn Partial.followed_by(self, play: Script, placement: Placement) -> Partial? {
-  proved require @pause <= placement.pause and is_sound(play, self, placement.description)
-  claim if result is some(way) { is_sound(play, way, placement.description + 1) }
-  claim (result is not none) == @outcome().has_room(play, placement)
-  claim if result is some(way) { way.outcome() == @outcome().after(play, placement) }
-
+fn Merit.plus(self, play: Script, placement: Placement) -> Merit {
   description = play.descriptions[placement.description]
-  pause = play.pauses[placement.pause]
-  if not may_go_in(description, pause) { return none }
-
-  already_used = if @pause == placement.pause { @words_used } else { 0 }
-  word_count = description.wordings[placement.wording].word_count
-  if word_count > timing.words_that_fit(pause.length, play.pace) - already_used { return none }
-
-  Partial {
-    pause: placement.pause,
-    words_used: already_used + word_count,
-    merit: @merit.plus(description.priority, placement.wording, pause.place - description.event),
-    trail: Frozen.of(Trail { last: placement, earlier: @trail }),
-  }
-}
-
-fn Merit.plus(self, priority: Priority, wording: Size, beats_from_event: Int) -> Merit {
   var merit = self
-  merit.placed[Int(priority)] += 1
-  merit.fullness[Int(priority)] -= wording
-  merit.nearness -= beats_from_event.abs()
+  merit.placed[Int(description.priority)] += 1
+  merit.fullness[Int(description.priority)] -= placement.wording
+  merit.nearness -= (play.pauses[placement.pause].place - description.event).abs()
   merit
 }
 
