@@ -5,8 +5,8 @@
 // it has more merit than every plan that has reached no further.
 //
 // With needs, its future also depends on which of the open ones it has met. So there's a frontier
-// for each set of those, and plans only compete within one.
-part proofs/planner
+// for each set of those, and plans only compete within one (see branches.stet).
+part branches, proofs/planner
 
 import ./rules { Score, Tally }
 import ./script { Description, Mention, Pause, Script }
@@ -41,9 +41,6 @@ type Partial {
 // Following the plan at `partial` on a frontier with a wording, to end `words_used` into a pause.
 data Step { partial: Size, wording: Size, words_used: Size }
 
-// Each frontier is found by the open mentions that its plans have said.
-type Frontiers = Map<List<Mention>, List<Partial>>
-
 spec fn trail_placements(trail: Frozen<Trail>?) -> [Placement] {
   step = trail else return []
   trail_placements(step.earlier) + [step.last]
@@ -74,76 +71,14 @@ pub fn best_plan(play: Script) -> List<Placement> {
   claim if script.is_in_order(play.pauses) { rules.is_best(play, result) }
 
   open = open_mentions(play)
-  var frontiers: Frontiers = Map()
-  frontiers[[]] = [Partial {}]
+  var branches: List<Branch> = [Branch { said: [], frontier: [Partial {}] }]
   for description in 0..play.descriptions.size {
-    frontiers = advance(play, description, open[description + 1], frontiers)
+    branches = advance(play, description, open[description + 1], branches)
   }
 
-  // No need is open at the end, so there's just one frontier.
-  best = frontiers.get([])?.last() else panic("the frontier always has a plan")
+  [only] = branches else panic("no need is open at the end")
+  best = only.frontier.last() else panic("the frontier always has a plan")
   best.placements()
-}
-
-// Returns the mentions that are still to be needed, just before each description and at the end.
-fn open_mentions(play: Script) -> List<List<Mention>> {
-  var open = List.filled(play.descriptions.size + 1, List<Mention>())
-  for at, description in reverse play.descriptions {
-    var mentions = copy open[at + 1]
-    for need in description.needs { mentions.push_unique(need.mention) }
-    open[at] = mentions.filter(mention => mention.source < at)
-  }
-
-  open
-}
-
-// Returns the frontiers once `description` has been said or left out. `open` is what's still to be
-// needed after it.
-fn advance(
-  play: Script,
-  description: Size,
-  open: [Mention],
-  take frontiers: Frontiers,
-) -> Frontiers {
-  var next: Frontiers = Map()
-  for (said, frontier) in take frontiers.into_list() {
-    var tried = List<(List<Mention>, List<Partial>)>()
-    for now_said, wordings in wordings_to_try(play, description, said, open) {
-      tried.push((now_said, ways_to_place(play, description, wordings, frontier)))
-    }
-
-    still_said = open.filter(mention => said.has(mention))
-    if edit next.get(still_said) is some(rivals) {
-      merge(edit rivals, frontier)
-    } else {
-      next[still_said] = frontier
-    }
-
-    for (now_said, ways) in take tried { merge(edit next.get_or_insert(now_said, []), ways) }
-  }
-
-  next
-}
-
-// Returns the wordings whose needs are all in `said`, by what of `open` has been said after them.
-fn wordings_to_try(
-  play: Script,
-  at: Size,
-  said: [Mention],
-  open: [Mention],
-) -> Map<List<Mention>, List<Size>> {
-  description = play.descriptions[at]
-  var groups = Map<List<Mention>, List<Size>>()
-  for wording in 0..description.wordings.size {
-    if description.needs.any(need => need.wording == wording and not said.has(need.mention)) {
-      continue
-    }
-
-    now_said = open.filter(mention => said.has(mention) or mention.is_said_by(at, wording))
-    groups.get_or_insert(now_said, []).push(wording)
-  }
-
-  groups
 }
 
 // Returns the start and the end of the range of pauses that lie in a description's stretch.
