@@ -5,24 +5,31 @@ part of planner
 // A frontier whose plans have all said these of the open mentions.
 type Branch { said: List<Mention>, frontier: List<Partial> }
 
-// Returns the mentions that are still to be needed, just before each description and at the end.
-fn open_mentions(play: Script) -> List<List<Mention>> {
-  var open = List.filled(play.descriptions.size + 1, List<Mention>())
+// What the descriptions that are still to come may ask of a plan: the earlier mentions that they
+// need, and room from `first_pause` on.
+data Outlook { open: List<Mention> = [], first_pause: Size }
+
+// Returns the outlook just before each description, and at the end.
+fn outlooks(play: Script) -> List<Outlook> {
+  var found = List.filled(play.descriptions.size + 1, Outlook { first_pause: play.pauses.size })
   for at, description in reverse play.descriptions {
-    var mentions = copy open[at + 1]
-    for need in description.needs { mentions.push_unique(need.mention) }
-    open[at] = mentions.filter(mention => mention.source < at)
+    var needed = copy found[at + 1].open
+    for need in description.needs { needed.push_unique(need.mention) }
+    (start, _) = pauses_in_stretch(play, description)
+    found[at] = Outlook {
+      open: needed.filter(mention => mention.source < at),
+      first_pause: min(start, found[at + 1].first_pause),
+    }
   }
 
-  open
+  found
 }
 
-// Returns the branches once `description` has been said or left out. `open` is what's still to be
-// needed after it.
+// Returns the branches once `description` has been said or left out. `outlook` is the one after it.
 fn advance(
   play: Script,
   description: Size,
-  open: [Mention],
+  outlook: Outlook,
   take branches: List<Branch>,
 ) -> List<Branch> {
   // Each branch grows into a family of them, apart from the others, so all cores can share the
@@ -30,7 +37,7 @@ fn advance(
   var families = List<List<Branch>>()
   for branch in take branches { families.push([branch]) }
   families.parallel_each((_, edit family) => {
-    family = grow(play, description, open, family.remove(0))
+    family = grow(play, description, outlook, family.remove(0))
   })
 
   var next = List<Branch>()
@@ -39,12 +46,18 @@ fn advance(
 }
 
 // Returns the branches that come of one, by leaving `description` out or by saying it.
-fn grow(play: Script, description: Size, open: [Mention], take branch: Branch) -> List<Branch> {
-  offshoots = offshoots_of(play, description, open, branch)
-  said = open.filter(mention => branch.said.has(mention))
+fn grow(play: Script, description: Size, outlook: Outlook, take branch: Branch) -> List<Branch> {
+  offshoots = offshoots_of(play, description, outlook.open, branch)
+  said = outlook.open.filter(mention => branch.said.has(mention))
   var family: List<Branch> = [Branch { said, frontier: take branch.frontier }]
   join_all(edit family, offshoots)
+  for edit member in family { forget_early(edit member.frontier, outlook.first_pause) }
   family
+}
+
+// Plans that end before `first_pause` all leave the same room, so only the best of them is kept.
+fn forget_early(edit frontier: List<Partial>, first_pause: Size) {
+  frontier.remove_range(0, best_before(frontier, first_pause))
 }
 
 // Returns the branches whose plans add `description` to one of those on `branch`.

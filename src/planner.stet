@@ -70,10 +70,10 @@ pub fn best_plan(play: Script) -> List<Placement> {
   claim rules.meets_needs(play, result)
   claim if script.is_in_order(play.pauses) { rules.is_best(play, result) }
 
-  open = open_mentions(play)
+  ahead = outlooks(play)
   var branches: List<Branch> = [Branch { said: [], frontier: [Partial {}] }]
   for description in 0..play.descriptions.size {
-    branches = advance(play, description, open[description + 1], branches)
+    branches = advance(play, description, ahead[description + 1], branches)
   }
 
   [only] = branches else panic("no need is open at the end")
@@ -156,9 +156,7 @@ fn steps_into(
   var steps = List<Step>()
   if not may_go_in(play.descriptions[description], play.pauses[pause]) { return steps }
   room = timing.words_that_fit(play.pauses[pause].length, play.pace)
-
-  // Of the plans that haven't reached this pause, the last is the best.
-  first = max(frontier.partition_point(partial => partial.pause < pause) - 1, 0)
+  first = best_before(frontier, pause)
   for at in first..frontier.size {
     partial = frontier[at]
     if partial.pause > pause { break }
@@ -172,6 +170,11 @@ fn steps_into(
   }
 
   steps
+}
+
+// Of the plans that haven't reached `pause`, the last is the best. Returns its position, or else 0.
+fn best_before(frontier: [Partial], pause: Size) -> Size {
+  max(frontier.partition_point(partial => partial.pause < pause) - 1, 0)
 }
 
 fn Merit.plus(self, play: Script, placement: Placement) -> Merit {

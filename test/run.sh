@@ -32,6 +32,25 @@ scene 1000 3 'after start before end' > roomy
 expect_text '1,000 of 1,000 descriptions placed'
 test "$(grep -c 'SAY    She walks slowly to the window.' out)" = 1000
 
+# A hundred thousand descriptions, each of which needs the one before.
+scene 100000 3 'needs "she"' | sed '2,3s/needs "she"//' > chain
+"$PROGRAM" --pace 160 chain > out
+expect_text '100,000 of 100,000 descriptions placed'
+test "$(grep -c 'Keep   "she" for number' out)" = 99999
+
+# Ten scenes and 500 descriptions, with eight needs open nearly all through. Each source has a price,
+# so all 256 sets of them have to be weighed, while the rest may go anywhere in their scenes.
+things='cup pen key map hat gun urn rope'
+{
+  for thing in $things; do echo "ANN: So. {describe low: $thing} {describe: Hush.} {pause 0.5}"; done
+  for count in 48 48 48 48 48 48 47 47 47 47; do scene $count 3 'after start before end'; done
+  for thing in $things; do echo "ANN: So. {describe high needs \"$thing\": Gone.} {pause 1}"; done
+} > needy
+timeout 30 "$PROGRAM" --pace 160 needy > out
+expect_text '492 of 500 descriptions placed'
+test "$(grep -c 'Keep ' out)" = 8
+test "$(grep -c 'Text   Hush.' out)" = 8
+
 # A chant of a million words, all of which the cue has to quote.
 { echo 'LEAR:'; yes 'no, no, no, no, no,' | head -n 200000; echo '{silence 1}'; } > chant
 "$PROGRAM" --pace 160 chant > out
