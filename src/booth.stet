@@ -186,6 +186,7 @@ fn add_shortened(edit page: Page, play: Script, plan: [Placement]) {
 }
 
 fn add_left_out(edit page: Page, play: Script, plan: [Placement]) {
+  proved require rules.is_in_order(plan)
   claim in_parts(page.parts)
     == in_parts((old page).parts)
       + rules.unplaced(play, plan).flat_map(at => instructions.for_left_out(play, at))
@@ -210,6 +211,8 @@ fn add_left_out(edit page: Page, play: Script, plan: [Placement]) {
 }
 
 fn explanation(play: Script, plan: [Placement], description: Description) -> Text {
+  proved require rules.is_in_order(plan)
+
   match omissions.reason(play, plan, description) {
     :no_pause => "No pause is marked in its stretch."
     :only_silence => "Its stretch has only protected silence."

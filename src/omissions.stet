@@ -118,16 +118,47 @@ pub fn reason(play: Script, plan: [Placement], description: Description) -> Reas
   longest = allowed.max_by(pause => pause.length) else return :would_spoil
   room = timing.words_that_fit(longest.length, play.pace)
   if fewest_words(description) > room { return :too_long(longest) }
+  prove every at, wording in description.wordings {
+    if script.is_in_order(play.pauses) {
+      fits_alone(play, description, at) == (wording.word_count <= room)
+    }
+  }
+
   if need_in_the_way(plan, description, room) is some(need) { :unmet(need) } else { :crowded_out }
 }
 
 // Returns the first unmet need of the first wording that fits in `room` words, or none if any such
 // wording has all that it needs.
 fn need_in_the_way(plan: [Placement], description: Description, room: Size) -> Need? {
+  proved require rules.is_in_order(plan)
+  proved require any wording in description.wordings { wording.word_count <= room }
+  claim (result is not none) == every at, wording in description.wordings {
+    if wording.word_count <= room { lacks_a_need(plan, description, at) }
+  }
+
+  claim if result is some(need) {
+    description.needs.has(need)
+      and not rules.is_said(plan, need.mention)
+      and description.wordings.get(need.wording) is some(wording)
+      and wording.word_count <= room
+  }
+
   var first: Need? = none
   for at, wording in description.wordings {
+    invariant (first is none)
+      == (every done in 0..at { description.wordings[done].word_count > room })
+    invariant every done in 0..at {
+      description.wordings[done].word_count > room or lacks_a_need(plan, description, done)
+    }
+
     if wording.word_count > room { continue }
-    unmet = try description.needs.first_where(need => need.wording == at and not is_met(plan, need))
+    unmet = description.needs.first_where(
+      need => need.wording == at and not is_met(plan, need)
+    ) else {
+      prove not lacks_a_need(plan, description, at)
+      return none
+    }
+
     if first is none { first = unmet }
   }
 
@@ -135,6 +166,8 @@ fn need_in_the_way(plan: [Placement], description: Description, room: Size) -> N
 }
 
 fn is_met(plan: [Placement], need: Need) -> Bool {
+  claim if rules.is_in_order(plan) { result == rules.is_said(plan, need.mention) }
+
   at = plan.partition_point(placement => placement.description < need.mention.source)
   plan.get(at) is some(found) and need.mention.is_said_by(found.description, found.wording)
 }

@@ -6,7 +6,7 @@
 //
 // With needs, its future also depends on which of the open ones it has met. So there's a frontier
 // for each set of those, and plans only compete within one (see branches.stet).
-part branches, proofs/planner
+part branches, proofs/planner, proofs/branches
 
 import ./rules { Score, Tally }
 import ./script { Description, Mention, Pause, Script }
@@ -73,11 +73,35 @@ pub fn best_plan(play: Script) -> List<Placement> {
   ahead = outlooks(play)
   var branches: List<Branch> = [Branch { said: [], frontier: [Partial {}] }]
   for description in 0..play.descriptions.size {
+    // Every plan on every branch keeps the rules, so it is safe to return any of them.
+    invariant are_sound(play, branches, description)
+
+    // No plan is better than all of those.
+    invariant if script.is_in_order(play.pauses) {
+      is_complete(play, ahead[description], branches, description)
+    }
+
+    spec before = branches
     branches = advance(play, description, ahead[description + 1], branches)
+    proof if script.is_in_order(play.pauses) {
+      stays_complete(
+        play,
+        description,
+        ahead[description],
+        ahead[description + 1],
+        before,
+        branches,
+      )
+    }
   }
 
   [only] = branches else panic("no need is open at the end")
   best = only.frontier.last() else panic("the frontier always has a plan")
+  prove only.is_sound(play, play.descriptions.size)
+  proof if script.is_in_order(play.pauses) {
+    last_is_best(play, ahead[play.descriptions.size], branches, trail_placements(best.trail))
+  }
+
   best.placements()
 }
 
@@ -113,10 +137,46 @@ fn ways_to_place(
   wordings: [Size],
   frontier: [Partial],
 ) -> List<Partial> {
+  proved require every partial in frontier { is_sound(play, partial, description) }
+  proved require is_rising(frontier)
+  claim every way in result { is_way(play, way, description, wordings, frontier) }
+  claim is_rising(result)
+  claim if script.is_in_order(play.pauses) {
+    are_all_tried(play, description, wordings, frontier, result)
+  }
+
   var ways = List<Partial>()
   (start, end) = pauses_in_stretch(play, play.descriptions[description])
   for pause in start..end {
+    invariant is_rising(ways)
+    invariant every way in ways {
+      is_way(play, way, description, wordings, frontier) and way.pause < pause
+    }
+
+    invariant every earlier in start..pause {
+      is_pause_tried(play, description, wordings, earlier, frontier, ways)
+    }
+
+    spec before = ways
     add_ways(play, description, wordings, pause, frontier, edit ways)
+    prove every earlier in start..pause {
+      is_pause_tried(play, description, wordings, earlier, frontier, ways)
+    } by {
+      stays_tried(play, description, wordings, earlier, frontier, before, ways)
+    }
+  }
+
+  prove every placement: Placement {
+    if script.is_in_order(play.pauses)
+        and placement.description == description
+        and wordings.has(placement.wording) {
+      every partial in frontier { is_tried(play, partial, placement, ways) }
+    }
+  } by {
+    prove if rules.is_allowed(play, placement) {
+      start <= placement.pause < end
+        and is_pause_tried(play, description, wordings, placement.pause, frontier, ways)
+    }
   }
 
   ways
@@ -131,18 +191,87 @@ fn add_ways(
   frontier: [Partial],
   edit ways: List<Partial>,
 ) {
-  var steps = steps_into(play, description, wordings, pause, frontier)
-  steps.sort_by(step => step.words_used)
-  for step in steps {
-    partial = frontier[step.partial]
-    placement = Placement { description, pause, wording: step.wording }
-    merit = partial.merit.plus(play, placement)
-
-    // Most steps lose, and a trail is the costliest part of a plan, so none is made for those.
-    if ways.last() is some(last) and merit <= last.merit { continue }
-    trail = Frozen.of(Trail { last: placement, earlier: partial.trail })
-    admit(edit ways, Partial { pause, words_used: step.words_used, merit, trail })
+  proved require every partial in frontier { is_sound(play, partial, description) }
+  proved require is_rising(frontier) and is_rising(ways)
+  proved require every way in ways {
+    is_way(play, way, description, wordings, frontier) and way.pause < pause
   }
+
+  claim every way in ways {
+    is_way(play, way, description, wordings, frontier) and way.pause <= pause
+  }
+
+  claim is_rising(ways) and are_covered(old ways, ways)
+  claim is_pause_tried(play, description, wordings, pause, frontier, ways)
+
+  found = steps_into(play, description, wordings, pause, frontier)
+  spec unsorted = found
+  steps = found.sorted_by(step => step.words_used)
+  prove every step in steps { is_step(play, description, wordings, pause, frontier, step) }
+  for at, step in steps {
+    invariant is_rising(ways) and are_covered(old ways, ways)
+    invariant every way in ways {
+      is_way(play, way, description, wordings, frontier)
+        and way.pause <= pause
+        and (way.pause < pause or (at > 0 and way.words_used <= steps[at - 1].words_used))
+    }
+
+    invariant every done in steps[..at] {
+      is_covered(step_outcome(play, description, pause, frontier, done), ways)
+    }
+
+    spec before = ways
+    placement = Placement { description, pause, wording: step.wording }
+    prove is_step(play, description, wordings, pause, frontier, step)
+    add_way(play, frontier[step.partial], placement, step.words_used, edit ways)
+    proof all_stay_covered(old ways, before, ways)
+    prove every done in steps[..at] {
+      is_covered(step_outcome(play, description, pause, frontier, done), ways)
+    } by {
+      covering_is_transitive(step_outcome(play, description, pause, frontier, done), before, ways)
+    }
+  }
+
+  prove every step in unsorted {
+    is_covered(step_outcome(play, description, pause, frontier, step), ways)
+  }
+
+  proof steps_are_enough(play, description, wordings, pause, frontier, unsorted, ways)
+}
+
+// Follows `partial` with the placement, and admits the result to `ways`.
+fn add_way(
+  play: Script,
+  partial: Partial,
+  placement: Placement,
+  words_used: Size,
+  edit ways: List<Partial>,
+) {
+  proved require is_sound(play, partial, placement.description) and is_rising(ways)
+  proved require partial.outcome().has_room(play, placement)
+  proved require words_used == partial.outcome().after(play, placement).words_used
+  proved require every way in ways {
+    not way.outcome().goes_past(partial.outcome().after(play, placement))
+  }
+
+  claim is_rising(ways) and are_covered(old ways, ways)
+  claim is_covered(partial.outcome().after(play, placement), ways)
+  claim every way in ways {
+    (old ways).has(way)
+      or (is_sound(play, way, placement.description + 1)
+        and trail_placements(way.trail) == trail_placements(partial.trail) + [placement]
+        and way.pause == placement.pause
+        and way.words_used == words_used)
+  }
+
+  // Most ways lose, and a trail is the costliest part of a plan, so none is made for those.
+  merit = partial.merit.plus(play, placement)
+  prove merit.score() == partial.outcome().after(play, placement).score
+  if ways.last() is some(last) and merit <= last.merit { return }
+  trail = Frozen.of(Trail { last: placement, earlier: partial.trail })
+  way = Partial { pause: placement.pause, words_used, merit, trail }
+  prove is_sound(play, way, placement.description + 1)
+  admit(edit ways, way)
 }
 
 // Returns the steps that are worth trying, of those that are allowed and fit in `pause`.
@@ -153,15 +282,28 @@ fn steps_into(
   pause: Size,
   frontier: [Partial],
 ) -> List<Step> {
+  proved require is_rising(frontier)
+  claim every step in result { is_step(play, description, wordings, pause, frontier, step) }
+  claim has_steps(play, description, wordings, pause, frontier, frontier.size, result)
+
   var steps = List<Step>()
   if not may_go_in(play.descriptions[description], play.pauses[pause]) { return steps }
   room = timing.words_that_fit(play.pauses[pause].length, play.pace)
   first = best_before(frontier, pause)
   for at in first..frontier.size {
+    invariant every step in steps { is_step(play, description, wordings, pause, frontier, step) }
+    invariant has_steps(play, description, wordings, pause, frontier, at, steps)
+
     partial = frontier[at]
     if partial.pause > pause { break }
     already_used = if partial.pause == pause { partial.words_used } else { 0 }
-    for wording in wordings {
+    for done, wording in wordings {
+      invariant every step in steps { is_step(play, description, wordings, pause, frontier, step) }
+      invariant has_steps(play, description, wordings, pause, frontier, at, steps)
+      invariant every tried in wordings[..done] {
+        has_step(play, Placement { description, pause, wording: tried }, at, partial, steps)
+      }
+
       word_count = play.descriptions[description].wordings[wording].word_count
       if word_count <= room - already_used {
         steps.push(Step { partial: at, wording, words_used: already_used + word_count })
@@ -174,6 +316,11 @@ fn steps_into(
 
 // Of the plans that haven't reached `pause`, the last is the best. Returns its position, or else 0.
 fn best_before(frontier: [Partial], pause: Size) -> Size {
+  claim result == 0 or (result < frontier.size and frontier[result].pause < pause)
+  claim if is_rising(frontier) {
+    every at in result + 1..frontier.size { frontier[at].pause >= pause }
+  }
+
   max(frontier.partition_point(partial => partial.pause < pause) - 1, 0)
 }
 
@@ -191,7 +338,7 @@ fn Partial.reach(self) -> (Size, Size) { (@pause, @words_used) }
 // Adds `ways` to the frontier, along which both reach and merit rise. The plans that are already
 // there stand for leaving the latest description out.
 fn merge(edit frontier: List<Partial>, take ways: List<Partial>) {
-  proved require is_rising(frontier) and every way in ways { ways[0].pause <= way.pause }
+  proved require is_rising(frontier) and is_rising(ways)
   claim is_rising(frontier)
   claim are_covered(old frontier, frontier) and are_covered(old ways, frontier)
   claim every partial in frontier { (old frontier).has(partial) or (old ways).has(partial) }

@@ -74,13 +74,75 @@ spec fn places_only(plan: [Placement], done: Int) -> Bool {
   every placement in plan { placement.description < done }
 }
 
-// The frontier covers every plan for the first `done` descriptions.
-spec fn is_complete(play: Script, frontier: [Partial], done: Int) -> Bool {
-  opaque
+// The way is a plan on the frontier, followed by one of the wordings.
+spec fn is_way(
+  play: Script,
+  way: Partial,
+  description: Size,
+  wordings: [Size],
+  frontier: [Partial],
+) -> Bool {
+  is_sound(play, way, description + 1) and any partial in frontier {
+    any wording in wordings {
+      trail_placements(way.trail)
+        == trail_placements(partial.trail) + [Placement { description, pause: way.pause, wording }]
+    }
+  }
+}
 
-  every plan: List<Placement> {
-    if rules.is_valid(play, plan) and places_only(plan, done) {
-      is_covered(outcome_of(play, plan), frontier)
+spec fn step_outcome(
+  play: Script,
+  description: Size,
+  pause: Size,
+  frontier: [Partial],
+  step: Step,
+) -> Outcome {
+  partial = frontier.get(step.partial) else return Outcome {}
+  partial.outcome().after(play, Placement { description, pause, wording: step.wording })
+}
+
+// The step is allowed, fits, and knows how far it reaches.
+spec fn is_step(
+  play: Script,
+  description: Size,
+  wordings: [Size],
+  pause: Size,
+  frontier: [Partial],
+  step: Step,
+) -> Bool {
+  wordings.has(step.wording)
+    and frontier.get(step.partial) is some(partial)
+    and partial.outcome().has_room(play, Placement { description, pause, wording: step.wording })
+    and step.words_used == step_outcome(play, description, pause, frontier, step).words_used
+}
+
+// If the placement can follow the plan that's at `at` on the frontier, then it's one of the steps.
+spec fn has_step(
+  play: Script,
+  placement: Placement,
+  at: Int,
+  partial: Partial,
+  steps: [Step],
+) -> Bool {
+  not partial.outcome().has_room(play, placement)
+    or any step in steps { step.partial == at and step.wording == placement.wording }
+}
+
+// There are steps from each plan before `end`, unless the next one would also begin the pause.
+spec fn has_steps(
+  play: Script,
+  description: Size,
+  wordings: [Size],
+  pause: Size,
+  frontier: [Partial],
+  end: Int,
+  steps: [Step],
+) -> Bool {
+  every at, partial in frontier {
+    if at < end and (at + 1 == frontier.size or frontier[at + 1].pause >= pause) {
+      every wording in wordings {
+        has_step(play, Placement { description, pause, wording }, at, partial, steps)
+      }
     }
   }
 }
@@ -88,26 +150,30 @@ spec fn is_complete(play: Script, frontier: [Partial], done: Int) -> Bool {
 spec fn is_pause_tried(
   play: Script,
   description: Int,
+  wordings: [Size],
   pause: Int,
   partials: [Partial],
   ways: [Partial],
 ) -> Bool {
   every placement: Placement {
-    if placement.description == description and placement.pause == pause {
+    if placement.description == description
+        and wordings.has(placement.wording)
+        and placement.pause == pause {
       every partial in partials { is_tried(play, partial, placement, ways) }
     }
   }
 }
 
-// Every way to add the description to a plan on the frontier is covered.
+// Every way to add one of the wordings to a plan on the frontier is covered.
 spec fn are_all_tried(
   play: Script,
   description: Int,
+  wordings: [Size],
   frontier: [Partial],
   ways: [Partial],
 ) -> Bool {
   every placement: Placement {
-    if placement.description == description {
+    if placement.description == description and wordings.has(placement.wording) {
       every partial in frontier { is_tried(play, partial, placement, ways) }
     }
   }
@@ -134,88 +200,87 @@ proof fn all_stay_covered(partials: [Partial], before: [Partial], frontier: [Par
   claim are_covered(partials, frontier)
 }
 
-// The plans before `first` needn't be tried, since they'd also begin the pause, and with less
-// merit.
-proof fn skipped_are_tried(
+proof fn stays_tried(
   play: Script,
   description: Int,
+  wordings: [Size],
   pause: Int,
   frontier: [Partial],
-  first: Int,
+  before: [Partial],
   ways: [Partial],
 ) {
-  require is_rising(frontier),
-    first == 0 or (0 < first < frontier.size and frontier[first].pause < pause)
-  require is_pause_tried(play, description, pause, frontier[first..], ways)
-  claim is_pause_tried(play, description, pause, frontier, ways)
+  require is_pause_tried(play, description, wordings, pause, frontier, before)
+  require are_covered(before, ways)
+  claim is_pause_tried(play, description, wordings, pause, frontier, ways)
+}
+
+// A plan that has no steps needn't be tried, since a later one would also begin the pause, and with
+// more merit.
+proof fn step_is_enough(
+  play: Script,
+  wordings: [Size],
+  frontier: [Partial],
+  steps: [Step],
+  ways: [Partial],
+  placement: Placement,
+  at: Int,
+) {
+  require is_rising(frontier), wordings.has(placement.wording), 0 <= at < frontier.size
+  require has_steps(
+    play, placement.description, wordings, placement.pause, frontier, frontier.size, steps,
+  )
+  require every step in steps {
+    is_covered(step_outcome(play, placement.description, placement.pause, frontier, step), ways)
+  }
+
+  claim is_tried(play, frontier[at], placement, ways)
+  decreases frontier.size - at
+
+  if at + 1 < frontier.size and frontier[at + 1].pause < placement.pause {
+    step_is_enough(play, wordings, frontier, steps, ways, placement, at + 1)
+  } else {
+    prove has_step(play, placement, at, frontier[at], steps)
+  }
+}
+
+proof fn steps_are_enough(
+  play: Script,
+  description: Size,
+  wordings: [Size],
+  pause: Size,
+  frontier: [Partial],
+  steps: [Step],
+  ways: [Partial],
+) {
+  require is_rising(frontier)
+  require has_steps(play, description, wordings, pause, frontier, frontier.size, steps)
+  require every step in steps {
+    is_covered(step_outcome(play, description, pause, frontier, step), ways)
+  }
+
+  claim is_pause_tried(play, description, wordings, pause, frontier, ways)
+
+  prove every placement: Placement {
+    if placement.description == description
+        and wordings.has(placement.wording)
+        and placement.pause == pause {
+      every at in 0..frontier.size { is_tried(play, frontier[at], placement, ways) }
+    }
+  } by {
+    prove every at in 0..frontier.size { is_tried(play, frontier[at], placement, ways) } by {
+      step_is_enough(play, wordings, frontier, steps, ways, placement, at)
+    }
+  }
 }
 
 // A plan that keeps the rules is a shorter one that keeps them, followed by its last placement.
 proof fn without_last(play: Script, plan: [Placement]) {
   require rules.is_valid(play, plan), plan.size > 0
   claim rules.is_valid(play, plan[..plan.size - 1])
+  claim rules.may_follow(play, plan[..plan.size - 1], plan[plan.size - 1])
   claim places_only(plan[..plan.size - 1], plan[plan.size - 1].description)
   claim outcome_of(play, plan[..plan.size - 1]).words_used >= 0
   claim outcome_of(play, plan[..plan.size - 1]).has_room(play, plan[plan.size - 1])
   claim outcome_of(play, plan)
     == outcome_of(play, plan[..plan.size - 1]).after(play, plan[plan.size - 1])
-}
-
-proof fn plan_stays_covered(
-  play: Script,
-  description: Int,
-  before: [Partial],
-  ways: [Partial],
-  frontier: [Partial],
-  plan: List<Placement>,
-) {
-  require is_complete(play, before, description), are_all_tried(play, description, before, ways)
-  require are_covered(before, frontier), are_covered(ways, frontier)
-  require rules.is_valid(play, plan), places_only(plan, description + 1)
-  claim is_covered(outcome_of(play, plan), frontier)
-
-  // A plan that leaves this description out was covered already.
-  if not places_only(plan, description) {
-    without_last(play, plan)
-    last = plan[plan.size - 1]
-    earlier = outcome_of(play, plan[..plan.size - 1])
-    prove last.description == description
-    prove every partial in before {
-      if partial.outcome().covers(earlier) { is_covered(outcome_of(play, plan), ways) }
-    } by {
-      // This is why a covered plan can be thrown away.
-      covering_lasts(play, partial.outcome(), earlier, last)
-      prove is_tried(play, partial, last, ways)
-    }
-
-    covering_is_transitive(outcome_of(play, plan), ways, frontier)
-  }
-}
-
-proof fn stays_complete(
-  play: Script,
-  description: Int,
-  before: [Partial],
-  ways: [Partial],
-  frontier: [Partial],
-) {
-  require is_complete(play, before, description), are_all_tried(play, description, before, ways)
-  require are_covered(before, frontier), are_covered(ways, frontier)
-  claim is_complete(play, frontier, description + 1)
-
-  prove every plan: List<Placement> {
-    if rules.is_valid(play, plan) and places_only(plan, description + 1) {
-      is_covered(outcome_of(play, plan), frontier)
-    }
-  } by {
-    plan_stays_covered(play, description, before, ways, frontier, plan)
-  }
-}
-
-proof fn last_is_best(play: Script, frontier: [Partial], plan: [Placement]) {
-  require is_complete(play, frontier, play.descriptions.size),
-    is_rising(frontier),
-    frontier.size > 0
-  require frontier[frontier.size - 1].merit.score() == rules.score(play, plan)
-  claim rules.is_best(play, plan)
 }
