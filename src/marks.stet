@@ -78,8 +78,21 @@ fn parse_note(text: Str) -> Note {
     result.is_surprise == any cut_option(_) returned cut { cut.0 is :surprise }
   }
 
+  // Each need that was read among the options applies to every wording.
+  claim if succeeds {
+    every cut_option(_) returned cut {
+      if cut.0 is :needs(quote) {
+        every wording in result.wordings { wording.needs.has(quote) }
+      }
+    }
+  }
+
   var note = Note {}, given = Set<Text>(), needs = List<Text>(), rest = text
   while not rest.starts_with(":") {
+    invariant every cut_option(_) returned cut {
+      if cut.0 is :needs(quote) { needs.has(quote) }
+    }
+
     (option, after_option) = cut_option(rest)
     rest = after_option
     kind = option_kind(option)
@@ -197,6 +210,12 @@ fn parse_wordings(text: Str, shared_needs: List<Text>) -> List<Wording> {
       cut_own_needs(text.parts('|')[at].trim()) returns (own_needs, to_say)
         and wording.text == to_say
         and wording.needs == shared_needs + own_needs
+    }
+  }
+
+  claim if succeeds {
+    every wording in result {
+      every quote in shared_needs { wording.needs.has(quote) }
     }
   }
 

@@ -32,6 +32,7 @@ pub fn read(text: Str, pace: Pace? = none) -> Script {
     reading.has_descriptions(markup.read(text).pieces, result.beats, result.descriptions)
   }
 
+  claim if succeeds { reading.has_needs(result.descriptions) }
   claim if succeeds { script.pauses_match_beats(result.pauses, result.beats) }
 
   // A mark that couldn't be read is never passed over.
@@ -54,6 +55,13 @@ pub fn read(text: Str, pace: Pace? = none) -> Script {
     fail BadScript.mistakes(draft.mistakes.sorted_by(mistake => mistake.line))
   }
 
+  prove reading.marks_of(descriptions) == sources.marks_of(draft.notes)
+  prove every at, description in descriptions {
+    description.needs == needs[at]
+      and reading.are_needs_of(sources.marks_of(draft.notes), at, needs[at])
+  }
+
+  prove reading.has_needs(descriptions)
   chosen_pace = (pace else draft.pace) else fail BadScript.no_pace
   Script { pace: chosen_pace, beats: take draft.beats, pauses: take draft.pauses, descriptions }
 }
@@ -143,6 +151,9 @@ fn Draft.add_pause(edit self, line: Int, length: Tenths, is_protected: Bool) {
 fn Draft.find_stretches(edit self, needs: [List<Need>]) -> List<Description> {
   claim @mistakes.size >= (old @mistakes).size
   claim if @mistakes.is_empty() { describe_notes(result, @notes, @beats) }
+  claim if @mistakes.is_empty() {
+    every at, description in result { needs.get(at) == description.needs }
+  }
 
   var descriptions = List<Description>(), scene = Scene.around(@beats, 0)
   for at, marked in @notes {

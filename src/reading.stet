@@ -1,8 +1,8 @@
 // What it means for a Script to say what its pieces do, written for the prover. It shares no code
 // with the reader, apart from the splitting of speech into words.
-import ./marks { Bound, Note }
+import ./marks { Bound, Note, Wording }
 import ./markup { Content, Piece }
-import ./script { Beat, Description, Pause, Script }
+import ./script { Beat, Description, Mention, Need, Pause, Script }
 import ./words { Word }
 
 pub spec fn is_pause(piece: Piece) -> Bool { piece.content is :mark(:pause(_) | :silence(_)) }
@@ -181,6 +181,62 @@ pub spec fn has_descriptions(pieces: [Piece], beats: [Beat], descriptions: [Desc
       descriptions.get(pieces[..at].count(each => is_note(each))) is some(description)
         and is_as_marked(description, note, piece.line, place_after(pieces[..at]), beats)
     }
+  }
+}
+
+pub spec fn has_run(said: [Text], keys: [Text]) -> Bool {
+  opaque
+  any start in 0..said.size - keys.size + 1 { said[start..start + keys.size] == keys }
+}
+
+pub spec fn has_words(wording: Wording, keys: [Text]) -> Bool {
+  has_run(quoted(wording.text), keys)
+}
+
+// `marks` has each description's wordings, and none from `start` up to `end` has the words.
+pub spec fn lack_words(marks: [List<Wording>], start: Int, end: Int, keys: [Text]) -> Bool {
+  every at, wordings in marks {
+    if start <= at < end {
+      every wording in wordings { not has_words(wording, keys) }
+    }
+  }
+}
+
+// The mention is of the last description before `end` that has the words, and knows which of its
+// wordings do.
+pub spec fn is_source(marks: [List<Wording>], end: Int, keys: [Text], mention: Mention) -> Bool {
+  mention.source < end
+    and marks.get(mention.source) is some(wordings)
+    and mention.said_in.size == wordings.size
+    and (every at, wording in wordings { mention.said_in[at] == has_words(wording, keys) })
+    and mention.said_in.has(true)
+    and lack_words(marks, mention.source + 1, end, keys)
+}
+
+// These are just the needs that the description at `at` was marked with, each with its source.
+pub spec fn are_needs_of(marks: [List<Wording>], at: Int, needs: [Need]) -> Bool {
+  opaque
+  wordings = marks.get(at) else return false
+
+  (every need in needs {
+    wordings.get(need.wording) is some(wording)
+      and wording.needs.has(need.quote)
+      and is_source(marks, at, quoted(need.quote), need.mention)
+  })
+    and every position, wording in wordings {
+      every quote in wording.needs {
+        any need in needs { need.wording == position and need.quote == quote }
+      }
+    }
+}
+
+pub spec fn marks_of(descriptions: [Description]) -> [List<Wording>] {
+  descriptions.map(description => description.wordings)
+}
+
+pub spec fn has_needs(descriptions: [Description]) -> Bool {
+  every at, description in descriptions {
+    are_needs_of(marks_of(descriptions), at, description.needs)
   }
 }
 

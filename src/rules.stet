@@ -2,6 +2,7 @@
 // planner, so a slip there can't change them.
 import ./marks { Priority }
 import ./planner { Placement }
+import ./reading
 import ./script { Mention, Script }
 
 pub spec fn is_in_script(play: Script, placement: Placement) -> Bool {
@@ -170,4 +171,49 @@ pub proof fn something_is_said(play: Script, plan: [Placement], placement: Place
   claim plan.size > 0
 
   none_is_dropped_needlessly(play, plan, [placement])
+}
+
+// `said` has the nearest description before `later` that has the words, in a wording that does.
+pub spec fn supplies(play: Script, said: [Placement], later: Placement, keys: [Text]) -> Bool {
+  opaque
+  marks = reading.marks_of(play.descriptions)
+
+  any earlier in said {
+    is_in_script(play, earlier)
+      and reading.has_words(marks[earlier.description][earlier.wording], keys)
+      and reading.lack_words(marks, earlier.description + 1, later.description, keys)
+  }
+}
+
+// She never says a wording unless she has already said the words that it was marked as needing,
+// from their source.
+pub proof fn needed_words_come_first(play: Script, plan: [Placement], at: Int, quote: Text) {
+  require reading.has_needs(play.descriptions), is_valid(play, plan), 0 <= at < plan.size
+  require play.descriptions[plan[at].description].wordings[plan[at].wording].needs.has(quote)
+  claim supplies(play, plan[..at], plan[at], reading.quoted(quote))
+
+  spec marks = reading.marks_of(play.descriptions)
+  needs = play.descriptions[plan[at].description].needs
+  prove reading.are_needs_of(marks, plan[at].description, needs)
+  prove may_follow(play, plan[..at], plan[at])
+  prove any need in needs { need.wording == plan[at].wording and need.quote == quote }
+  prove every need in needs {
+    if need.wording == plan[at].wording {
+      supplies(play, plan[..at], plan[at], reading.quoted(need.quote))
+    }
+  } by {
+    source_supplies(play, plan[..at], plan[at], reading.quoted(need.quote), need.mention)
+  }
+}
+
+proof fn source_supplies(
+  play: Script,
+  said: [Placement],
+  later: Placement,
+  keys: [Text],
+  mention: Mention,
+) {
+  require reading.is_source(reading.marks_of(play.descriptions), later.description, keys, mention)
+  require is_said(said, mention), every placement in said { is_in_script(play, placement) }
+  claim supplies(play, said, later, keys)
 }

@@ -1,6 +1,8 @@
 // Finds each need's source, which is the nearest earlier description that has its words.
+import ./marks { Wording }
 import ./markup { Mistake }
 import ./reader { MarkedNote }
+import ./reading { quoted }
 import ./script { Mention, Need }
 import ./words
 
@@ -17,22 +19,48 @@ type Finder {
   searches: Map<List<Text>, Search> = Map(),
 }
 
+pub spec fn marks_of(notes: [MarkedNote]) -> [List<Wording>] {
+  notes.map(marked => marked.note.wordings)
+}
+
+spec fn are_keys_of(keys: [List<List<Text>>], marks: [List<Wording>]) -> Bool {
+  keys.size <= marks.size and every at, own in keys {
+    own.size == marks[at].size
+      and every wording, said in own { said == quoted(marks[at][wording].text) }
+  }
+}
+
+spec fn Search.is_right(self, marks: [List<Wording>], wanted: [Text]) -> Bool {
+  if @found is some(mention) {
+    reading.is_source(marks, @end, wanted, mention)
+  } else {
+    reading.lack_words(marks, 0, @end, wanted)
+  }
+}
+
+// All that the finder remembers is true, and is of the descriptions before `end`.
+spec fn Finder.is_right(self, marks: [List<Wording>], end: Int) -> Bool {
+  are_keys_of(@keys, marks)
+    and every wanted, search in @searches { search.end <= end and search.is_right(marks, wanted) }
+}
+
 // Returns each note's needs, and adds a mistake for each that has no source, or if too many are
 // open.
 pub fn find_needs(notes: [MarkedNote], edit mistakes: List<Mistake>) -> List<List<Need>> {
+  claim mistakes.size >= (old mistakes).size and result.size == notes.size
+  claim if mistakes.is_empty() {
+    every at, needs in result { reading.are_needs_of(marks_of(notes), at, needs) }
+  }
+
   var finder = Finder {}, found = List<List<Need>>()
   for at, marked in notes {
-    var needs = List<Need>(), missing = List<Text>()
-    for wording, written in marked.note.wordings {
-      for quote in written.needs {
-        if finder.find(notes, at, words.keys(quote)) is some(mention) {
-          needs.push(Need { wording, quote, mention })
-        } else {
-          missing.push_unique(quote)
-        }
-      }
+    invariant finder.is_right(marks_of(notes), at)
+    invariant mistakes.size >= (old mistakes).size and found.size == at
+    invariant if mistakes.is_empty() {
+      every done, needs in found { reading.are_needs_of(marks_of(notes), done, needs) }
     }
 
+    (needs, missing) = finder.needs_of(notes, at)
     for quote in missing {
       mistakes.push(Mistake {
         line: marked.line,
@@ -72,20 +100,69 @@ fn first_over_limit(needs: [List<Need>]) -> Size? {
   none
 }
 
+// Returns the needs of the note at `at` that have a source, and the words of those that don't.
+fn Finder.needs_of(edit self, notes: [MarkedNote], at: Size) -> (List<Need>, List<Text>) {
+  proved require at < notes.size and @is_right(marks_of(notes), at)
+  claim @is_right(marks_of(notes), at)
+  claim if result.1.is_empty() { reading.are_needs_of(marks_of(notes), at, result.0) }
+
+  var needs = List<Need>(), missing = List<Text>()
+  for wording, written in notes[at].note.wordings {
+    for quote in written.needs {
+      wanted = words.keys(quote)
+      prove wanted == quoted(quote)
+      if @find(notes, at, wanted) is some(mention) {
+        needs.push(Need { wording, quote, mention })
+      } else {
+        missing.push_unique(quote)
+      }
+    }
+  }
+
+  (needs, missing)
+}
+
 // Looks for the words among the notes before `end`.
 fn Finder.find(edit self, notes: [MarkedNote], end: Size, wanted: List<Text>) -> Mention? {
+  proved require end <= notes.size and @is_right(marks_of(notes), end)
+  claim @is_right(marks_of(notes), end)
+  claim if result is some(mention) { reading.is_source(marks_of(notes), end, wanted, mention) }
+  claim if result is none { reading.lack_words(marks_of(notes), 0, end, wanted) }
+
   while @keys.size < end {
-    @keys.push(notes[@keys.size].note.wordings.map(wording => words.keys(wording.text)))
+    invariant are_keys_of(@keys, marks_of(notes))
+
+    @keys.push(keys_of(notes[@keys.size].note.wordings))
   }
 
   earlier = @searches.get(wanted) else Search {}
-  found = last_mention(@keys, earlier.end, end, wanted) else earlier.found
+  found =
+    last_mention(@keys, earlier.end, end, wanted, proof_only(marks_of(notes))) else earlier.found
   @searches[wanted] = Search { end, found }
   found
 }
 
-fn last_mention(keys: [List<List<Text>>], start: Size, end: Size, wanted: [Text]) -> Mention? {
+fn keys_of(wordings: [Wording]) -> List<List<Text>> {
+  claim result.size == wordings.size
+  claim every at, keys in result { keys == quoted(wordings[at].text) }
+
+  wordings.map(wording => words.keys(wording.text))
+}
+
+fn last_mention(
+  keys: [List<List<Text>>],
+  start: Size,
+  end: Size,
+  wanted: [Text],
+  marks: ProofOnly<[List<Wording>]>,
+) -> Mention? {
+  proved require end <= keys.size and are_keys_of(keys, marks)
+  claim if result is some(mention) { reading.is_source(marks, end, wanted, mention) }
+  claim if result is none { reading.lack_words(marks, start, end, wanted) }
+
   for source in reverse start..end {
+    invariant reading.lack_words(marks, source, end, wanted)
+
     said_in = keys[source].map(said => has_run(said, wanted))
     if said_in.has(true) { return Mention { source, said_in } }
   }
@@ -94,6 +171,8 @@ fn last_mention(keys: [List<List<Text>>], start: Size, end: Size, wanted: [Text]
 }
 
 fn has_run(said: [Text], wanted: [Text]) -> Bool {
+  claim result == reading.has_run(said, wanted)
+
   for start in 0..said.size - wanted.size + 1 {
     if said[start..start + wanted.size] == wanted { return true }
   }
