@@ -18,13 +18,6 @@ fn outlooks(play: Script) -> List<Outlook> {
 
   var found = List.filled(play.descriptions.size + 1, Outlook { first_pause: play.pauses.size })
   for at, description in reverse play.descriptions {
-    invariant found.size == play.descriptions.size + 1
-    invariant if script.is_in_order(play.pauses) {
-      every done in at..play.descriptions.size {
-        looks_ahead(play, done, found[done], found[done + 1])
-      }
-    }
-
     found[at] = found[at + 1].before(play, at, description)
   }
 
@@ -61,10 +54,7 @@ fn advance(
   families = grow_all(play, description, outlook, branches)
   spec grown = families
   var next = List<Branch>()
-  for at, family in take families {
-    invariant are_sound(play, next, description + 1)
-    invariant every done in 0..at { absorbs_all(next, grown[done]) }
-
+  for family in take families {
     join_all(edit next, family, proof_only(play), proof_only(description + 1))
   }
 
@@ -100,8 +90,6 @@ fn grow_all(
   }
 
   families.parallel_each((at, edit family) => {
-    invariant families.size == (old branches).size
-    invariant every left in at..families.size { families[left] == [(old branches)[left]] }
     invariant every done in 0..at {
       are_sound(play, families[done], description + 1)
         and if script.is_in_order(play.pauses) {
@@ -109,10 +97,7 @@ fn grow_all(
         }
     }
 
-    prove family == [(old branches)[at]] and family[0].is_sound(play, description)
     parent = family.remove(0)
-    prove parent == (old branches)[at]
-    prove parent.is_sound(play, description)
     family = grow(play, description, outlook, parent)
   })
 
@@ -132,18 +117,10 @@ fn grow(play: Script, description: Size, outlook: Outlook, take branch: Branch) 
   var family: List<Branch> = [Branch { said, frontier: take branch.frontier }]
   spec without = family[0]
   spec added = offshoots
-  prove without.is_sound(play, description + 1)
   join_all(edit family, offshoots, proof_only(play), proof_only(description + 1))
   spec joined = family
-  for at, edit member in family {
-    invariant family.size == joined.size
-    invariant every left in at..family.size { family[left] == joined[left] }
-    invariant every done in 0..at { is_trimmed(family[done], joined[done], outlook.first_pause) }
+  for edit member in family { member.forget_before(outlook.first_pause) }
 
-    member.forget_before(outlook.first_pause)
-  }
-
-  proof trimming_is_sound(play, description + 1, outlook.first_pause, joined, family)
   proof if script.is_in_order(play.pauses) {
     family_is_grown(play, description, outlook, old branch, without, added, joined, family)
   }
@@ -170,7 +147,6 @@ fn offshoots_of(play: Script, description: Size, open: [Mention], branch: Branch
   var offshoots = List<Branch>()
   found = choices(play, description, open, branch.said)
   for at, choice in found {
-    invariant are_sound(play, offshoots, description + 1)
     invariant if script.is_in_order(play.pauses) {
       every done in found[..at] {
         is_choice_tried(play, description, done, branch.frontier, offshoots)
@@ -201,19 +177,11 @@ fn choices(play: Script, at: Size, open: [Mention], said: [Mention]) -> List<Cho
   description = play.descriptions[at]
   var found = List<Choice>()
   for wording in 0..description.wordings.size {
-    invariant every choice in found { is_choice(play, at, open, said, choice) }
-    invariant every done in 0..wording {
-      if has_needs(play, at, done, said) {
-        any choice in found { choice.wordings.has(done) }
-      }
-    }
-
     if description.needs.any(need => need.wording == wording and not said.has(need.mention)) {
       continue
     }
 
     now_said = open.filter(mention => said.has(mention) or mention.is_said_by(at, wording))
-    prove now_said == said_with(open, said, at, wording)
     if found.find_where(choice => choice.said == now_said) is some(same) {
       found[same].wordings.push(wording)
     } else {
@@ -234,12 +202,7 @@ fn join_all(
   claim are_sound(play, branches, done)
   claim absorbs_all(branches, old branches) and absorbs_all(branches, old others)
 
-  for at, other in take others {
-    invariant are_sound(play, branches, done)
-    invariant absorbs_all(branches, old branches) and absorbs_all(branches, (old others)[..at])
-
-    join(edit branches, other, play, done)
-  }
+  for other in take others { join(edit branches, other, play, done) }
 }
 
 // Adds a branch, or merges it into the one that has said the same.

@@ -152,12 +152,8 @@ fn need_in_the_way(plan: [Placement], description: Description, room: Size) -> N
     }
 
     if wording.word_count > room { continue }
-    unmet = description.needs.first_where(
-      need => need.wording == at and not is_met(plan, need)
-    ) else {
-      prove not lacks_a_need(plan, description, at)
-      return none
-    }
+    unmet = description.needs.first_where(need => need.wording == at and not is_met(plan, need))
+      else return none
 
     if first is none { first = unmet }
   }

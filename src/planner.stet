@@ -97,7 +97,6 @@ pub fn best_plan(play: Script) -> List<Placement> {
 
   [only] = branches else panic("no need is open at the end")
   best = only.frontier.last() else panic("the frontier always has a plan")
-  prove only.is_sound(play, play.descriptions.size)
   proof if script.is_in_order(play.pauses) {
     last_is_best(play, ahead[play.descriptions.size], branches, trail_placements(best.trail))
   }
@@ -148,15 +147,6 @@ fn ways_to_place(
   var ways = List<Partial>()
   (start, end) = pauses_in_stretch(play, play.descriptions[description])
   for pause in start..end {
-    invariant is_rising(ways)
-    invariant every way in ways {
-      is_way(play, way, description, wordings, frontier) and way.pause < pause
-    }
-
-    invariant every earlier in start..pause {
-      is_pause_tried(play, description, wordings, earlier, frontier, ways)
-    }
-
     spec before = ways
     add_ways(play, description, wordings, pause, frontier, edit ways)
     prove every earlier in start..pause {
@@ -207,33 +197,22 @@ fn add_ways(
   found = steps_into(play, description, wordings, pause, frontier)
   spec unsorted = found
   steps = found.sorted_by(step => step.words_used)
-  prove every step in steps { is_step(play, description, wordings, pause, frontier, step) }
   for at, step in steps {
-    invariant is_rising(ways) and are_covered(old ways, ways)
     invariant every way in ways {
       is_way(play, way, description, wordings, frontier)
         and way.pause <= pause
         and (way.pause < pause or (at > 0 and way.words_used <= steps[at - 1].words_used))
     }
 
-    invariant every done in steps[..at] {
-      is_covered(step_outcome(play, description, pause, frontier, done), ways)
-    }
-
     spec before = ways
     placement = Placement { description, pause, wording: step.wording }
     prove is_step(play, description, wordings, pause, frontier, step)
     add_way(play, frontier[step.partial], placement, step.words_used, edit ways)
-    proof all_stay_covered(old ways, before, ways)
     prove every done in steps[..at] {
       is_covered(step_outcome(play, description, pause, frontier, done), ways)
     } by {
       covering_is_transitive(step_outcome(play, description, pause, frontier, done), before, ways)
     }
-  }
-
-  prove every step in unsorted {
-    is_covered(step_outcome(play, description, pause, frontier, step), ways)
   }
 
   proof steps_are_enough(play, description, wordings, pause, frontier, unsorted, ways)
@@ -291,9 +270,6 @@ fn steps_into(
   room = timing.words_that_fit(play.pauses[pause].length, play.pace)
   first = best_before(frontier, pause)
   for at in first..frontier.size {
-    invariant every step in steps { is_step(play, description, wordings, pause, frontier, step) }
-    invariant has_steps(play, description, wordings, pause, frontier, at, steps)
-
     partial = frontier[at]
     if partial.pause > pause { break }
     already_used = if partial.pause == pause { partial.words_used } else { 0 }

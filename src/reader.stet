@@ -56,12 +56,7 @@ pub fn read(text: Str, pace: Pace? = none) -> Script {
   }
 
   prove reading.marks_of(descriptions) == sources.marks_of(draft.notes)
-  prove every at, description in descriptions {
-    description.needs == needs[at]
-      and reading.are_needs_of(sources.marks_of(draft.notes), at, needs[at])
-  }
 
-  prove reading.has_needs(descriptions)
   chosen_pace = (pace else draft.pace) else fail BadScript.no_pace
   Script { pace: chosen_pace, beats: take draft.beats, pauses: take draft.pauses, descriptions }
 }

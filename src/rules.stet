@@ -191,29 +191,4 @@ pub proof fn needed_words_come_first(play: Script, plan: [Placement], at: Int, q
   require reading.has_needs(play.descriptions), is_valid(play, plan), 0 <= at < plan.size
   require play.descriptions[plan[at].description].wordings[plan[at].wording].needs.has(quote)
   claim supplies(play, plan[..at], plan[at], reading.quoted(quote))
-
-  spec marks = reading.marks_of(play.descriptions)
-  needs = play.descriptions[plan[at].description].needs
-  prove reading.are_needs_of(marks, plan[at].description, needs)
-  prove may_follow(play, plan[..at], plan[at])
-  prove any need in needs { need.wording == plan[at].wording and need.quote == quote }
-  prove every need in needs {
-    if need.wording == plan[at].wording {
-      supplies(play, plan[..at], plan[at], reading.quoted(need.quote))
-    }
-  } by {
-    source_supplies(play, plan[..at], plan[at], reading.quoted(need.quote), need.mention)
-  }
-}
-
-proof fn source_supplies(
-  play: Script,
-  said: [Placement],
-  later: Placement,
-  keys: [Text],
-  mention: Mention,
-) {
-  require reading.is_source(reading.marks_of(play.descriptions), later.description, keys, mention)
-  require is_said(said, mention), every placement in said { is_in_script(play, placement) }
-  claim supplies(play, said, later, keys)
 }

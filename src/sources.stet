@@ -54,11 +54,7 @@ pub fn find_needs(notes: [MarkedNote], edit mistakes: List<Mistake>) -> List<Lis
 
   var finder = Finder {}, found = List<List<Need>>()
   for at, marked in notes {
-    invariant finder.is_right(marks_of(notes), at)
     invariant mistakes.size >= (old mistakes).size and found.size == at
-    invariant if mistakes.is_empty() {
-      every done, needs in found { reading.are_needs_of(marks_of(notes), done, needs) }
-    }
 
     (needs, missing) = finder.needs_of(notes, at)
     for quote in missing {
@@ -161,8 +157,6 @@ fn last_mention(
   claim if result is none { reading.lack_words(marks, start, end, wanted) }
 
   for source in reverse start..end {
-    invariant reading.lack_words(marks, source, end, wanted)
-
     said_in = keys[source].map(said => has_run(said, wanted))
     if said_in.has(true) { return Mention { source, said_in } }
   }

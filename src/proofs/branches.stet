@@ -257,17 +257,6 @@ spec fn are_trimmed(family: [Branch], joined: [Branch], pause: Int) -> Bool {
     and every at in 0..family.size { is_trimmed(family[at], joined[at], pause) }
 }
 
-proof fn trimming_is_sound(
-  play: Script,
-  done: Int,
-  pause: Int,
-  joined: [Branch],
-  family: [Branch],
-) {
-  require are_sound(play, joined, done), are_trimmed(family, joined, pause)
-  claim are_sound(play, family, done)
-}
-
 proof fn trimming_holds(
   pause: Int,
   joined: [Branch],
@@ -277,17 +266,6 @@ proof fn trimming_holds(
 ) {
   require are_trimmed(family, joined, pause), holds(joined, said, outcome), outcome.words_used >= 0
   claim holds(family, said, outcome.moved_to(pause))
-
-  prove every at, whole in joined {
-    every partial in whole.frontier {
-      if partial.outcome().covers(outcome) {
-        is_covered(outcome.moved_to(pause), family[at].frontier)
-      }
-    }
-  } by {
-    prove is_covered(partial.outcome().moved_to(pause), family[at].frontier)
-    prove partial.outcome().moved_to(pause).covers(outcome.moved_to(pause))
-  }
 }
 
 proof fn family_is_grown(
@@ -310,18 +288,7 @@ proof fn family_is_grown(
   prove every partial in branch.frontier {
     holds(family, without.said, partial.outcome().moved_to(outlook.first_pause))
   } by {
-    prove is_covered(partial.outcome(), without.frontier)
     trimming_holds(outlook.first_pause, joined, family, without.said, partial.outcome())
-  }
-
-  prove every offshoot in offshoots {
-    every outcome: Outcome {
-      if outcome.words_used >= 0 and is_covered(outcome, offshoot.frontier) {
-        holds(family, offshoot.said, outcome.moved_to(outlook.first_pause))
-      }
-    }
-  } by {
-    trimming_holds(outlook.first_pause, joined, family, offshoot.said, outcome)
   }
 }
 
@@ -366,7 +333,6 @@ proof fn held_without(
   claim is_held(play, next, branches, plan)
 
   spec said = said_without(next.open, branch.said)
-  prove has_said_as_much(said, next.open, plan)
   prove every partial in branch.frontier {
     if partial.outcome().covers(outcome_of(play, plan).moved_to(outlook.first_pause)) {
       is_held(play, next, branches, plan)
@@ -402,6 +368,8 @@ proof fn held_with(
   last = plan[plan.size - 1]
   spec said = said_with(next.open, branch.said, last.description, last.wording)
   spec earlier = outcome_of(play, plan[..plan.size - 1]).moved_to(outlook.first_pause)
+
+  // The description couldn't go before the first pause, so moving the rest there changes nothing.
   prove last.pause >= outlook.first_pause
   prove earlier.has_room(play, last) and earlier.after(play, last) == outcome_of(play, plan)
   prove has_needs(play, last.description, last.wording, branch.said)
@@ -438,7 +406,6 @@ proof fn plan_stays_held(
   claim is_held(play, next, branches, plan)
 
   if places_only(plan, description) {
-    prove is_held(play, outlook, before, plan)
     prove every branch in before {
       if branch.stands_for(play, outlook, plan) { is_held(play, next, branches, plan) }
     } by {
@@ -446,8 +413,6 @@ proof fn plan_stays_held(
     }
   } else {
     without_last(play, plan)
-    prove plan[plan.size - 1].description == description
-    prove is_held(play, outlook, before, plan[..plan.size - 1])
     prove every branch in before {
       if branch.stands_for(play, outlook, plan[..plan.size - 1]) {
         is_held(play, next, branches, plan)

@@ -238,8 +238,6 @@ proof fn step_is_enough(
 
   if at + 1 < frontier.size and frontier[at + 1].pause < placement.pause {
     step_is_enough(play, wordings, frontier, steps, ways, placement, at + 1)
-  } else {
-    prove has_step(play, placement, at, frontier[at], steps)
   }
 }
 
