@@ -190,6 +190,10 @@ fn after_needs(text: Str) -> Str? {
 
 // Returns a wording's own needs, and its words to say.
 fn cut_own_needs(text: Str) -> (List<Text>, Str) {
+  // A wording that doesn't begin with a need is said whole, and one that does never loses it.
+  claim if after_needs(text) is none { succeeds and result.0.is_empty() and result.1 == text }
+  claim if succeeds and after_needs(text) is not none { not result.0.is_empty() }
+
   var needs = List<Text>(), rest = text
   while after_needs(rest) is some(at_quote) {
     (quote, after_quote) = cut_need(at_quote)
