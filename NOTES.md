@@ -1,9 +1,12 @@
 # Notes
 
 ## Open questions
-- **Can a wording have two colons for its needs?** We say no: its needs end at the first colon, and
-  the rest is words to say. So `| needs "hat": needs "gun": He fires.` needs only "hat", and its SAY
-  row begins `needs "gun":`. It could instead be read as two needs, or refused.
+- **May an `Or` row break a need?** We say no, since rule 10 always holds and you choose row by row.
+  So an `Or` isn't always the description's quickest wording, and there may be none. It has all the
+  words of its `Keep` rows, and its own needs are met whichever row of their source you said.
+- **If a source's `Or` would cut words that only a later `Or` needs, which gives way?** We say the
+  later one, which becomes the next quickest wording, or is left off. The source could instead keep
+  those words, but it has no `Keep` row to tell you why.
 
 ## Rules that must always hold
 1. I never talk over the actors: the descriptions in a pause never add up to more than its length.
@@ -20,6 +23,9 @@
 10. I never say a wording unless I've already said the words that it needs, from their source. That
     is the nearest earlier description, in any scene, that has them in one of its wordings.
 11. No need makes me talk over the actors, spoil a surprise or break a protected silence.
+12. An `Or` row is one of that description's own wordings, whole, and has fewer words than its `SAY`.
+13. Asking for fallbacks never changes a `SAY` row, or where it's said.
+14. Whichever `Or` rows I take, in any mix with the `SAY` rows, rules 1 to 5, 10 and 11 still hold.
 
 ## Other rules
 - A description is shortened before another is dropped, whatever their priorities, unless a need
@@ -63,6 +69,9 @@
   reaches back, word by word, until its words are said just once in that time, and has no count.
 - `needs` may be in any case, like the other keywords, so a wording that begins `Needs "` has a need
   or is a mistake. A `|` ends a wording even inside the quotes of its own need.
+- A wording's needs have one colon. If its words after that begin again with `needs` and a quotation
+  mark, it's a mistake at the mark's line. The mark's own colon doesn't count, so
+  `{describe needs "hat": needs "gun": He fires.}` has two needs.
 - A need's words have to be together in one wording of its source. Actors' words, directions, other
   needs and marks that can't be read are never a source.
 - A wording's needs are in the order that they're written, so the mark's come before its own.
@@ -74,3 +83,5 @@
 - A need is open between its source and its description, and not at either. So a description may
   close eight needs and be the source of eight more. Only the first description that makes nine open
   is reported.
+- An `Or` may be written before the wording that's said, and it never adds a `Keep` row.
+- An entry with an `Or` row gives its second time even if that rounds up to the same as the first.
