@@ -638,3 +638,18 @@ test "a description that would push out its own source is left out" with scenari
     `
   with_tool(() => expect run_command("-p 120", input: input) == CommandResult { stdout: expected })
 }
+
+test "a wording with a second colon for its needs is refused" with scenarios {
+  input = `
+    {describe: Ben has a hat and a gun.} {pause 4}
+    ANN: Don't.
+    {describe: Ben shoots through his hat. | needs "hat": needs "gun": He fires.} {pause 3}
+    `
+  with_tool(() => {
+    expect run_command("--pace 120", input: input) == CommandResult {
+      exit_code: 1,
+      stderr: "between: line 3: a wording's needs all go before one colon, as in "
+        + "needs \"hat\" needs \"gun\": He fires.\n",
+    }
+  })
+}

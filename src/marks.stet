@@ -194,6 +194,9 @@ fn cut_own_needs(text: Str) -> (List<Text>, Str) {
   claim if after_needs(text) is none { succeeds and result.0.is_empty() and result.1 == text }
   claim if succeeds and after_needs(text) is not none { not result.0.is_empty() }
 
+  // A need is never taken for words to say.
+  claim if succeeds { after_needs(result.1) is none }
+
   var needs = List<Text>(), rest = text
   while after_needs(rest) is some(at_quote) {
     (quote, after_quote) = cut_need(at_quote)
@@ -202,9 +205,16 @@ fn cut_own_needs(text: Str) -> (List<Text>, Str) {
   }
 
   if needs.is_empty() { return (needs, text) }
-  to_say = rest.strip_prefix(":")
+  after_colon = rest.strip_prefix(":")
     else fail BadMark { message: "a wording's needs end with a colon, before the words to say" }
-  (needs, to_say.trim_start())
+  to_say = after_colon.trim_start()
+  if after_needs(to_say) is not none {
+    fail BadMark {
+      message: `a wording's needs all go before one colon, as in needs "hat" needs "gun": He fires.`,
+    }
+  }
+
+  (needs, to_say)
 }
 
 // `shared_needs` are the mark's, which apply to every wording.

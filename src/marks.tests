@@ -84,12 +84,19 @@ test "a mark's needs apply to every wording, and come before a wording's own" {
 test "only the first colon after a wording's needs ends them" {
   expect needs_of(`describe needs "a|b": needs "sign: exit": It says: go.`)
     == ["a|b/sign: exit > It says: go. > 3"]
-  expect needs_of(`describe: needs "hat": needs "gun": Bang.`) == [`hat > needs "gun": Bang. > 3`]
+}
+
+test "the words after a wording's colon can't begin with another need" {
+  rest = each(` needs "gun": Bang.`, `NEEDS“gun”: Bang.`, "\n needs \"gun\" badly.", ` needs "`)
+  start = each("describe:", `describe needs "x": Hi. |`)
+  expect refusal("{start} needs \"hat\":{rest}")
+    == `a wording's needs all go before one colon, as in needs "hat" needs "gun": He fires.`
 }
 
 test "a wording has no needs unless it begins with the keyword and a quotation mark" {
   text = each("Needs a wash: badly.", `He needs "help": now.`, `Needless "to say": no.`, "needs")
   expect needs_of("describe: {text}")[0].starts_with(" > {text} > ")
+  expect needs_of("describe: needs \"hat\": {text}")[0].starts_with("hat > {text} > ")
 }
 
 test "a need has some words, in quotes" {
