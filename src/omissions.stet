@@ -161,7 +161,7 @@ fn need_in_the_way(plan: [Placement], description: Description, room: Size) -> N
   first
 }
 
-fn is_met(plan: [Placement], need: Need) -> Bool {
+pub fn is_met(plan: [Placement], need: Need) -> Bool {
   claim if rules.is_in_order(plan) { result == rules.is_said(plan, need.mention) }
 
   at = plan.partition_point(placement => placement.description < need.mention.source)
