@@ -1,5 +1,6 @@
 // Lays out the booth script: what to say in each pause, what was shortened, and what didn't fit.
 import ./cues { Cue }
+import ./fallbacks { Fallbacks }
 import ./instructions { in_parts }
 import ./marks { Wording }
 import ./omissions
@@ -9,15 +10,20 @@ import ./rules
 import ./script { Description, Place, Script }
 import ./timing { seconds_text }
 
-pub fn render(play: Script, plan: [Placement]) -> Page {
+pub fn render(play: Script, plan: [Placement], with_fallbacks: Bool) -> Page {
   // Only a plan that keeps every rule is ever laid out.
   proved require rules.is_valid(play, plan) and rules.is_best(play, plan)
   proved require script.pauses_match_beats(play.pauses, play.beats)
-  claim in_parts(result.parts) == instructions.for_plan(play, plan)
+  claim in_parts(result.parts) == instructions.for_plan(
+    play,
+    plan,
+    if with_fallbacks { fallbacks.choose(play, plan) } else { Map() },
+  )
 
+  quicker = if with_fallbacks { fallbacks.choose(play, plan) } else { Map() }
   var page = Page()
   page.add(:summary(plan.size, play.descriptions.size, play.pace))
-  add_entries(edit page, play, plan)
+  add_entries(edit page, play, plan, quicker)
   add_shortened(edit page, play, plan)
   add_left_out(edit page, play, plan)
   page
@@ -27,6 +33,22 @@ fn chosen_wording(play: Script, placement: Placement) -> read Wording {
   from play
 
   play.descriptions[placement.description].wordings[placement.wording]
+}
+
+fn fallback_wording(play: Script, quicker: Fallbacks, placement: Placement) -> read Wording? {
+  from play
+
+  play.descriptions[placement.description].wordings[try quicker.get(placement.description)]
+}
+
+// Returns the time to say an entry with every fallback taken, or none if it has no fallback.
+fn hurried_time(play: Script, quicker: Fallbacks, said: [Placement]) -> Int? {
+  if not said.any(placement => quicker.has(placement.description)) { return none }
+  word_count = said.sum(placement => {
+    (fallback_wording(play, quicker, placement) else chosen_wording(play, placement)).word_count
+  })
+
+  timing.speaking_time(word_count, play.pace)
 }
 
 // Returns the placements in each pause.
@@ -76,10 +98,10 @@ fn keep_rows(play: Script, plan: [Placement], numbers: [Int?]) -> Keeps {
 }
 
 // Adds a numbered entry for each pause that's used, and for each protected silence.
-fn add_entries(edit page: Page, play: Script, plan: [Placement]) {
+fn add_entries(edit page: Page, play: Script, plan: [Placement], quicker: Fallbacks) {
   proved require rules.is_valid(play, plan) and script.pauses_match_beats(play.pauses, play.beats)
   claim in_parts(page.parts)
-    == in_parts((old page).parts) + instructions.for_pauses(play, plan, play.pauses.size)
+    == in_parts((old page).parts) + instructions.for_pauses(play, plan, quicker, play.pauses.size)
 
   said_in = by_pause(play, plan)
   numbers = entry_numbers(play, said_in)
@@ -92,7 +114,7 @@ fn add_entries(edit page: Page, play: Script, plan: [Placement]) {
     invariant 0 <= done <= play.pauses.size
     invariant every at, pause in play.pauses { (at < done) == (pause.place < place) }
     invariant in_parts(page.parts)
-      == in_parts((old page).parts) + instructions.for_pauses(play, plan, done)
+      == in_parts((old page).parts) + instructions.for_pauses(play, plan, quicker, done)
 
     if beat is :heading(title) {
       page.add(:heading(title))
@@ -104,7 +126,18 @@ fn add_entries(edit page: Page, play: Script, plan: [Placement]) {
     spec done += 1
     pause = play.pauses[at]
     number = numbers[at] else continue
-    add_entry(edit page, play, at, said_in[at], keeps, number, since, previous, proof_only(plan))
+    add_entry(
+      edit page,
+      play,
+      at,
+      said_in[at],
+      keeps,
+      quicker,
+      number,
+      since,
+      previous,
+      proof_only(plan),
+    )
     (since, previous) = (place + 1, "the whole {seconds_text(pause.length)} of number {number}")
   }
 }
@@ -116,6 +149,7 @@ fn add_entry(
   at: Size,
   said: [Placement],
   keeps: Keeps,
+  quicker: Fallbacks,
   number: Int,
   since: Place,
   previous: Str,
@@ -123,25 +157,37 @@ fn add_entry(
 ) {
   proved require rules.is_valid(play, plan) and said == instructions.placed_in(plan, at)
   proved require at < play.pauses.size and (play.pauses[at].is_protected or said.size > 0)
-  claim in_parts(page.parts) == in_parts((old page).parts) + instructions.for_pause(play, plan, at)
+  claim in_parts(page.parts)
+    == in_parts((old page).parts) + instructions.for_pause(play, plan, quicker, at)
 
   pause = play.pauses[at]
   word_count = said.sum(placement => chosen_wording(play, placement).word_count)
   prove word_count == rules.words_said(play, plan, at)
   prove if pause.is_protected { said.is_empty() }
-  page.add(:entry(Entry { number, pause, needed: timing.speaking_time(word_count, play.pace) }))
+  needed = timing.speaking_time(word_count, play.pace)
+  page.add(:entry(Entry { number, pause, needed, hurried: hurried_time(play, quicker, said) }))
   add_cue(edit page, cues.cue(play, since, pause.place), previous)
   if pause.is_protected { page.add(:hold) }
-  add_wordings(edit page, play, said, keeps)
+  add_wordings(edit page, play, said, keeps, quicker)
   if cues.out_cue(play, pause.place) is some(words) { page.add(:row(:out, words)) }
 }
 
-fn add_wordings(edit page: Page, play: Script, said: [Placement], keeps: Keeps) {
-  claim in_parts(page.parts) == in_parts((old page).parts) + instructions.to_say(play, said)
+fn add_wordings(
+  edit page: Page,
+  play: Script,
+  said: [Placement],
+  keeps: Keeps,
+  quicker: Fallbacks,
+) {
+  claim in_parts(page.parts)
+    == in_parts((old page).parts) + instructions.to_say(play, quicker, said)
 
   for placement in said {
     page.add(:say(chosen_wording(play, placement).text))
     if keeps.get(placement.description) is some(rows) { add_keeps(edit page, rows) }
+    if fallback_wording(play, quicker, placement) is some(wording) {
+      page.add(:fallback(wording.text))
+    }
   }
 }
 

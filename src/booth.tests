@@ -242,7 +242,7 @@ fn section(title: Str, body: Str) -> Text {
 fn checked_page(seed: Int, drawn_play: Play) -> Text {
   play = reader.read(drawn_play.text)
   plan = planner.best_plan(play)
-  page = render(play, plan).text
+  page = render(play, plan, with_fallbacks: false).text
   expect (seed, page) == (seed, expected_page(drawn_play, model.as_choices(drawn_play, plan)))
   page
 }
@@ -308,7 +308,7 @@ const sample: [u8] = embed "../examples/night-ferry.txt"
 
 fn page_for(text: Str) -> Text {
   play = reader.read(text)
-  render(play, planner.best_plan(play)).text
+  render(play, planner.best_plan(play), with_fallbacks: false).text
 }
 
 test "the sample scene gets its booth script" {

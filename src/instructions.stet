@@ -1,5 +1,6 @@
 // What a booth script has to tell the describer, written for the prover. It shares no code with the
 // booth script. Cues, headings and reasons aren't instructions, and are only tested.
+import ./fallbacks { Fallbacks }
 import ./marks { Priority }
 import ./page { Part }
 import ./planner { Placement }
@@ -8,16 +9,18 @@ import ./script { Pause, Script }
 
 pub spec type Instruction =
   | summary(placed: Int, total: Int, pace: Int)
-  | entry(Pause, needed: Int)
+  | entry(Pause, needed: Int, hurried: Int?)
   | say([u8])
+  | fallback([u8])
   | hold
   | left_out(line: Int, Priority, is_surprise: Bool, text: [u8])
 
 pub spec fn in_part(part: Part) -> [Instruction] {
   match part {
     :summary(placed, total, pace) => [:summary(placed, total, pace)]
-    :entry(entry) => [:entry(entry.pause, entry.needed)]
+    :entry(entry) => [:entry(entry.pause, entry.needed, entry.hurried)]
     :say(text) => [:say(text.bytes)]
+    :fallback(text) => [:fallback(text.bytes)]
     :hold => [:hold]
     :left_out(left) => [:left_out(left.line, left.priority, left.is_surprise, left.text.bytes)]
     :heading(_) | :shortened(_) | :row(_, _) => []
@@ -39,29 +42,53 @@ pub spec fn placed_in(plan: [Placement], pause: Int) -> [Placement] {
   plan.filter(placement => placement.pause == pause)
 }
 
-pub spec fn to_say(play: Script, said: [Placement]) -> [Instruction] {
-  said.map(
-    placement => Instruction.say(wording_text(play, placement.description, placement.wording))
-  )
+// The planned wording, and then any fallback from the same description.
+pub spec fn for_placement(play: Script, quicker: Fallbacks, placement: Placement) -> [Instruction] {
+  say = Instruction.say(wording_text(play, placement.description, placement.wording))
+  wording = quicker.get(placement.description) else return [say]
+  [say, :fallback(wording_text(play, placement.description, wording))]
+}
+
+pub spec fn to_say(play: Script, quicker: Fallbacks, said: [Placement]) -> [Instruction] {
+  said.flat_map(placement => for_placement(play, quicker, placement))
+}
+
+// If anything in `said` has a fallback, this is the time with all of them taken, rounded up once.
+pub spec fn hurried_time(play: Script, quicker: Fallbacks, said: [Placement]) -> Int? {
+  if not said.any(placement => quicker.has(placement.description)) { return none }
+  words = said.sum(placement => rules.word_count(play, rules.hurried(quicker, placement)))
+  (words * 600).ceil_div(play.pace)
 }
 
 // A silence gets an entry that says to hold. A pause gets one if it's used, with its wordings in
 // the plan's order and their time rounded up.
-pub spec fn for_pause(play: Script, plan: [Placement], at: Int) -> [Instruction] {
+pub spec fn for_pause(
+  play: Script,
+  plan: [Placement],
+  quicker: Fallbacks,
+  at: Int,
+) -> [Instruction] {
   pause = play.pauses.get(at) else return []
-  if pause.is_protected { return [:entry(pause, 0), :hold] }
-  if placed_in(plan, at).is_empty() { return [] }
+  if pause.is_protected { return [:entry(pause, 0, none), :hold] }
+  said = placed_in(plan, at)
+  if said.is_empty() { return [] }
   needed = (rules.words_said(play, plan, at) * 600).ceil_div(play.pace)
-  [Instruction.entry(pause, needed)] + to_say(play, placed_in(plan, at))
+  [Instruction.entry(pause, needed, hurried_time(play, quicker, said))]
+    + to_say(play, quicker, said)
 }
 
-pub spec fn for_pauses(play: Script, plan: [Placement], count: Int) -> [Instruction] {
+pub spec fn for_pauses(
+  play: Script,
+  plan: [Placement],
+  quicker: Fallbacks,
+  count: Int,
+) -> [Instruction] {
   decreases count
 
   if count <= 0 {
     []
   } else {
-    for_pauses(play, plan, count - 1) + for_pause(play, plan, count - 1)
+    for_pauses(play, plan, quicker, count - 1) + for_pause(play, plan, quicker, count - 1)
   }
 }
 
@@ -78,19 +105,19 @@ pub spec fn for_left_out(play: Script, at: Int) -> [Instruction] {
 }
 
 // The summary, then the pauses in order, and then every description that isn't in the plan.
-pub spec fn for_plan(play: Script, plan: [Placement]) -> [Instruction] {
+pub spec fn for_plan(play: Script, plan: [Placement], quicker: Fallbacks) -> [Instruction] {
   [Instruction.summary(plan.size, play.descriptions.size, play.pace)]
-    + for_pauses(play, plan, play.pauses.size)
+    + for_pauses(play, plan, quicker, play.pauses.size)
     + rules.unplaced(play, plan).flat_map(at => for_left_out(play, at))
 }
 
 // No entry gives her more to say than its pause lasts, and a silence never gives her anything.
-pub proof fn no_entry_overruns(play: Script, plan: [Placement], at: Int) {
+pub proof fn no_entry_overruns(play: Script, plan: [Placement], quicker: Fallbacks, at: Int) {
   require rules.is_valid(play, plan), 0 <= at < play.pauses.size
-  claim every instruction in for_pause(play, plan, at) {
+  claim every instruction in for_pause(play, plan, quicker, at) {
     match instruction {
-      :entry(pause, needed) => needed <= pause.length
-      :say(_) => not play.pauses[at].is_protected
+      :entry(pause, needed, _) => needed <= pause.length
+      :say(_) | :fallback(_) => not play.pauses[at].is_protected
       else => true
     }
   }

@@ -1,4 +1,4 @@
-// between [--pace WORDS] [SCRIPT]
+// between [--pace WORDS] [--fallbacks] [SCRIPT]
 //
 // Reads a marked script, and prints its booth script.
 import cli
@@ -14,6 +14,7 @@ import ./timing { Pace }
 data Options {
   script: cli.FileOrDash?,  // the marked script, or standard input if there's none
   pace: Pace?,              // words a minute, in place of the script's own pace
+  fallbacks: Bool,          // give a quicker wording to fall back on, where there is one
 }
 
 Options is cli.Cli { script as "SCRIPT", pace as "-p --pace WORDS" }
@@ -40,25 +41,29 @@ fn report_bad_script(problem: BadScript) -> u8 {
   }
 }
 
-fn print_booth_script(play: Script) fails io.Error {
+fn print_booth_script(play: Script, with_fallbacks: Bool) fails io.Error {
   proved require script.pauses_match_beats(play.pauses, play.beats)
   claim if succeeds {
-    io.printed() == booth.render(play, planner.best_plan(play)).text
+    io.printed() == booth.render(play, planner.best_plan(play), with_fallbacks).text
   }
 
-  page = booth.render(play, planner.best_plan(play))
+  page = booth.render(play, planner.best_plan(play), with_fallbacks)
   io.with_stdout(add => add(page.text))
 }
 
 fn main() -> u8 {
   // What's printed is the booth script for the very script that was read, at the pace asked for.
-  claim before print_booth_script(play) { reader.read returned play }
+  claim before print_booth_script(play, _) { reader.read returned play }
   claim before reader.read(text, _) {
     any io.Reader.read_all returned bytes { bytes == text.bytes }
   }
 
   claim before reader.read(_, pace) {
     any cli.read<Options>(_, _, _, _, _) returned options { pace == options.pace }
+  }
+
+  claim before print_booth_script(_, with_fallbacks) {
+    any cli.read<Options>(_, _, _, _, _) returned options { with_fallbacks == options.fallbacks }
   }
 
   claim print_booth_script.calls.size <= 1
@@ -72,7 +77,7 @@ fn main() -> u8 {
   text = bytes.utf8() else return report(exit_unreadable, "the script isn't plain text in UTF-8")
   play = reader.read(text, options.pace) catch e { return report_bad_script(e) }
 
-  print_booth_script(play) catch e {
+  print_booth_script(play, options.fallbacks) catch e {
     return report(exit_output_lost, "the booth script is incomplete: {e}")
   }
 

@@ -23,8 +23,9 @@ pub table Label | text: Str {
   why           | "Why"
 }
 
-// The start of an entry. `needed` is the tenths of a second that its descriptions take.
-pub data Entry { number: Int, pause: Pause, needed: Int }
+// The start of an entry. `needed` is the tenths of a second that its descriptions take. If any of
+// them has a fallback, `hurried` is what they take with every one of those.
+pub data Entry { number: Int, pause: Pause, needed: Int, hurried: Int? }
 
 pub data LeftOut { line: Int, priority: Priority, is_surprise: Bool, text: Text }
 
@@ -33,6 +34,7 @@ pub type Part =
   | heading(Text)
   | entry(Entry)
   | say(Text)
+  | fallback(Text)
   | hold
   | shortened(line: Int)
   | left_out(LeftOut)
@@ -75,6 +77,7 @@ fn Part.text(self) -> Text {
     :heading(title) => "\n" + safe_line("== {title} ==")
     :entry(entry) => "\n{entry.number}. {entry.title()} (line {entry.pause.line})\n"
     :say(text) => row("SAY", text)
+    :fallback(text) => row("Or", text)
     :hold => row("HOLD", "Say nothing.")
     :shortened(line) => "\nLine {line}\n"
     :left_out(left) => {
@@ -88,7 +91,8 @@ fn Part.text(self) -> Text {
 fn Entry.title(self) -> Text {
   length = seconds_text(@pause.length)
   if @pause.is_protected { return "Protected silence of {length}" }
-  "Pause of {length}, with {seconds_text(@needed)} to say"
+  hurried = if @hurried is some(tenths) { ", or {seconds_text(tenths)}" } else { "" }
+  "Pause of {length}, with {seconds_text(@needed)} to say{hurried}"
 }
 
 // A script's text could hold codes that a terminal would act on.

@@ -14,6 +14,7 @@ test "no part passes a control code on" {
   part = each(
     Part.heading(text),
     Part.say(text),
+    Part.fallback(text),
     Part.row(:after, text),
     Part.left_out(LeftOut { line: 1, priority: :low, is_surprise: false, text }),
   )

@@ -1,5 +1,6 @@
 // The rules that every plan has to keep, written for the prover. They share no code with the
 // planner, so a slip there can't change them.
+import ./fallbacks { Fallbacks }
 import ./marks { Priority }
 import ./planner { Placement }
 import ./reading
@@ -191,4 +192,9 @@ pub proof fn needed_words_come_first(play: Script, plan: [Placement], at: Int, q
   require reading.has_needs(play.descriptions), is_valid(play, plan), 0 <= at < plan.size
   require play.descriptions[plan[at].description].wordings[plan[at].wording].needs.has(quote)
   claim supplies(play, plan[..at], plan[at], reading.quoted(quote))
+}
+
+// The placement as it's said if she takes any fallback that it has.
+pub spec fn hurried(quicker: Fallbacks, placement: Placement) -> Placement {
+  Placement { ..placement, wording: quicker.get(placement.description) else placement.wording }
 }
