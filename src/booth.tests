@@ -132,7 +132,15 @@ fn rows_to_keep(play: Play, choices: [Choice], source: Int) -> Text {
   rows.join("")
 }
 
-fn entries(play: Play, choices: [Choice]) -> Text {
+fn time_to_say(play: Play, choices: [Choice]) -> Text {
+  words = choices.sum(choice => play.note(choice.note).wordings[choice.wording].word_count)
+  var needed = 0
+  while needed * play.pace < words * 600 { needed += 1 }
+  seconds(needed)
+}
+
+// `hurried` has the choices with every fallback taken.
+fn entries(play: Play, choices: [Choice], hurried: [Choice]) -> Text {
   var page = "", number = 0, since = 0, previous = "the start"
   for at, token in play.tokens {
     if token is :heading(title) {
@@ -144,13 +152,13 @@ fn entries(play: Play, choices: [Choice]) -> Text {
     said = here.map(choice => play.note(choice.note).wordings[choice.wording])
     if said.is_empty() and token is not :silence(_) { continue }
 
-    var needed = 0
-    while needed * play.pace < said.sum(wording => wording.word_count) * 600 { needed += 1 }
+    quick = hurried.filter(choice => choice.pause == at)
+    second_time = if quick == here { "" } else { ", or {time_to_say(play, quick)}" }
     whole = seconds(length(play, at))
     title = if token is :silence(_) {
       "Protected silence of {whole}"
     } else {
-      "Pause of {whole}, with {seconds(needed)} to say"
+      "Pause of {whole}, with {time_to_say(play, here)} to say{second_time}"
     }
 
     number += 1
@@ -161,6 +169,9 @@ fn entries(play: Play, choices: [Choice]) -> Text {
     if token is :silence(_) { page += row("HOLD", "Say nothing.") }
     for index, choice in here {
       page += row("SAY", said[index].text) + rows_to_keep(play, choices, choice.note)
+      if quick[index] != choice {
+        page += row("Or", play.note(choice.note).wordings[quick[index].wording].text)
+      }
     }
 
     page += out_row(play, at)
@@ -209,7 +220,7 @@ fn reason(play: Play, choices: [Choice], at: Int) -> Text {
     + "that it may use ({seconds(length(play, longest))}, line {play.lines[longest]}) holds {room}."
 }
 
-fn expected_page(play: Play, choices: [Choice]) -> Text {
+fn expected_page(play: Play, choices: [Choice], hurried: [Choice]) -> Text {
   var shortened = "", left_out = ""
   for at in play.notes() {
     note = play.note(at)
@@ -230,7 +241,7 @@ fn expected_page(play: Play, choices: [Choice]) -> Text {
   total = play.notes().size
   "BOOTH SCRIPT\n{choices.size} of {total} description{if total == 1 { "" } else { "s" }} placed, "
     + "at {play.pace} words a minute.\n"
-    + entries(play, choices)
+    + entries(play, choices, hurried)
     + section("SHORTENED", shortened)
     + section("DIDN'T FIT", left_out)
 }
@@ -239,11 +250,16 @@ fn section(title: Str, body: Str) -> Text {
   if body == "" { "" } else { "\n== {title} ==\n{body}" }
 }
 
+// Checks the page without fallbacks and with them, and returns the second.
 fn checked_page(seed: Int, drawn_play: Play) -> Text {
   play = reader.read(drawn_play.text)
   plan = planner.best_plan(play)
-  page = render(play, plan, with_fallbacks: false).text
-  expect (seed, page) == (seed, expected_page(drawn_play, model.as_choices(drawn_play, plan)))
+  choices = model.as_choices(drawn_play, plan)
+  plain_page = render(play, plan, with_fallbacks: false).text
+  expect (seed, plain_page) == (seed, expected_page(drawn_play, choices, hurried: choices))
+  page = render(play, plan, with_fallbacks: true).text
+  expect (seed, page)
+    == (seed, expected_page(drawn_play, choices, model.hurried(drawn_play, choices)))
   page
 }
 
@@ -259,6 +275,7 @@ test "a crowded script's page has the right wordings, times, cues and reasons" {
     "HOLD",
     "Then",
     "Wait",
+    "    Or ",
     "the whole",
     "the start of the scene",
     "SHORTENED",
@@ -289,6 +306,21 @@ test "a page with needs has the right rows to keep, and the right reasons" {
   }
 }
 
+test "a page with fallbacks is right where needs rule out the quickest wordings" {
+  set_time_limit(120s)
+  var offered = 0, passed_over = 0
+  for (seed, play) in model.plays_with_needs(400, size: 30, note_count: 10, spare_tenths: 100) {
+    offered += checked_page(seed, play).count("    Or ")
+    choices = model.as_choices(play, planner.best_plan(reader.read(play.text)))
+    passed_over += model.hurried(play, choices).count(choice => {
+      wordings = play.note(choice.note).wordings
+      wordings.any(other => other.word_count < wordings[choice.wording].word_count)
+    })
+  }
+
+  expect offered > 300 and passed_over > 100
+}
+
 test "a chant's page is right, whether or not its cue's sayings overlap" {
   set_time_limit(120s)
   var longer = 0, counted = 0
@@ -306,9 +338,9 @@ test "a chant's page is right, whether or not its cue's sayings overlap" {
 
 const sample: [u8] = embed "../examples/night-ferry.txt"
 
-fn page_for(text: Str) -> Text {
+fn page_for(text: Str, with_fallbacks: Bool = false) -> Text {
   play = reader.read(text)
-  render(play, planner.best_plan(play), with_fallbacks: false).text
+  render(play, planner.best_plan(play), with_fallbacks).text
 }
 
 test "the sample scene gets its booth script" {
@@ -320,6 +352,12 @@ test "the sample scene gets its booth script" {
 test "a damaged sample is laid out or refused" (position: u16, removed: u8, inserted: Text) {
   at = Int(position) % sample.size
   damaged = concat([sample[..at], inserted, sample[min(at + removed % 8, sample.size)..]])
-  page = page_for(damaged.utf8_lossy()) catch reader.BadScript(_) { return }
+  page = page_for(
+    damaged.utf8_lossy(),
+    with_fallbacks: each(false, true),
+  ) catch reader.BadScript(_) {
+    return
+  }
+
   expect page.starts_with("BOOTH SCRIPT\n")
 }

@@ -67,12 +67,18 @@ fn careful_tokens(edit rng: random.Rng, size: Int, note_count: Int) -> List<Toke
 }
 
 // Draws a script with needs. One in `slip` of those that have no source is kept, or none if it's 0.
-pub fn play_with_needs(seed: Int, size: Int, note_count: Int, slip: Int = 0) -> Play {
+pub fn play_with_needs(
+  seed: Int,
+  size: Int,
+  note_count: Int,
+  slip: Int = 0,
+  spare_tenths: Int = 10,
+) -> Play {
   var rng = random.new(u64(seed))
   var tokens = careful_tokens(edit rng, size, note_count)
   for at in 0..size {
     // A source takes more words, so the pauses are longer.
-    if tokens[at] is :pause(tenths) { tokens[at] = :pause(tenths + 10) }
+    if tokens[at] is :pause(tenths) { tokens[at] = :pause(tenths + spare_tenths) }
     var :note(note) = tokens[at] else continue
     note.needs = random_needs(edit rng, tokens, at, slip)
     for edit wording in note.wordings {

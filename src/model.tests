@@ -134,9 +134,17 @@ fn first_with_too_many(model: Play) -> Int? {
 }
 
 // Draws scripts with needs, and returns those that are within the limit, with their seeds.
-pub fn plays_with_needs(count: Int, size: Int, note_count: Int) -> List<(Int, Play)> {
+pub fn plays_with_needs(
+  count: Int,
+  size: Int,
+  note_count: Int,
+  spare_tenths: Int = 10,
+) -> List<(Int, Play)> {
   List
-    .filled_by(count, seed => (seed, drawn.play_with_needs(seed, size, note_count)))
+    .filled_by(
+      count,
+      seed => (seed, drawn.play_with_needs(seed, size, note_count, spare_tenths: spare_tenths)),
+    )
     .filter(((_, model)) => model.notes().all(at => open_needs(model, at, size).size <= 8))
 }
 
@@ -147,6 +155,34 @@ pub fn as_choices(model: Play, plan: [planner.Placement]) -> List<Choice> {
     pause: pauses[placement.pause],
     wording: placement.wording,
   })
+}
+
+fn keeps_the_rules(model: Play, choices: [Choice]) -> Bool {
+  for at, choice in choices {
+    if not can_follow(model, choices[..at], choice) { return false }
+  }
+
+  true
+}
+
+// Returns the choices with every fallback taken. Each is the first of the quickest wordings that
+// keeps the rules in every show that she could give with the fallbacks before it.
+pub fn hurried(model: Play, choices: List<Choice>) -> List<Choice> {
+  var shows: List<List<Choice>> = [choices]
+  for at, choice in choices {
+    others =
+      List.filled_by(model.note(choice.note).wordings.size, wording => Choice { ..choice, wording })
+    for other in others.sorted_by(each => word_count(model, each)) {
+      if word_count(model, other) >= word_count(model, choice) { break }
+      changed = shows.map(show => show[..at] + [other] + show[at + 1..])
+      if changed.all(show => keeps_the_rules(model, show)) {
+        shows += changed
+        break
+      }
+    }
+  }
+
+  shows[shows.size - 1]
 }
 
 // Returns the planner's choices, once they've been checked against the rules.
