@@ -19,6 +19,9 @@ scene 100000 1.5 high > long
 "$PROGRAM" --pace 160 long > out
 expect_text '100,000 of 100,000 descriptions placed'
 test "$(grep -c 'SAY    She crosses the room.' out)" = 100000
+"$PROGRAM" --pace 160 --fallbacks long > hurried
+test "$(grep -c 'Or     She paces.' hurried)" = 100000
+sed '/^    Or /d; s/ to say, or 0.8s / to say /' hurried | cmp - out
 
 # The hardest kind of script for the search, in which any description may go in any pause. Only the
 # pauses of 3 seconds hold a wording, and each of those holds four of the shortest.
@@ -37,6 +40,8 @@ scene 100000 3 'needs "she"' | sed '2,3s/needs "she"//' > chain
 "$PROGRAM" --pace 160 chain > out
 expect_text '100,000 of 100,000 descriptions placed'
 test "$(grep -c 'Keep   "she" for number' out)" = 99999
+"$PROGRAM" --pace 160 --fallbacks chain > out
+test "$(grep -c 'Or     She paces.' out)" = 100000
 
 # Ten scenes and 500 descriptions, with eight needs open nearly all through. Each source has a price,
 # so all 256 sets of them have to be weighed, while the rest may go anywhere in their scenes.
