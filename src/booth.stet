@@ -14,6 +14,7 @@ pub fn render(play: Script, plan: [Placement], with_fallbacks: Bool) -> Page {
   // Only a plan that keeps every rule is ever laid out.
   proved require rules.is_valid(play, plan) and rules.is_best(play, plan)
   proved require script.pauses_match_beats(play.pauses, play.beats)
+  proved require rules.needs_look_back(play)
   claim in_parts(result.parts) == instructions.for_plan(
     play,
     plan,
@@ -43,10 +44,18 @@ fn fallback_wording(play: Script, quicker: Fallbacks, placement: Placement) -> r
 
 // Returns the time to say an entry with every fallback taken, or none if it has no fallback.
 fn hurried_time(play: Script, quicker: Fallbacks, said: [Placement]) -> Int? {
+  proved require every placement in said { rules.is_in_script(play, placement) }
+  claim result == instructions.hurried_time(play, quicker, said)
+
   if not said.any(placement => quicker.has(placement.description)) { return none }
-  word_count = said.sum(placement => {
-    (fallback_wording(play, quicker, placement) else chosen_wording(play, placement)).word_count
-  })
+  var word_count = 0
+  for done, placement in said {
+    invariant word_count
+      == said[..done].sum(each => rules.word_count(play, rules.hurried(quicker, each)))
+
+    wording = fallback_wording(play, quicker, placement) else chosen_wording(play, placement)
+    word_count += wording.word_count
+  }
 
   timing.speaking_time(word_count, play.pace)
 }

@@ -4,19 +4,26 @@
 // They're chosen in order, so where two can't both be taken, the source's stays.
 import ./omissions
 import ./planner { Placement }
-import ./script { Description, Mention, Need, Script }
+import ./rules
+import ./script { Mention, Need, Script }
 
 // The wording to fall back on, for each description that has one. Both are positions.
 pub type Fallbacks = Map<Size, Size>
 
 pub fn choose(play: Script, plan: [Placement]) -> Fallbacks {
+  proved require rules.needs_look_back(play) and rules.is_valid(play, plan)
+  claim rules.are_fallbacks(play, plan, result)
+
   kept = words_to_keep(play, plan)
   var chosen: Fallbacks = Map()
-  for placement in plan {
-    at = placement.description
-    if quickest(play.descriptions[at], placement.wording, kept[at], plan, chosen) is some(wording) {
-      chosen[at] = wording
+  for done, placement in plan {
+    invariant every at, _ in chosen { done > 0 and at <= plan[done - 1].description }
+    invariant every earlier in plan[..done] {
+      rules.is_fallback(play, plan, chosen, earlier, chosen.get(earlier.description))
     }
+
+    at = placement.description
+    if quickest(play, plan, placement, kept[at], chosen) is some(wording) { chosen[at] = wording }
   }
 
   chosen
@@ -24,9 +31,36 @@ pub fn choose(play: Script, plan: [Placement]) -> Fallbacks {
 
 // Returns what the plan's wordings need from each description.
 fn words_to_keep(play: Script, plan: [Placement]) -> List<List<Mention>> {
+  claim result.size == play.descriptions.size
+  claim every at, mentions in result {
+    every mention: Mention {
+      mentions.has(mention) == (mention.source == at and rules.is_needed(play, plan, mention))
+    }
+  }
+
   var kept = List.filled(play.descriptions.size, List<Mention>())
-  for placement in plan {
-    for need in play.descriptions[placement.description].needs {
+  for done, placement in plan {
+    invariant kept.size == play.descriptions.size
+    invariant every at, mentions in kept {
+      every mention: Mention {
+        mentions.has(mention)
+          == (mention.source == at and rules.is_needed(play, plan[..done], mention))
+      }
+    }
+
+    needs = play.descriptions[placement.description].needs
+    for seen, need in needs {
+      invariant kept.size == play.descriptions.size
+      invariant every at, mentions in kept {
+        every mention: Mention {
+          mentions.has(mention)
+            == (mention.source == at
+              and (rules.is_needed(play, plan[..done], mention) or any other in needs[..seen] {
+                other.wording == placement.wording and other.mention == mention
+              }))
+        }
+      }
+
       if need.wording == placement.wording { kept[need.mention.source].push(need.mention) }
     }
   }
@@ -34,16 +68,38 @@ fn words_to_keep(play: Script, plan: [Placement]) -> List<List<Mention>> {
   kept
 }
 
-// Returns the first of the quickest wordings that could be said, if it's quicker than `planned`.
+// Returns the first of the quickest wordings that could be said, if it's quicker than the plan's.
 fn quickest(
-  description: Description,
-  planned: Size,
-  kept: [Mention],
+  play: Script,
   plan: [Placement],
+  placement: Placement,
+  kept: [Mention],
   earlier: Fallbacks,
 ) -> Size? {
-  var best = planned
+  proved require rules.is_in_order(plan) and rules.is_in_script(play, placement)
+  proved require every mention: Mention {
+    kept.has(mention)
+      == (mention.source == placement.description and rules.is_needed(play, plan, mention))
+  }
+
+  claim rules.is_fallback(play, plan, earlier, placement, result)
+
+  description = play.descriptions[placement.description]
+  var best = placement.wording
   for at, wording in description.wordings {
+    invariant best < description.wordings.size
+    invariant best == placement.wording
+      or (best < at
+        and description.wordings[best].word_count < rules.word_count(play, placement)
+        and rules.may_stand_in(play, plan, earlier, placement.description, best))
+    invariant every other in 0..at {
+      if description.wordings[other].word_count < rules.word_count(play, placement)
+          and rules.may_stand_in(play, plan, earlier, placement.description, other) {
+        (description.wordings[best].word_count, Int(best))
+          <= (description.wordings[other].word_count, Int(other))
+      }
+    }
+
     if wording.word_count < description.wordings[best].word_count
         and kept.all(mention => mention.said_in[at])
         and description.needs.all(
@@ -53,11 +109,13 @@ fn quickest(
     }
   }
 
-  if best == planned { none } else { best }
+  if best == placement.wording { none } else { best }
 }
 
 // The need is met whether or not she takes its source's fallback.
 fn is_always_met(plan: [Placement], earlier: Fallbacks, need: Need) -> Bool {
+  claim if rules.is_in_order(plan) { result == rules.is_always_said(plan, earlier, need.mention) }
+
   if not omissions.is_met(plan, need) { return false }
   fallback = earlier.get(need.mention.source) else return true
   need.mention.said_in[fallback]

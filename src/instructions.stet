@@ -122,3 +122,40 @@ pub proof fn no_entry_overruns(play: Script, plan: [Placement], quicker: Fallbac
     }
   }
 }
+
+// What's left once the Or rows and the second times are struck out.
+spec fn without_fallbacks(given: [Instruction]) -> [Instruction] {
+  given.flat_map(instruction => match instruction {
+    :fallback(_) => []
+    :entry(pause, needed, _) => [Instruction.entry(pause, needed, none)]
+    else => [instruction]
+  })
+}
+
+// Asking for fallbacks never changes what she's told to say, or where.
+pub proof fn fallbacks_change_nothing_else(play: Script, plan: [Placement], quicker: Fallbacks) {
+  claim without_fallbacks(for_plan(play, plan, quicker)) == for_plan(play, plan, Map())
+
+  pauses_are_unchanged(play, plan, quicker, play.pauses.size)
+  left_out_is_unchanged(play, rules.unplaced(play, plan))
+}
+
+proof fn pauses_are_unchanged(play: Script, plan: [Placement], quicker: Fallbacks, count: Int) {
+  claim without_fallbacks(for_pauses(play, plan, quicker, count))
+    == for_pauses(play, plan, Map(), count)
+  decreases count
+
+  if count > 0 {
+    pauses_are_unchanged(play, plan, quicker, count - 1)
+    rows_are_unchanged(play, quicker, placed_in(plan, count - 1))
+  }
+}
+
+proof fn rows_are_unchanged(play: Script, quicker: Fallbacks, said: [Placement]) {
+  claim without_fallbacks(to_say(play, quicker, said)) == to_say(play, Map(), said)
+}
+
+proof fn left_out_is_unchanged(play: Script, unplaced: [Int]) {
+  claim without_fallbacks(unplaced.flat_map(at => for_left_out(play, at)))
+    == unplaced.flat_map(at => for_left_out(play, at))
+}

@@ -7,6 +7,7 @@ import system
 import ./booth
 import ./planner
 import ./reader { BadScript }
+import ./rules
 import ./script { Script }
 import ./timing { Pace }
 
@@ -43,6 +44,7 @@ fn report_bad_script(problem: BadScript) -> u8 {
 
 fn print_booth_script(play: Script, with_fallbacks: Bool) fails io.Error {
   proved require script.pauses_match_beats(play.pauses, play.beats)
+  proved require rules.needs_look_back(play)
   claim if succeeds {
     io.printed() == booth.render(play, planner.best_plan(play), with_fallbacks).text
   }

@@ -2,6 +2,7 @@
 import ./marks { Mark, Note }
 import ./markup { Mistake, Piece }
 import ./reading
+import ./rules
 import ./script { Beat, Description, Need, Pause, Place, Script, Spoken }
 import ./sources
 import ./stretches { Scene }
@@ -33,6 +34,7 @@ pub fn read(text: Str, pace: Pace? = none) -> Script {
   }
 
   claim if succeeds { reading.has_needs(result.descriptions) }
+  claim if succeeds { rules.needs_look_back(result) }
   claim if succeeds { script.pauses_match_beats(result.pauses, result.beats) }
 
   // A mark that couldn't be read is never passed over.
