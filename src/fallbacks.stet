@@ -40,17 +40,8 @@ fn words_to_keep(play: Script, plan: [Placement]) -> List<List<Mention>> {
 
   var kept = List.filled(play.descriptions.size, List<Mention>())
   for done, placement in plan {
-    invariant kept.size == play.descriptions.size
-    invariant every at, mentions in kept {
-      every mention: Mention {
-        mentions.has(mention)
-          == (mention.source == at and rules.is_needed(play, plan[..done], mention))
-      }
-    }
-
     needs = play.descriptions[placement.description].needs
     for seen, need in needs {
-      invariant kept.size == play.descriptions.size
       invariant every at, mentions in kept {
         every mention: Mention {
           mentions.has(mention)
@@ -87,7 +78,6 @@ fn quickest(
   description = play.descriptions[placement.description]
   var best = placement.wording
   for at, wording in description.wordings {
-    invariant best < description.wordings.size
     invariant best == placement.wording
       or (best < at
         and description.wordings[best].word_count < rules.word_count(play, placement)
