@@ -70,3 +70,91 @@ gives a warning.
   `STOP THIEF, and then: nothing.` invents a speaker.
 - **Some wordings are timed short,** so she may overrun. "FBI" and a whole sentence of Chinese are
   each one word.
+
+## 2027-01-07, a second review, at 1f9e9af
+
+The code is as it was for the review above, so its two bugs still stand. I looked elsewhere, and ran
+the built program on:
+- 1,500 random scripts, each also rewrapped, with its accents typed as two characters, with comments
+  between its words, and twice over. None of those changed what's said, or its cue;
+- marks inside words, emoji, other alphabets and apostrophes, and 21 spellings of a pause's length;
+- open, nested and wrapped directions around names and headings, and two scripts joined;
+- links, pipes, odd file names, repeated options, and closed input and output;
+- long pauses. With 500 descriptions and eight needs open, ten equal scenes took up to 14 s, and one
+  scene up to 51 s.
+
+### Bugs, worst first
+
+All were run with `--pace 160`, and exit with 0 and no warning. Each takes uncommon text.
+
+**1. A comment inside a word splits it, so a quote misses it and the stretch runs on.**
+
+```text
+ANN: Look. {describe before "Ben's hat": She hides it behind her back.}
+CAL: That is Ben{comment: or Bill?}'s hat. Give it here. {pause 3}
+ANN: It is not Ben's hat.
+```
+
+- Right answer: the description is under DIDN'T FIT, as it is without the comment. README.md says
+  that marks go "anywhere in the dialogue", and that a comment is ignored. So the stretch ends at
+  Cal's "Ben's hat", before the pause.
+- What it did: it took Ann's later words as the end, and printed `SAY    She hides it behind her back.`
+  outside its stretch (rule 5), after the cue `CAL: … Ben 's hat. Give it here.`
+- Punctuation just after a mark or a direction is lost from the cue too:
+  `ANN: You killed him{describe: She steps back.}? {pause 3}` is cued as `ANN: You killed him`.
+
+**2. Some emoji count as spoken words, so a description that fits is dropped.**
+
+```text
+ANN: Who can that be? {describe high: She lifts the receiver.} ☎️ {pause 3}
+ANN: Hello?
+```
+
+The telephone is U+260E U+FE0F, which is the usual form of that emoji.
+
+- Right answer: `SAY    She lifts the receiver.`, as with 📞 or a bare U+260E. README.md and NOTES.md
+  say that a symbol alone isn't an actor's word, and README.md that stretches ignore it.
+- What it did: DIDN'T FIT, with "No pause is marked in its stretch." ❤️ does the same.
+- Such an emoji is timed too, though it isn't among NOTES.md's symbols. So
+  `{describe: ⚠️ Strobe lights.} {pause 0.8}` is left out as "3 words", and fits with a bare U+26A0.
+
+**3. A quote doesn't ignore the case of a Turkish İ.**
+
+```text
+ANN: Hi. {describe before "içeri gel": She hides it.}
+BEN: İçeri gel. {pause 3}
+ANN: Sen içeri gel.
+```
+
+- Right answer: DIDN'T FIT. README.md says that quotes ignore case, so the stretch ends at Ben's words.
+- What it did: it took Ann's later words as the end, and said the description in Ben's pause, outside
+  its stretch. With no other match, the script is refused: `after "ışık yok"` doesn't find "Işık yok".
+
+### For the owner to decide
+
+These follow README.md or NOTES.md, or could be meant. The first matters more than the bugs above.
+
+- **The description after a surprise can give it away.** Only the one that's marked `surprise` is
+  held back, so if it's left out, those after it may move ahead of the event. Here "Ann lies dead"
+  is said in the 4 s before the shot. It can also drop a surprise that fits, to make room for two
+  that follow it. Marking each of them `surprise` avoids it, but README.md doesn't say to.
+
+  ```text
+  ANN: Put it down. {pause 4} [He fires.]
+  {describe surprise: Ben shoots Ann.} {describe: Ann lies dead.} {pause 1}
+  ```
+- **An open bracket can still hide a scene,** if a mark or a direction stands in front of the `#`.
+  `(She goes.`, `[Blackout.] # Two` and `A kitchen :) {pause 3}`, on three lines, are one direction,
+  and scene One's description is said in the kitchen. With a plain `# Two`, it's refused.
+- **Joined files can lose a scene.** If the first has no final line end, `cat` puts `# Two` at the
+  end of its last line, where it's speech, even after a byte-order mark.
+- **Two speakers with a direction each aren't a name.** `ANN (off) and BEN (off): Surprise!` is cued
+  as the last speaker saying "ANN and BEN Surprise!", and the names end a stretch.
+- **A quote silently skips words that are typed a little differently,** and ends at a later saying.
+  `before "don't"` passes over `don‘t`, whose apostrophe curls the wrong way, and
+  `before "tomorrow"` over a `to-` and `morrow` that are split across lines.
+- **A long passage without words can take gigabytes.** 400 of 500 descriptions in one 30-minute
+  pause, with eight needs open, took 49 s and 3.9 GB on four cores. README.md warns of the time but
+  not the memory, and its cure, narrower stretches, can't help with one pause.
+- **Right-to-left marks are printed as �.** A Hebrew wording that has U+200F before its full stop
+  shows that in its `SAY` row, since the mark counts as a control code.
