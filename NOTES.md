@@ -1,12 +1,7 @@
 # Notes
 
 ## Open questions
-- **May an `Or` row break a need?** We say no, since rule 10 always holds and you choose row by row.
-  So an `Or` isn't always the description's quickest wording, and there may be none. It has all the
-  words of its `Keep` rows, and its own needs are met whichever row of their source you said.
-- **If a source's `Or` would cut words that only a later `Or` needs, which gives way?** We say the
-  later one, which becomes the next quickest wording, or is left off. The source could instead keep
-  those words, but it has no `Keep` row to tell you why.
+There are none.
 
 ## Rules that must always hold
 1. I never talk over the actors: the descriptions in a pause never add up to more than its length.
@@ -83,5 +78,10 @@
 - A need is open between its source and its description, and not at either. So a description may
   close eight needs and be the source of eight more. Only the first description that makes nine open
   is reported.
+- An `Or` row never breaks a need, so it isn't always the description's quickest wording, and there
+  may be none. It has all the words of its `Keep` rows, and its own needs are met whichever row of
+  their source was said.
+- If a source's `Or` would cut words that only a later `Or` needs, the later one gives way. It
+  becomes the next quickest wording, or is left off.
 - An `Or` may be written before the wording that's said, and it never adds a `Keep` row.
 - An entry with an `Or` row gives its second time even if that rounds up to the same as the first.
