@@ -877,3 +877,69 @@ test "--fallbacks takes no value" with scenarios {
     expect run_command("--fallbacks=yes play.txt").exit_code == 2
   })
 }
+
+test "a surprise that doesn't fit isn't given away by the next description" with scenarios {
+  input = `
+    ANN: Put it down. {describe: Ben aims.} {pause 4} [He fires.]
+    {describe surprise: Ben shoots Ann.} {describe: Ann lies dead.} {pause 1}
+    `
+  expected = `
+    BOOTH SCRIPT
+    1 of 3 descriptions placed, at 160 words a minute.
+
+    1. Pause of 4s, with 0.8s to say (line 1)
+        After  ANN: Put it down.
+        SAY    Ben aims.
+
+    == DIDN'T FIT ==
+
+    Line 2, medium priority, a surprise
+        Text   Ben shoots Ann.
+        Why    Its shortest wording has 3 words. The longest pause that it may use
+               (1s, line 2) holds 2.
+
+    Line 2, medium priority
+        Text   Ann lies dead.
+        Why    Its shortest wording has 3 words. The longest pause that it may use
+               (1s, line 2) holds 2.
+
+    `
+  with_tool(() => expect run_command("-p 160", input: input) == CommandResult { stdout: expected })
+}
+
+test "a surprise isn't dropped so that later descriptions can be said early" with scenarios {
+  input = `
+    ANN: Put it down. {pause 6} [He fires.]
+    {describe surprise before "Ann": Ben shoots Ann.}
+    {describe: Ann lies dead.} {describe high: Ben kneels beside her.} {silence 3}
+    BEN: Oh. {pause 1.5} Ann!
+    `
+  expected = `
+    BOOTH SCRIPT
+    1 of 3 descriptions placed, at 160 words a minute.
+
+    1. Protected silence of 3s (line 3)
+        After  ANN: Put it down.
+        Wait   6s
+        Then   [He fires.]
+        HOLD   Say nothing.
+        Out    BEN: Oh.
+
+    2. Pause of 1.5s, with 1.2s to say (line 4)
+        After  BEN: Oh.
+        SAY    Ben shoots Ann.
+        Out    BEN: Ann!
+
+    == DIDN'T FIT ==
+
+    Line 3, medium priority
+        Text   Ann lies dead.
+        Why    Every open pause in its stretch comes before line 2's surprise.
+
+    Line 3, high priority
+        Text   Ben kneels beside her.
+        Why    Every open pause in its stretch comes before line 2's surprise.
+
+    `
+  with_tool(() => expect run_command("-p 160", input: input) == CommandResult { stdout: expected })
+}
