@@ -13,6 +13,7 @@ import ./timing { seconds_text }
 pub fn render(play: Script, plan: [Placement], with_fallbacks: Bool) -> Page {
   // Only a plan that keeps every rule is ever laid out.
   proved require rules.is_valid(play, plan) and rules.is_best(play, plan)
+  proved require rules.gives_nothing_away(play, plan)
   proved require script.pauses_match_beats(play.pauses, play.beats)
   proved require rules.needs_look_back(play)
   claim in_parts(result.parts) == instructions.for_plan(

@@ -204,11 +204,14 @@ fn reason(play: Play, choices: [Choice], at: Int) -> Text {
   note = play.note(at)
   in_stretch = play.pauses_in_stretch(at)
   open = in_stretch.filter(pause => play.tokens[pause] is :pause(_))
-  usable = open.filter(pause => pause > at or not note.is_surprise)
+  usable = open.filter(pause => not play.is_too_early(at, pause))
   if in_stretch.is_empty() { return "No pause is marked in its stretch." }
   if open.is_empty() { return "Its stretch has only protected silence." }
   if usable.is_empty() {
-    return "Every open pause in its stretch comes before the surprise."
+    surprises = play.notes().filter(other => other <= at and play.note(other).is_surprise)
+    line = play.lines[surprises[surprises.size - 1]]
+    whose = if note.is_surprise { "the" } else { "line {line}'s" }
+    return "Every open pause in its stretch comes before {whose} surprise."
   }
 
   longest = usable.sorted_by(pause => -length(play, pause))[0]
@@ -282,6 +285,7 @@ test "a crowded script's page has the right wordings, times, cues and reasons" {
     "No pause is",
     "only protected",
     "before the surprise",
+    "comes before line",
     "Its shortest",
     "push out",
   ] {

@@ -406,6 +406,11 @@ pub fn Play.notes(self) -> List<Int> { @positions(token => token is :note(_)) }
 
 pub fn Play.pauses(self) -> List<Int> { @positions(token => token is :pause(_) | :silence(_)) }
 
+// Returns true if a surprise is marked after the pause, and is the note at `at` or comes before it.
+pub fn Play.is_too_early(self, at: Int, pause: Int) -> Bool {
+  pause < at and @tokens[pause..at + 1].any(token => token is :note(note) and note.is_surprise)
+}
+
 // Returns the pauses and silences in the stretch of the note at `at`.
 pub fn Play.pauses_in_stretch(self, at: Int) -> List<Int> {
   after = stretch_edge(@tokens, at, @note(at).after, step: -1) else panic("its quote is said")

@@ -16,7 +16,7 @@ fn choices_for(model: Play, at: Int) -> List<Choice> {
   note = model.note(at)
   var choices = List<Choice>()
   for pause in model.pauses_in_stretch(at) {
-    if note.is_surprise and pause < at { continue }
+    if model.is_too_early(at, pause) { continue }
     for wording in 0..note.wordings.size {
       if holds(model, pause, note.wordings[wording].word_count) {
         choices.push(Choice { note: at, pause, wording })

@@ -4,7 +4,7 @@ import ./fallbacks { Fallbacks }
 import ./marks { Priority }
 import ./planner { Placement }
 import ./reading
-import ./script { Mention, Script }
+import ./script { Mention, Pause, Script }
 
 pub spec fn is_in_script(play: Script, placement: Placement) -> Bool {
   placement.description < play.descriptions.size
@@ -21,6 +21,21 @@ pub spec fn is_allowed(play: Script, placement: Placement) -> Bool {
   description.stretch_start <= pause.place < description.stretch_end
     and not pause.is_protected
     and (if description.is_surprise { pause.place >= description.event } else { true })
+}
+
+// The pause is marked before a surprise that's the description at `at`, or is written before it.
+pub spec fn is_too_early(play: Script, at: Int, pause: Pause) -> Bool {
+  any earlier, description in play.descriptions {
+    earlier <= at and description.is_surprise and pause.place < description.event
+  }
+}
+
+// Until a surprise has happened, the listener hears nothing of it, or of anything after it.
+pub spec fn gives_nothing_away(play: Script, plan: [Placement]) -> Bool {
+  every placement in plan {
+    play.pauses.get(placement.pause) is some(pause)
+      and not is_too_early(play, placement.description, pause)
+  }
 }
 
 // Descriptions are said in the script's order, and none is said twice.
