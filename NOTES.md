@@ -5,7 +5,8 @@ There are none.
 
 ## Rules that must always hold
 1. I never talk over the actors: the descriptions in a pause never add up to more than its length.
-2. I never spoil a surprise: it is never placed before its event.
+2. I never spoil a surprise: neither it nor any description written after it is said in a pause
+   that's marked before it, whether or not the surprise is said.
 3. My descriptions keep their order, and none is said twice.
 4. A protected silence stays empty.
 5. A description is only said in the stretch of text where it makes sense.
@@ -25,7 +26,8 @@ There are none.
 ## Other rules
 - A description is shortened before another is dropped, whatever their priorities, unless a need
   stands in the way. One that must be said whole is given no shorter version.
-- A pause that's marked before a surprise is too early for it.
+- If rule 2 bars every open pause of a description that isn't itself a surprise, its reason gives
+  the line of the nearest earlier surprise's mark.
 - Time is a count of words, at a pace that includes breaths, with no margin added. "FBI" is one
   word, and so is a run of Chinese.
 - `Ben:` is speech, a line that begins `I SAY THIS:` names a speaker, and a symbol alone isn't an

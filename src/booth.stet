@@ -272,7 +272,11 @@ fn explanation(play: Script, plan: [Placement], description: Description) -> Tex
   match omissions.reason(play, plan, description) {
     :no_pause => "No pause is marked in its stretch."
     :only_silence => "Its stretch has only protected silence."
-    :would_spoil => "Every open pause in its stretch comes before the surprise."
+    :would_spoil => {
+      surprise = description.waits_for else panic("it waits for a surprise")
+      whose = if description.is_surprise { "the" } else { "line {surprise.line}'s" }
+      "Every open pause in its stretch comes before {whose} surprise."
+    }
     :too_long(pause) => {
       needed = omissions.fewest_words(description).with_noun("word", "words")
       room = timing.words_that_fit(pause.length, play.pace)

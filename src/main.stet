@@ -7,6 +7,7 @@ import system
 import ./booth
 import ./planner
 import ./reader { BadScript }
+import ./reading
 import ./rules
 import ./script { Script }
 import ./timing { Pace }
@@ -44,12 +45,14 @@ fn report_bad_script(problem: BadScript) -> u8 {
 
 fn print_booth_script(play: Script, with_fallbacks: Bool) fails io.Error {
   proved require script.pauses_match_beats(play.pauses, play.beats)
-  proved require rules.needs_look_back(play)
+  proved require rules.needs_look_back(play) and reading.has_surprises(play.descriptions)
   claim if succeeds {
     io.printed() == booth.render(play, planner.best_plan(play), with_fallbacks).text
   }
 
-  page = booth.render(play, planner.best_plan(play), with_fallbacks)
+  plan = planner.best_plan(play)
+  proof rules.surprises_are_kept(play, plan)
+  page = booth.render(play, plan, with_fallbacks)
   io.with_stdout(add => add(page.text))
 }
 

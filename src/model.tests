@@ -267,7 +267,7 @@ test "a script is refused for just the quotes that aren't said" {
 test "with needs, the plan keeps every rule, and no other plan is better" {
   set_time_limit(120s)
   var met = 0, blocked = 0
-  for (seed, model) in plays_with_needs(2000, size: 20, note_count: 7) {
+  for (seed, model) in plays_with_needs(2300, size: 20, note_count: 7) {
     choices = checked_choices(model)
     best = best_score(model, [], model.notes().map(note => choices_for(model, note)))
     expect (seed, score(model, choices)) == (seed, best)

@@ -7,7 +7,7 @@ import ./timing
 pub type Reason =
   | no_pause
   | only_silence
-  // The only open pauses come before the surprise.
+  // The only open pauses come before the surprise that it waits for.
   | would_spoil
   | too_long(longest: Pause)
   // Each wording that would fit by itself has an unmet need, and this is the first of the first.
@@ -61,7 +61,8 @@ spec fn is_open(description: Description, pause: Pause) -> Bool {
 }
 
 spec fn is_usable(description: Description, pause: Pause) -> Bool {
-  is_open(description, pause) and not (description.is_surprise and pause.place < description.event)
+  is_open(description, pause)
+    and not (description.waits_for is some(surprise) and pause.place < surprise.event)
 }
 
 spec fn fits_alone(play: Script, description: Description, wording: Int) -> Bool {

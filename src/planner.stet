@@ -119,7 +119,7 @@ pub fn pauses_in_stretch(play: Script, description: Description) -> (Size, Size)
 }
 
 pub fn would_spoil(description: Description, pause: Pause) -> Bool {
-  description.is_surprise and pause.place < description.event
+  description.waits_for is some(surprise) and pause.place < surprise.event
 }
 
 pub fn may_go_in(description: Description, pause: Pause) -> Bool {

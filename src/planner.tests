@@ -46,6 +46,11 @@ test "a surprise waits for its event, or isn't said" {
   expect said(`{pause 9} {describe high surprise after start: a}`).is_empty()
 }
 
+test "whatever is written after a surprise waits for it, even if the surprise isn't said" {
+  expect said(`{describe: a} {pause 9} {describe surprise: b b} {describe: c}`) == ["0: a"]
+  expect said(`{pause 9} {describe surprise: b b} {pause 1} {describe: c c | c}`) == ["1: c"]
+}
+
 test "descriptions don't swap to fit" {
   expect said(`{describe before end: a a} {describe high: b} {pause 1} Yes. {pause 2}`) == ["0: b"]
 }

@@ -3,7 +3,7 @@ import ./marks { Mark, Note }
 import ./markup { Mistake, Piece }
 import ./reading
 import ./rules
-import ./script { Beat, Description, Need, Pause, Place, Script, Spoken }
+import ./script { Beat, Description, Need, Pause, Place, Script, Spoken, Surprise }
 import ./sources
 import ./stretches { Scene }
 import ./timing { Pace, Tenths }
@@ -33,6 +33,7 @@ pub fn read(text: Str, pace: Pace? = none) -> Script {
     reading.has_descriptions(markup.read(text).pieces, result.beats, result.descriptions)
   }
 
+  claim if succeeds { reading.has_surprises(result.descriptions) }
   claim if succeeds { reading.has_needs(result.descriptions) }
   claim if succeeds { rules.needs_look_back(result) }
   claim if succeeds { script.pauses_match_beats(result.pauses, result.beats) }
@@ -80,11 +81,17 @@ spec fn describe_notes(descriptions: [Description], notes: [MarkedNote], beats: 
   }
 }
 
+spec fn are_in_order(notes: [MarkedNote]) -> Bool {
+  every later in 0..notes.size {
+    every earlier in 0..later { notes[earlier].event <= notes[later].event }
+  }
+}
+
 fn Draft.of(pieces: [Piece], take mistakes: List<Mistake>) -> Draft {
   claim reading.has_pauses(pieces, result.pauses)
   claim reading.has_beats(pieces, result.beats)
   claim script.pauses_match_beats(result.pauses, result.beats)
-  claim has_notes(pieces, result.notes)
+  claim has_notes(pieces, result.notes) and are_in_order(result.notes)
   claim every marked in result.notes { marked.event <= result.beats.size }
   claim result.mistakes.size >= (old mistakes).size
   claim if result.pace is some(pace) { reading.gives_pace(pieces, pace) }
@@ -148,13 +155,16 @@ fn Draft.add_pause(edit self, line: Int, length: Tenths, is_protected: Bool) {
 fn Draft.find_stretches(edit self, needs: [List<Need>]) -> List<Description> {
   claim @mistakes.size >= (old @mistakes).size
   claim if @mistakes.is_empty() { describe_notes(result, @notes, @beats) }
+  claim if @mistakes.is_empty() and are_in_order(@notes) { reading.has_surprises(result) }
   claim if @mistakes.is_empty() {
     every at, description in result { needs.get(at) == description.needs }
   }
 
   var descriptions = List<Description>(), scene = Scene.around(@beats, 0)
+  var last_surprise: Surprise? = none
   for at, marked in @notes {
     MarkedNote { line, event, note } = marked
+    if note.is_surprise { last_surprise = Surprise { line, event } }
     if not scene.holds(event) { scene = Scene.around(@beats, event) }
     start = scene.stretch_start(event, note.after, proof_only(@beats))
     end = scene.stretch_end(event, note.before, proof_only(@beats))
@@ -174,6 +184,7 @@ fn Draft.find_stretches(edit self, needs: [List<Need>]) -> List<Description> {
       stretch_end,
       priority: note.priority,
       is_surprise: note.is_surprise,
+      waits_for: last_surprise,
       wordings: note.wordings,
       needs: needs[at],
     })

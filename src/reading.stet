@@ -184,6 +184,23 @@ pub spec fn has_descriptions(pieces: [Piece], beats: [Beat], descriptions: [Desc
   }
 }
 
+// The events are in order. A surprise waits for its own, and any other description waits for what
+// the one before it does.
+pub spec fn has_surprises(descriptions: [Description]) -> Bool {
+  every at, description in descriptions {
+    (every earlier in descriptions[..at] { earlier.event <= description.event })
+      and if description.is_surprise {
+        description.waits_for is some(surprise)
+          and surprise.line == description.line
+          and surprise.event == description.event
+      } else if at == 0 {
+        description.waits_for is none
+      } else {
+        description.waits_for == descriptions[at - 1].waits_for
+      }
+  }
+}
+
 pub spec fn has_run(said: [Text], keys: [Text]) -> Bool {
   opaque
   any start in 0..said.size - keys.size + 1 { said[start..start + keys.size] == keys }

@@ -12,7 +12,8 @@ pub spec fn is_in_script(play: Script, placement: Placement) -> Bool {
     and placement.wording < play.descriptions[placement.description].wordings.size
 }
 
-// The placement is in its stretch, outside any protected silence, and not ahead of a surprise.
+// The placement is in its stretch, outside any protected silence, and not ahead of the surprise
+// that it waits for.
 pub spec fn is_allowed(play: Script, placement: Placement) -> Bool {
   if not is_in_script(play, placement) { return false }
   description = play.descriptions[placement.description]
@@ -20,7 +21,7 @@ pub spec fn is_allowed(play: Script, placement: Placement) -> Bool {
 
   description.stretch_start <= pause.place < description.stretch_end
     and not pause.is_protected
-    and (if description.is_surprise { pause.place >= description.event } else { true })
+    and if description.waits_for is some(surprise) { pause.place >= surprise.event }
 }
 
 // The pause is marked before a surprise that's the description at `at`, or is written before it.
@@ -35,6 +36,28 @@ pub spec fn gives_nothing_away(play: Script, plan: [Placement]) -> Bool {
   every placement in plan {
     play.pauses.get(placement.pause) is some(pause)
       and not is_too_early(play, placement.description, pause)
+  }
+}
+
+// Waiting for the last surprise bars every pause that's too early for any of them, and no other.
+pub proof fn waits_just_long_enough(play: Script, at: Int, pause: Pause) {
+  require reading.has_surprises(play.descriptions), 0 <= at < play.descriptions.size
+  claim is_too_early(play, at, pause)
+    == (play.descriptions[at].waits_for is some(surprise) and pause.place < surprise.event)
+  decreases at
+
+  if at > 0 { waits_just_long_enough(play, at - 1, pause) }
+}
+
+// This holds for any plan that keeps the rules, so it does whichever fallbacks she takes.
+pub proof fn surprises_are_kept(play: Script, plan: [Placement]) {
+  require reading.has_surprises(play.descriptions), is_valid(play, plan)
+  claim gives_nothing_away(play, plan)
+
+  prove every placement in plan {
+    not is_too_early(play, placement.description, play.pauses[placement.pause])
+  } by {
+    waits_just_long_enough(play, placement.description, play.pauses[placement.pause])
   }
 }
 

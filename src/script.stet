@@ -28,6 +28,9 @@ pub fn Mention.is_said_by(self, description: Size, wording: Size) -> Bool {
 // The wording at this position may only be said after the mention has been.
 pub data Need { wording: Size, quote: Text, mention: Mention }
 
+// The line of a surprise's mark, and the place of its event.
+pub data Surprise { line: Int, event: Place }
+
 pub data Description {
   line: Int,
   // The place of the first beat after the description's mark, which is where its event happens.
@@ -37,6 +40,8 @@ pub data Description {
   stretch_end: Place,
   priority: Priority,
   is_surprise: Bool,
+  // The last surprise so far, which may be this description. It can't be said before that event.
+  waits_for: Surprise?,
   // The preferred wording, and then the shorter ones.
   wordings: List<Wording>,
   // The needs of each wording in turn.
