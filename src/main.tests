@@ -943,3 +943,34 @@ test "a surprise isn't dropped so that later descriptions can be said early" wit
     `
   with_tool(() => expect run_command("-p 160", input: input) == CommandResult { stdout: expected })
 }
+
+test "a need in single quotes is refused, and isn't printed as words to say" with scenarios {
+  input = `
+    ANN: Hi. {describe: He draws a letter.}
+    BEN: So. {describe: Nora takes the letter to the fire. | needs ‘a letter’: She burns it.} {pause 2.5}
+    ANN: No.
+    `
+  with_tool(() => {
+    expect run_command("-p 160", input: input) == CommandResult {
+      exit_code: 1,
+      stderr: "between: line 2: a wording that begins with 'needs' takes double quotes and one "
+        + "colon, as in needs \"a letter\": She burns it.\n",
+    }
+  })
+}
+
+test "an option after the mark's colon is refused, and isn't printed as words to say"
+    with scenarios {
+  input = `
+    ANN: What's in the drawer? {pause 3}
+    [He opens it.] {describe high: surprise: A gun.}
+    BEN: Nothing.
+    `
+  with_tool(() => {
+    expect run_command("-p 160", input: input) == CommandResult {
+      exit_code: 1,
+      stderr: "between: line 2: a mark's options all go before its first colon, as in "
+        + "\{describe high surprise: A gun.}\n",
+    }
+  })
+}
