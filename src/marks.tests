@@ -1,3 +1,6 @@
+import random
+import unicode
+
 fn refusal(inside: Str) -> Text {
   _ = parse(inside) catch e { return e.message }
   "accepted"
@@ -119,4 +122,59 @@ test "a wording's needs are followed by a colon and words to say" {
   expect refusal("describe: needs \"hat\"{rest}")
     == "a wording's needs end with a colon, before the words to say"
   expect refusal(`describe: needs "hat":` + each("", " …", " | Hi.")) == "a wording has no words"
+}
+
+// Returns every character that Unicode calls a quotation mark, and others that are typed for one.
+fn quotation_marks() -> List<Text> {
+  ranges = unicode.property_ranges("Quotation_Mark") else panic("Unicode has this property")
+  var found: List<Text> = ["`", "❛", "\u{275d}", "❮"]
+  for range in ranges.chunks(2) {
+    for code in range[0]..=range[1] {
+      found.push("{Char.of(u32(code)) else panic("it's a character")}")
+    }
+  }
+
+  found
+}
+
+// Wherever a wording's words to say may begin.
+const wording_starts = ["describe:", "describe low: Hi. |", `describe: needs "hat":`]
+
+test "a need is read or refused, and never said, however it's quoted" {
+  mark = each(quotation_marks() + [""])
+  (keyword, start) = (each("needs ", "NEEDS\n"), each(wording_starts))
+  colon = if mark == "" { ":" } else { each(":", "") }
+  inside = "{start} {keyword}{mark}a letter{mark}{colon} She burns it."
+  is_well_typed = mark is "\"" | "“" | "”" and colon == ":" and not start.contains("needs")
+  if is_well_typed {
+    expect needs_of(inside).last() == "a letter > She burns it. > 3"
+  } else {
+    expect refusal(inside) != "accepted"
+  }
+}
+
+test "options that end with a colon are never said, and the same words in a sentence are" {
+  options = [
+    "high",
+    "Medium",
+    "LOW",
+    "surprise",
+    "after start",
+    "Before end",
+    `after "a: b"`,
+    "before“go”",
+    `needs "hat"`,
+  ]
+  var rng = random.new(1)
+  for _ in 0..3000 {
+    // A wording may begin with its own needs, so the first option is another kind.
+    var run: Text = options[rng.below(options.size - 1)]
+    for _ in 0..rng.below(4) { run += " {options[rng.below(options.size)]}" }
+    start = wording_starts[rng.below(wording_starts.size)]
+    misplaced = "{start} {run}{[":", " : ", "\n:"][rng.below(3)]}A gun."
+    expect (misplaced, refusal(misplaced) == "accepted") == (misplaced, false)
+
+    sentence = ["{run}.", "{run} tide: boats.", "Ben is {run}: boats."][rng.below(3)]
+    expect needs_of("{start} {sentence}").last() is some(read) and read.contains("> {sentence} >")
+  }
 }
