@@ -66,9 +66,11 @@ There are none.
   reaches back, word by word, until its words are said just once in that time, and has no count.
 - `needs` may be in any case, like the other keywords, so a wording that begins `Needs "` has a need
   or is a mistake. A `|` ends a wording even inside the quotes of its own need.
-- A wording's needs have one colon. If its words after that begin again with `needs` and a quotation
-  mark, it's a mistake at the mark's line. The mark's own colon doesn't count, so
+- A wording's needs have one colon. The mark's own colon doesn't count, so
   `{describe needs "hat": needs "gun": He fires.}` has two needs.
+- README.md lists how a wording's words to say may not begin. There, a quotation mark is any of
+  Unicode's, a backtick or an ornament such as ❛, and the colon in "10:30" counts. An option counts
+  if it's typed as a mark would take it, even if it's repeated.
 - A need's words have to be together in one wording of its source. Actors' words, directions, other
   needs and marks that can't be read are never a source.
 - A wording's needs are in the order that they're written, so the mark's come before its own.

@@ -73,17 +73,30 @@ table option_kind(option: Option) -> Str {
 
 // Reads what follows "describe": the options, in any order, and then a colon and the wordings.
 fn parse_note(text: Str) -> Note {
-  // It's a surprise just if that option was read, whatever came before or after it.
+  // The note is a surprise just if its options say so, and their needs apply to every wording.
   claim if succeeds {
-    result.is_surprise == any cut_option(_) returned cut { cut.0 is :surprise }
-  }
-
-  // Each need that was read among the options applies to every wording.
-  claim if succeeds {
-    every cut_option(_) returned cut {
-      if cut.0 is :needs(quote) {
+    cut_options(text) returns (options, needs, _)
+      and result.is_surprise == options.is_surprise
+      and every quote in needs {
         every wording in result.wordings { wording.needs.has(quote) }
       }
+  }
+
+  (options, needs, rest) = cut_options(text)
+  Note { ..options, wordings: parse_wordings(rest, needs) }
+}
+
+// Returns a note with no wordings yet, the needs among its options, and what follows their colon.
+fn cut_options(text: Str) -> (Note, List<Text>, Str) {
+  // It's a surprise just if that option was read, whatever came before or after it.
+  claim if succeeds {
+    result.0.is_surprise == any cut_option(_) returned cut { cut.0 is :surprise }
+  }
+
+  // No need that was read is lost.
+  claim if succeeds {
+    every cut_option(_) returned cut {
+      if cut.0 is :needs(quote) { result.1.has(quote) }
     }
   }
 
@@ -109,8 +122,7 @@ fn parse_note(text: Str) -> Note {
     }
   }
 
-  note.wordings = parse_wordings(rest.trim_prefix(":"), needs)
-  note
+  (note, needs, rest.trim_prefix(":"))
 }
 
 // Returns the option at the start of `text`, and what follows it.
@@ -217,6 +229,51 @@ fn cut_own_needs(text: Str) -> (List<Text>, Str) {
   (needs, to_say)
 }
 
+// The first and the last code of each range, in turn.
+const quotation_mark_ranges: List<Int> =
+  unicode.property_ranges("Quotation_Mark") else panic("Unicode has this property")
+
+// Backticks and ornaments are typed in place of quotation marks too.
+fn looks_like_quotation_mark(c: Char) -> Bool {
+  c is '`' | '❛'..='❠' | '❮' | '❯'
+    or quotation_mark_ranges.chunks(2).any(range => range[0] <= Int(c) <= range[1])
+}
+
+fn looks_like_need(text: Str) -> Bool {
+  (keyword, rest) = cut_keyword(text)
+  if keyword != "needs" { return false }
+  (opening, _) = unicode.split_prefix_where(rest, c => looks_like_quotation_mark(c))
+  not opening.is_empty() or rest.has(':')
+}
+
+// Returns true if `text` begins with one or more options and then a colon.
+fn begins_with_options(text: Str) -> Bool {
+  if not text.has(':') { return false }
+  var rest = text
+  loop {
+    (_, after_option) = cut_option(rest) catch _ { return false }
+    if after_option.starts_with(":") { return true }
+    rest = after_option
+  }
+}
+
+// If a mistyped need or option were taken for words to say, she would read it out, and it would
+// hold nothing back.
+fn check_words_to_say(text: Str) {
+  if looks_like_need(text) {
+    fail BadMark {
+      message: "a wording that begins with 'needs' takes double quotes and one colon, as in "
+        + `needs "a letter": She burns it.`,
+    }
+  }
+
+  if begins_with_options(text) {
+    fail BadMark {
+      message: `a mark's options all go before its first colon, as in {describe high surprise: A gun.}`,
+    }
+  }
+}
+
 // `shared_needs` are the mark's, which apply to every wording.
 fn parse_wordings(text: Str, shared_needs: List<Text>) -> List<Wording> {
   claim if succeeds {
@@ -236,6 +293,7 @@ fn parse_wordings(text: Str, shared_needs: List<Text>) -> List<Wording> {
   var wordings = List<Wording>()
   for part in text.split('|') {
     (own_needs, to_say) = cut_own_needs(part.trim())
+    check_words_to_say(to_say)
     word_count = words.spoken_count(to_say)
     if word_count == 0 { fail BadMark { message: "a wording has no words" } }
     wordings.push(Wording { text: to_say, word_count, needs: shared_needs + own_needs })

@@ -97,9 +97,19 @@ test "the words after a wording's colon can't begin with another need" {
 }
 
 test "a wording has no needs unless it begins with the keyword and a quotation mark" {
-  text = each("Needs a wash: badly.", `He needs "help": now.`, `Needless "to say": no.`, "needs")
+  text = each("Needs a wash.", `He needs "help": now.`, `Needless "to say": no.`, "needs")
   expect needs_of("describe: {text}")[0].starts_with(" > {text} > ")
   expect needs_of("describe: needs \"hat\": {text}")[0].starts_with("hat > {text} > ")
+}
+
+test "words to say can't begin with the keyword and have a colon anywhere" {
+  text = each("Needs a wash: badly.", "needs: Hi.", "Needs must, at 10:30.")
+  expect refusal("{each(wording_starts)} {text}").starts_with("a wording that begins with 'needs'")
+}
+
+test "a wording that only resembles a need or an option is said" {
+  text = each("After a moment: darkness.", "Needs must, and he goes.", "Highs: lows.", ": Hi.")
+  expect needs_of("describe: {text}")[0].starts_with(" > {text} > ")
 }
 
 test "a need has some words, in quotes" {
