@@ -974,3 +974,33 @@ test "an option after the mark's colon is refused, and isn't printed as words to
     }
   })
 }
+
+test "a page break doesn't hide a heading or a name" with scenarios {
+  input = `
+    # One
+    ANN: Well. [She picks up
+    <FF>her coat.] Bye. {describe before end: She leaves the garden.}<FF># Two
+    ANN: Who's there?<FF>BEN: Only me. {describe: He waves.} {pause 3}
+    `.replace("<FF>", "\u{c}")
+  expected = `
+    BOOTH SCRIPT
+    1 of 2 descriptions placed, at 160 words a minute.
+
+    == One ==
+
+    == Two ==
+
+    1. Pause of 3s, with 0.8s to say (line 6)
+        After  ANN: Who's there?
+               BEN: Only me.
+        SAY    He waves.
+
+    == DIDN'T FIT ==
+
+    Line 3, medium priority
+        Text   She leaves the garden.
+        Why    No pause is marked in its stretch.
+
+    `
+  with_tool(() => expect run_command("-p 160", input: input) == CommandResult { stdout: expected })
+}
