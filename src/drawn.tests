@@ -251,16 +251,18 @@ fn random_wording(edit rng: random.Rng, at: Int, version: Int) -> Wording {
 
 // An editor shows all of these as a line's end, as a space, and as an empty margin.
 const line_ends = ["\n", "\r\n", "\r", "\u{b}", "\u{85}", "\u{2028}", "\u{2029}"]
+const page_breaks = ["\u{c}", " \u{c}\u{c} ", "\u{c}\n", "\n\u{c}", "\u{c}\u{200b}\r\n \u{c}"]
 const spaces = [" ", " ", " ", "\t", "\u{a0}", "\u{202f}", "\u{3000}"]
 const margins = ["", "", " ", "\u{a0}", "\u{c}", "\u{feff}", "\u{200b}", " \u{200e} "]
 
 fn one_of(edit rng: random.Rng, choices: [Str]) -> Text { choices[rng.below(choices.size)] }
 
-// Types out `text` with any kind of space and line end.
+// Types out `text` with any kind of space and line end. A page break after some text is one too.
 fn typed(edit rng: random.Rng, text: Str) -> Text {
   var output = ""
   for c in text.chars {
     output += match c {
+      '\n' if not output.is_empty() and rng.below(4) == 0 => one_of(edit rng, page_breaks)
       '\n' => one_of(edit rng, line_ends)
       ' ' => one_of(edit rng, spaces)
       else => "{c}"
@@ -291,12 +293,14 @@ fn written(edit rng: random.Rng, tokens: [Token]) -> Play {
       (token.begins_line() and line_has_text) or (at > 0 and tokens[at - 1].is_whole_line())
     gap: Str = if needs_line or (not owes_colon and rng.below(3) == 0) { "\n" } else { " " }
     gap_line = line
-    line += gap.count("\n")
+    margin = if token.begins_line() { one_of(edit rng, margins) } else { "" }
+
+    // A form feed after a mark or a direction has text on both sides.
+    if gap == "\n" or (margin == "\u{c}" and at > 0) { line += 1 }
     lines.push(line)
     token_text = token.text(edit rng)
     line += token_text.count("\n")
-    text += gap + if token.begins_line() { one_of(edit rng, margins) } else { "" }
-    text += token_text
+    text += gap + margin + token_text
     if token is :speaker(_) { owes_colon = true }
     line_has_text = not token.is_aside() or (line_has_text and line == gap_line)
   }
