@@ -50,8 +50,11 @@ There are none.
   heading, they belong to the scene before.
 - The end of a wrapped direction or mark stands in front of a name or a `#` on its line. So if
   `ANN: Bye. [She goes` is followed by the line `out.] BEN: Alone.`, then Ben speaks.
-- A line may end with LF, CR, both, or any of Unicode's line breaks. Any kind of space may follow a
-  heading's `#`, and invisible characters around a heading or a name are ignored.
+- A line may end with LF, CR, both, or any of Unicode's other line breaks. Any kind of space may
+  follow a heading's `#`, and invisible characters around a heading or a name are ignored.
+- A form feed ends a line only if it has text on both sides in that line, and then it counts in line
+  numbers. Marks and directions are text, and spaces and invisible characters aren't. Several form
+  feeds with no text between them end one line, so a page break never makes a blank line.
 - A stage direction has to close in its paragraph, so that a stray bracket can't hide the rest of
   the play. It also has to close before the colon of any line in it that names a speaker. Either
   mistake is reported at the opening bracket's line. A closing bracket with no opening one is

@@ -251,7 +251,7 @@ fn random_wording(edit rng: random.Rng, at: Int, version: Int) -> Wording {
 
 // An editor shows all of these as a line's end, as a space, and as an empty margin.
 const line_ends = ["\n", "\r\n", "\r", "\u{b}", "\u{85}", "\u{2028}", "\u{2029}"]
-const page_breaks = ["\u{c}", " \u{c}\u{c} ", "\u{c}\n", "\n\u{c}", "\u{c}\u{200b}\r\n \u{c}"]
+const page_breaks = ["\u{c}", " \u{c}\u{c} ", "\u{c}\n", "\n\u{c}", "\u{c}\t\r\n \u{c}"]
 const spaces = [" ", " ", " ", "\t", "\u{a0}", "\u{202f}", "\u{3000}"]
 const margins = ["", "", " ", "\u{a0}", "\u{c}", "\u{feff}", "\u{200b}", " \u{200e} "]
 

@@ -47,6 +47,7 @@ const ends_round = ascii_set("\{}[()\n")
 const ends_square = ascii_set("\{}[](\n")
 const ends_both = ascii_set("\{}[]()\n")
 const other_line_ends = ["\r\n", "\r", "\u{b}", "\u{85}", "\u{2028}", "\u{2029}"]
+const form_feed: Ascii = '\u{c}'
 
 const mistyped_heading =
   "a heading needs a space and a title after its #, and speech can't begin a line with #"
@@ -75,7 +76,25 @@ pub fn read(text: Str) -> Markup {
 fn plain_text(text: Str) -> Text {
   var plain = text.replace("\u{feff}", "")
   for line_end in other_line_ends { plain = plain.replace(line_end, "\n") }
-  plain
+  if not plain.has(form_feed) { return plain }
+  plain.split('\n').map(line => cut_at_page_breaks(line)).join("\n")
+}
+
+// Ends the line at each form feed between two pieces of text. Any other is left as a space, so that
+// it makes no blank line.
+fn cut_at_page_breaks(line: Str) -> Text {
+  var lines = "", has_text = false
+  for at, part in line.split(form_feed).list() {
+    is_text = not trim(part).is_empty()
+    if at > 0 {
+      lines.push(if has_text and is_text { '\n' } else { form_feed })
+    }
+
+    lines.add(part)
+    if is_text { has_text = true }
+  }
+
+  lines
 }
 
 fn looks_blank(c: Char) -> Bool { c.is_space() or unicode.is_default_ignorable(c) }

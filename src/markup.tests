@@ -88,6 +88,12 @@ test "a # means nothing later in a line, or inside a mark or a direction" {
   expect not contents(text).any(content => content is :heading(_))
 }
 
+test "a page break makes no blank line, but one alone on its line leaves that line blank" {
+  expect mistakes("[She\u{c}\u{c}goes\u{c}\n\u{c}out.]\u{c}}") == [`4: this } has no { before it`]
+  expect mistakes("a\u{c}\u{200b}\r\n\u{200b}\u{c}}") == [`2: this } has no { before it`]
+  expect mistakes("[She\n\u{c}\ngoes.]") == ["1: this [ isn't closed in its paragraph"]
+}
+
 test "only a speaker's own colon is dropped" {
   expect contents("ANN:: a\n# Two\n: b")
     == [:speaker("ANN"), :speech(": a"), :heading("Two"), :speech(": b")]
