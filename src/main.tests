@@ -1004,3 +1004,28 @@ test "a page break doesn't hide a heading or a name" with scenarios {
     `
   with_tool(() => expect run_command("-p 160", input: input) == CommandResult { stdout: expected })
 }
+
+test "a comment inside a word doesn't hide it from a quote" with scenarios {
+  input = `
+    ANN: Look. {describe before "Ben's hat": She hides it behind her back.}
+    CAL: That is Ben{comment: or Bill?}'s hat. Give it here. {describe: He reaches out.} {pause 4}
+    ANN: It is not Ben's hat.
+    `
+  expected = `
+    BOOTH SCRIPT
+    1 of 2 descriptions placed, at 160 words a minute.
+
+    1. Pause of 4s, with 1.2s to say (line 2)
+        After  CAL: … is Ben's hat. Give it here.
+        SAY    He reaches out.
+        Out    ANN: It is not Ben's …
+
+    == DIDN'T FIT ==
+
+    Line 1, medium priority
+        Text   She hides it behind her back.
+        Why    No pause is marked in its stretch.
+
+    `
+  with_tool(() => expect run_command("-p 160", input: input) == CommandResult { stdout: expected })
+}
