@@ -1,6 +1,7 @@
 // Draws random scripts for the model tests. A script is a list of tokens, and what it means is
 // worked out from those, with none of the program's code. Every position here is among the tokens.
 import random
+import unicode
 
 // There are few words, so that quotes and cues are often said more than once.
 pub table Word | spellings: [Str; 3] {
@@ -313,7 +314,7 @@ fn Token.text(self, edit rng: random.Rng) -> Text {
   match self {
     :heading(title) => "# {title}"
     :speaker(name) => name
-    :word(_, spelling) => spelling
+    :word(_, spelling) => with_comments(edit rng, spelling)
     :direction(text) => {
       wrapped = text.replace(" ", one_of(edit rng, [" ", "\n"]))
       if rng.below(2) == 0 { "[{wrapped}]" } else { "({wrapped})" }
@@ -323,6 +324,22 @@ fn Token.text(self, edit rng: random.Rng) -> Text {
     :note(note) => note.text(edit rng)
     :mistyped_heading(text) | :stray_bracket(text) => text
   }
+}
+
+// Now and then, puts comments between a word's letters, accents and apostrophes.
+fn with_comments(edit rng: random.Rng, spelling: Str) -> Text {
+  var text = "", has_begun = false
+  for c in spelling.chars {
+    is_in_word = unicode.is_letter(c) or c is '\'' | '’' | '\u{301}'
+    while has_begun and is_in_word and rng.below(12) == 0 {
+      text += one_of(edit rng, [`{comment}`, `{comment: or (Bill?}`, "\{Comment: cut\nthis}"])
+    }
+
+    text.push_char(c)
+    has_begun = is_in_word
+  }
+
+  text
 }
 
 pub fn Note.priority(self) -> Text { ["high", "medium", "low"][@rank] }
