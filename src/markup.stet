@@ -2,11 +2,12 @@
 import scan
 import unicode
 import ./marks { Mark }
+import ./seams { Seam }
 import ./words
 
 pub type Content = heading(Text) | speaker(Text) | speech(Text) | direction(Text) | mark(Mark)
 
-pub data Piece { line: Int, content: Content }
+pub data Piece { line: Int, content: Content, seam: Seam = :other }
 
 pub data Mistake { line: Int, message: Text }
 
@@ -38,6 +39,8 @@ type Reader {
   line: Int = 1,
   direction: OpenDirection? = none,
   progress: Progress = Progress {},
+  // The seam that speech would have if it came next.
+  seam: Seam = :other,
   markup: Markup = Markup {},
 }
 
@@ -69,7 +72,8 @@ pub fn read(text: Str) -> Markup {
   reader.start_line()
   while not reader.scanner.is_at_end() { reader.read_next() }
   reader.end_paragraph()
-  take reader.markup
+  Markup { pieces, mistakes } = take reader.markup
+  Markup { pieces: seams.join_words(pieces), mistakes }
 }
 
 // Ends every line with LF, and drops byte-order marks, which joined files have in the middle too.
@@ -105,6 +109,11 @@ fn Reader.add(edit self, take content: Content) {
   @markup.pieces.push(Piece { line: @line, content })
 }
 
+fn Reader.add_speech(edit self, text: Str, seam: Seam) {
+  @markup.pieces.push(Piece { line: @line, content: :speech(text), seam })
+  if words.may_end_mid_word(text) { @seam = :comment_after_word }
+}
+
 fn Reader.report(edit self, line: Int, message: Str) {
   @markup.mistakes.push(Mistake { line, message })
 }
@@ -134,6 +143,8 @@ fn Reader.is_at_start(self) -> Bool { @progress.text_line != @line }
 // Directions and marks may come between a name and its colon, so a name stands as speech until the
 // colon has been read. Names are looked for inside a direction too, so that it can't hide one.
 fn Reader.add_text(edit self, text: Str) {
+  if text.is_empty() { return }
+  seam = replace(edit @seam, :other)
   if edit @direction is some(open) { open.text.add(text) }
   if trim(text).is_empty() { return }
 
@@ -147,9 +158,9 @@ fn Reader.add_text(edit self, text: Str) {
   @progress.text_line = @line
   if after_colon is some(speech) and @progress.name.take() is some(name) {
     @add_speaker(name)
-    @add(:speech(speech))
+    @add_speech(speech, :other)
   } else if @direction is none {
-    @add(:speech(text))
+    @add_speech(text, seam)
   }
 }
 
@@ -217,7 +228,7 @@ fn Reader.read_mark(edit self) {
   @flush_direction()
   inside = @scanner.eat_until_one_of(braces)
   if @scanner.eat("}") {
-    @add(:mark(marks.parse(inside))) catch e { @report(@line, e.message) }
+    @add_mark(marks.parse(inside)) catch e { @report(@line, e.message) }
   } else {
     @report(@line, `this { is never closed`)
   }
@@ -225,7 +236,13 @@ fn Reader.read_mark(edit self) {
   @line += inside.count("\n")
 }
 
+fn Reader.add_mark(edit self, take mark: Mark) {
+  if mark is not :comment { @seam = :other }
+  @add(:mark(mark))
+}
+
 fn Reader.open_bracket(edit self, bracket: Char) {
+  @seam = :other
   if edit @direction is some(open) {
     open.text.push_char(bracket)
   } else {

@@ -17,6 +17,16 @@ fn is_word_char(c: Char) -> Bool {
 
 fn is_apostrophe(c: Char) -> Bool { c is '\'' | '’' }
 
+// A hyphen counts here, so that "well-known" is quoted in one piece.
+fn may_be_in_word(c: Char) -> Bool { is_word_char(c) or is_apostrophe(c) or c == '-' }
+
+pub fn may_continue_word(text: Str) -> Bool { text.chars.first() is some(c) and may_be_in_word(c) }
+
+pub fn may_end_mid_word(text: Str) -> Bool {
+  (_, ending) = unicode.split_suffix_where(text, c => may_be_in_word(c))
+  not ending.is_empty()
+}
+
 // Puts text on one line, with single spaces between its words and none around them.
 pub fn on_one_line(text: Str) -> Text { unicode.words(text).join(" ") }
 
