@@ -1029,3 +1029,25 @@ test "a comment inside a word doesn't hide it from a quote" with scenarios {
     `
   with_tool(() => expect run_command("-p 160", input: input) == CommandResult { stdout: expected })
 }
+
+test "punctuation after a mark or a direction stays in the cue" with scenarios {
+  input = `
+    ANN: Well (she sits), you killed him{describe: After a moment: darkness.}? {pause 3}
+    BEN: No. [He turns]. Never. {describe: Needs must, and he goes.} {pause 3}
+    `
+  expected = `
+    BOOTH SCRIPT
+    2 of 2 descriptions placed, at 160 words a minute.
+
+    1. Pause of 3s, with 1.5s to say (line 1)
+        After  ANN: Well, you killed him?
+        SAY    After a moment: darkness.
+        Out    BEN: No. Never.
+
+    2. Pause of 3s, with 1.9s to say (line 2)
+        After  BEN: No. Never.
+        SAY    Needs must, and he goes.
+
+    `
+  with_tool(() => expect run_command("-p 160", input: input) == CommandResult { stdout: expected })
+}
