@@ -40,6 +40,10 @@ There are none.
 - A comment is inside an actor's word if it has a letter, a digit, an apostrophe or a hyphen directly
   on each side, even if it runs over several lines. Any other mark, or a direction, splits the word.
   A name or a heading that follows a wrapped comment is still read as one.
+- Punctuation that directly follows a mark or a direction, and touches no word, joins the word before
+  it in the scene, if that's the same speaker's and doesn't end in punctuation. Otherwise it's left
+  out of cues. A last apostrophe counts as punctuation, and so does a dash after a space. A symbol
+  such as ☎ or € doesn't.
 - In a wording, each run of letters that touches a digit counts as a word besides the digits, so
   "9pm" and "3rd" are two, "B2B" is three and "1920's" is five. In a quote or a cue, each is one.
 - A pace is a whole number up to 65,535, and a pause is at most 429,496,729.5 seconds. These only

@@ -73,7 +73,7 @@ pub fn read(text: Str) -> Markup {
   while not reader.scanner.is_at_end() { reader.read_next() }
   reader.end_paragraph()
   Markup { pieces, mistakes } = take reader.markup
-  Markup { pieces: seams.join_words(pieces), mistakes }
+  Markup { pieces: seams.mend(pieces), mistakes }
 }
 
 // Ends every line with LF, and drops byte-order marks, which joined files have in the middle too.
@@ -237,12 +237,11 @@ fn Reader.read_mark(edit self) {
 }
 
 fn Reader.add_mark(edit self, take mark: Mark) {
-  if mark is not :comment { @seam = :other }
+  if mark is not :comment or @seam is not :comment_after_word { @seam = :aside }
   @add(:mark(mark))
 }
 
 fn Reader.open_bracket(edit self, bracket: Char) {
-  @seam = :other
   if edit @direction is some(open) {
     open.text.push_char(bracket)
   } else {
@@ -261,6 +260,7 @@ fn Reader.close_bracket(edit self, bracket: Char) {
   if open.brackets_like(open.opener).is_empty() {
     @flush_direction()
     @direction = none
+    @seam = :aside
   } else {
     open.text.push_char(bracket)
 

@@ -27,6 +27,14 @@ pub fn may_end_mid_word(text: Str) -> Bool {
   not ending.is_empty()
 }
 
+pub fn is_punctuation(c: Char) -> Bool { unicode.category(c).label.starts_with("P") }
+
+// Returns what follows the last word's last letter or digit, or none if `text` has no word.
+pub fn after_last_word(text: Str) -> Str? {
+  (head, ending) = unicode.split_suffix_where(text, c => not is_word_char(c))
+  if head.is_empty() { none } else { ending }
+}
+
 // Puts text on one line, with single spaces between its words and none around them.
 pub fn on_one_line(text: Str) -> Text { unicode.words(text).join(" ") }
 
