@@ -1051,3 +1051,25 @@ test "punctuation after a mark or a direction stays in the cue" with scenarios {
     `
   with_tool(() => expect run_command("-p 160", input: input) == CommandResult { stdout: expected })
 }
+
+test "an emoji isn't an actor's word, and takes no time to say" with scenarios {
+  input = `
+    ANN: Who can that be? {describe high: She lifts the receiver.} ☎️ {pause 3}
+    ANN: Hello? {describe: ⚠️ Strobe lights.} {pause 0.8}
+    `
+  expected = `
+    BOOTH SCRIPT
+    2 of 2 descriptions placed, at 160 words a minute.
+
+    1. Pause of 3s, with 1.5s to say (line 1)
+        After  ANN: Who can that be?
+        SAY    She lifts the receiver.
+        Out    ANN: Hello?
+
+    2. Pause of 0.8s, with 0.8s to say (line 2)
+        After  ANN: Hello?
+        SAY    ⚠️ Strobe lights.
+
+    `
+  with_tool(() => expect run_command("-p 160", input: input) == CommandResult { stdout: expected })
+}
