@@ -97,3 +97,16 @@ test "punctuation after any mark or direction goes to just the word that it shou
 
   expect joined > 2000
 }
+
+test "a variation selector changes no word, whatever marks and punctuation are around it" {
+  symbols: List<Text> = ["☎", "ℹ", "‼", "5", "↔"]
+  parts = symbols + ["so", " ", "'", "-", "?", `{comment}`, `{pause 1}`, "[Off.]"]
+  var rng = random.new(1)
+  for _ in 0..5000 {
+    drawn = List.filled_by(6, _ => parts[rng.below(parts.size)])
+    text = drawn.map(part => if symbols.has(part) { "{part}\u{fe0f}" } else { part }).join("")
+    var expected = spoken(drawn.join("")).join("|")
+    for symbol in symbols { expected = expected.replace(symbol, "{symbol}\u{fe0f}") }
+    expect (text, spoken(text).join("|")) == (text, expected)
+  }
+}

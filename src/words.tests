@@ -90,3 +90,16 @@ test "other punctuation takes no time" {
   mark = each(".", ",", ";", ":", "!", "?", "-", "—", "…", "\"", "'", "“", "(", "]")
   expect spoken_count("{mark}this {mark} that{mark}") == 2
 }
+
+test "every emoji counts the same with a variation selector, wherever it stands" {
+  selector = each("\u{fe0f}", "\u{fe0e}", "\u{fe00}", "\u{e0100}")
+  pattern = each("_", "_ so _", "so_", "_so", "so_so", "so'_'s", "5_pm", "__", "_\u{200d}_")
+  ranges = unicode.property_ranges("Emoji") else panic("Unicode has this property")
+  for range in ranges.chunks(2) {
+    for code in range[0]..=range[1] {
+      emoji = Char.of(u32(code)) else panic("it's a character")
+      (bare, text) = (pattern.replace("_", "{emoji}"), pattern.replace("_", "{emoji}{selector}"))
+      expect (text, keys(text), spoken_count(text)) == (text, keys(bare), spoken_count(bare))
+    }
+  }
+}
