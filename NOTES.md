@@ -44,6 +44,8 @@ There are none.
   it in the scene, if that's the same speaker's and doesn't end in punctuation. Otherwise it's left
   out of cues. A last apostrophe counts as punctuation, and so does a dash after a space. A symbol
   such as ☎ or € doesn't.
+- A variation selector, such as the U+FE0F that ends many emoji, is never a word, isn't timed, and is
+  ignored when words are matched. It's printed as it was typed.
 - In a wording, each run of letters that touches a digit counts as a word besides the digits, so
   "9pm" and "3rd" are two, "B2B" is three and "1920's" is five. In a quote or a cue, each is one.
 - A pace is a whole number up to 65,535, and a pause is at most 429,496,729.5 seconds. These only

@@ -64,7 +64,10 @@ fn punctuation_after_aside(piece: Piece) -> Text? {
   if piece.seam is :other { return none }
   :speech(text) = piece.content else return none
   (chunk, _) = unicode.split_prefix_where(text, c => not c.is_space())
-  (punctuation, _) = unicode.split_prefix_where(chunk, c => words.is_punctuation(c))
+  (punctuation, _) = unicode.split_prefix_where(
+    chunk,
+    c => words.is_punctuation(c) or words.is_variation_selector(c),
+  )
   if punctuation.is_empty() or not words.split(chunk).is_empty() { return none }
   punctuation
 }

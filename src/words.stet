@@ -9,10 +9,16 @@ pub data Word {
   key: Text,
 }
 
+// A selector only chooses how the character before it is drawn, though Unicode classes it with the
+// accents. It stays with that character, and never makes a word or changes one.
+pub fn is_variation_selector(c: Char) -> Bool {
+  c is '\u{fe00}'..='\u{fe0f}' | '\u{e0100}'..='\u{e01ef}'
+}
+
 fn is_word_char(c: Char) -> Bool {
   unicode.is_letter(c)
     or unicode.is_digit(c)
-    or unicode.category(c) is :nonspacing_mark | :spacing_mark
+    or (unicode.category(c) is :nonspacing_mark | :spacing_mark and not is_variation_selector(c))
 }
 
 fn is_apostrophe(c: Char) -> Bool { c is '\'' | '’' }
@@ -23,7 +29,8 @@ fn may_be_in_word(c: Char) -> Bool { is_word_char(c) or is_apostrophe(c) or c ==
 pub fn may_continue_word(text: Str) -> Bool { text.chars.first() is some(c) and may_be_in_word(c) }
 
 pub fn may_end_mid_word(text: Str) -> Bool {
-  (_, ending) = unicode.split_suffix_where(text, c => may_be_in_word(c))
+  (shown, _) = unicode.split_suffix_where(text, c => is_variation_selector(c))
+  (_, ending) = unicode.split_suffix_where(shown, c => may_be_in_word(c))
   not ending.is_empty()
 }
 
@@ -38,16 +45,27 @@ pub fn after_last_word(text: Str) -> Str? {
 // Puts text on one line, with single spaces between its words and none around them.
 pub fn on_one_line(text: Str) -> Text { unicode.words(text).join(" ") }
 
+// A word may have these in it, but they aren't in its key.
+fn is_silent(c: Char) -> Bool { is_apostrophe(c) or is_variation_selector(c) }
+
+fn key_of(word: Str) -> Text {
+  var letters = ""
+  for c in word.chars {
+    if not is_silent(c) { letters.push_char(c) }
+  }
+
+  unicode.name_key(letters)
+}
+
 // Any punctuation but an apostrophe ends a word, so "well-known" is two words and "don't" is one.
 pub fn split(text: Str) -> List<Word> {
   var found = List<Word>()
   for chunk in unicode.words(text) {
     var (opening, rest) = unicode.split_prefix_where(chunk, c => not is_word_char(c))
     while not rest.is_empty() {
-      (word, after) = unicode.split_prefix_where(rest, c => is_word_char(c) or is_apostrophe(c))
+      (word, after) = unicode.split_prefix_where(rest, c => is_word_char(c) or is_silent(c))
       (closing, next) = unicode.split_prefix_where(after, c => not is_word_char(c))
-      key = unicode.name_key(word.replace("'", "").replace("’", ""))
-      found.push(Word { text: "{opening}{word}{closing}", key })
+      found.push(Word { text: "{opening}{word}{closing}", key: key_of(word) })
       opening = ""
       rest = next
     }
