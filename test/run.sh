@@ -62,6 +62,18 @@ test "$(grep -c 'Text   Hush.' out)" = 8
 test "$(tr ' ' '\n' < out | grep -cx 'no,')" = 1000000
 test "$(grep -c 'This is said' out)" = 0
 
+# A hundred thousand surprises, each of which doesn't fit and bars the only pause for what follows.
+yes 'ANN: Well. {pause 9} {describe surprise: A shot.} {describe: Ben falls.}' | head -n 100000 > shots
+"$PROGRAM" --pace 160 shots > out
+expect_text '0 of 200,000 descriptions placed'
+test "$(grep -c "comes before line" out)" = 100000
+
+# One line with 200,000 page breaks, each after a word that a comment and a direction break up.
+yes "ANN: Ben{comment}'s (she sits)? {silence 1}" | head -n 200000 | tr '\n' '\f' > pages
+"$PROGRAM" --pace 160 pages > out
+test "$(grep -c "After  ANN: Ben's?" out)" = 200000
+expect_text '200000. Protected silence of 1s (line 200000)'
+
 # Output that can't be written is reported.
 if [ -w /dev/full ]; then
   code=0
