@@ -42,8 +42,8 @@ There are none.
   A name or a heading that follows a wrapped comment is still read as one.
 - Punctuation that directly follows a mark or a direction, and touches no word, joins the word before
   it in the scene, if that's the same speaker's and doesn't end in punctuation. Otherwise it's left
-  out of cues. A last apostrophe counts as punctuation, and so does a dash after a space. A symbol
-  such as ☎ or € doesn't.
+  out of cues. Punctuation is what Unicode calls so, which includes a last apostrophe, `%` and a
+  dash after a space, but not ☎ or €.
 - A variation selector, such as the U+FE0F that ends many emoji, is never a word, isn't timed, and is
   ignored when words are matched. It's printed as it was typed.
 - In a wording, each run of letters that touches a digit counts as a word besides the digits, so
