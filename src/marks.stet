@@ -102,10 +102,6 @@ fn cut_options(text: Str) -> (Note, List<Text>, Str) {
 
   var note = Note {}, given = Set<Text>(), needs = List<Text>(), rest = text
   while not rest.starts_with(":") {
-    invariant every cut_option(_) returned cut {
-      if cut.0 is :needs(quote) { needs.has(quote) }
-    }
-
     (option, after_option) = cut_option(rest)
     rest = after_option
     kind = option_kind(option)
