@@ -37,15 +37,15 @@ There are none.
   word, and so does each currency sign, each numeral such as ½ or Ⅳ, and each of
   `& % @ + = # ° × ÷`. A soft hyphen ends a word too, and in a quote "we'll" and "well" are the
   same word.
-- A comment is inside an actor's word if it has a letter, a digit, an apostrophe or a hyphen directly
-  on each side, even if it runs over several lines. Any other mark, or a direction, splits the word.
-  A name or a heading that follows a wrapped comment is still read as one.
-- Punctuation that directly follows a mark or a direction, and touches no word, joins the word before
-  it in the scene, if that's the same speaker's and doesn't end in punctuation. Otherwise it's left
-  out of cues. Punctuation is what Unicode calls so, which includes a last apostrophe, `%` and a
-  dash after a space, but not ☎ or €.
-- A variation selector, such as the U+FE0F that ends many emoji, is never a word, isn't timed, and is
-  ignored when words are matched. It's printed as it was typed.
+- A comment is inside an actor's word if it has a letter, a digit, an apostrophe or a hyphen
+  directly on each side, even if it runs over several lines. Any other mark, or a direction, splits
+  the word. A name or a heading that follows a wrapped comment is still read as one.
+- Punctuation that directly follows a mark or a direction, and touches no word, joins the word
+  before it in the scene, if that's the same speaker's and doesn't end in punctuation. Otherwise
+  it's left out of cues. Punctuation is what Unicode calls so, which includes a last apostrophe, `%`
+  and a dash after a space, but not ☎ or €.
+- A variation selector, such as the U+FE0F that ends many emoji, is never a word, isn't timed, and
+  is ignored when words are matched. It's printed as it was typed.
 - In a wording, each run of letters that touches a digit counts as a word besides the digits, so
   "9pm" and "3rd" are two, "B2B" is three and "1920's" is five. In a quote or a cue, each is one.
 - A pace is a whole number up to 65,535, and a pause is at most 429,496,729.5 seconds. These only
