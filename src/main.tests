@@ -39,6 +39,17 @@ fn with_tool(scene: fn()) {
   scenarios.run(main, autostart: false, files: [("play.txt", play)], scene)
 }
 
+// Expects just this booth script, with no message and an exit code of 0.
+fn expect_booth_script(arguments: Str, input: Str, expected: Str) {
+  with_tool(() => expect run_command(arguments, input: input) == CommandResult { stdout: expected })
+}
+
+// Expects just this message, with no booth script and an exit code of 1.
+fn expect_refusal(arguments: Str, input: Str, message: Str) {
+  refusal = CommandResult { exit_code: 1, stderr: "between: {message}\n" }
+  with_tool(() => expect run_command(arguments, input: input) == refusal)
+}
+
 test "it prints the booth script for a file or for standard input" with scenarios {
   with_tool(() => {
     expect run_command("play.txt") == CommandResult { stdout: booth_script }
@@ -146,23 +157,22 @@ test "a description stays in its scene, however the next heading was typed" with
     two_scenes.replace("\n# Two", "\r# Two"),
     two_scenes.replace("\n# Two", "\u{2028}# Two"),
   )
-  with_tool(() => {
-    expect run_command("-p 120", input: input).stdout == `
-      BOOTH SCRIPT
-      0 of 1 description placed, at 120 words a minute.
+  expected = `
+    BOOTH SCRIPT
+    0 of 1 description placed, at 120 words a minute.
 
-      == One ==
+    == One ==
 
-      == Two ==
+    == Two ==
 
-      == DIDN'T FIT ==
+    == DIDN'T FIT ==
 
-      Line 2, medium priority
-          Text   She blows out the candle.
-          Why    No pause is marked in its stretch.
+    Line 2, medium priority
+        Text   She blows out the candle.
+        Why    No pause is marked in its stretch.
 
-      `
-  })
+    `
+  expect_booth_script("-p 120", input, expected)
 }
 
 test "a mistyped heading is refused, and doesn't join two scenes" with scenarios {
@@ -173,13 +183,12 @@ test "a mistyped heading is refused, and doesn't join two scenes" with scenarios
     HEADING
     BEN: Good day. {describe after start: A ship at night.}
     `.replace("HEADING", heading)
-  with_tool(() => {
-    expect run_command("-p 120", input: input) == CommandResult {
-      exit_code: 1,
-      stderr: "between: line {line}: a heading needs a space and a title after its #, "
-        + "and speech can't begin a line with #\n",
-    }
-  })
+  expect_refusal(
+    "-p 120",
+    input,
+    "line {line}: a heading needs a space and a title after its #, "
+      + "and speech can't begin a line with #",
+  )
 }
 
 test "a direction in front of a name or a heading doesn't hide it" with scenarios {
@@ -211,7 +220,7 @@ test "a direction in front of a name or a heading doesn't hide it" with scenario
         Why    No pause is marked in its stretch.
 
     `
-  with_tool(() => expect run_command("-p 120", input: input) == CommandResult { stdout: expected })
+  expect_booth_script("-p 120", input, expected)
 }
 
 test "a time of day doesn't name a speaker" with scenarios {
@@ -232,7 +241,7 @@ test "a time of day doesn't name a speaker" with scenarios {
         Out    ANN: #1 fan.
 
     `
-  with_tool(() => expect run_command("-p 120", input: input) == CommandResult { stdout: expected })
+  expect_booth_script("-p 120", input, expected)
 }
 
 test "an open bracket that would swallow an actor's line is refused" with scenarios {
@@ -241,12 +250,11 @@ test "an open bracket that would swallow an actor's line is refused" with scenar
     BEN: Two things: a) {pause 3} money.
     ANN: Sit.
     `
-  with_tool(() => {
-    expect run_command("-p 120", input: input) == CommandResult {
-      exit_code: 1,
-      stderr: "between: line 1: this ( isn't closed in its paragraph before line 2 names a speaker\n",
-    }
-  })
+  expect_refusal(
+    "-p 120",
+    input,
+    "line 1: this ( isn't closed in its paragraph before line 2 names a speaker",
+  )
 }
 
 test "letters that touch a digit take time to say" with scenarios {
@@ -283,7 +291,7 @@ test "letters that touch a digit take time to say" with scenarios {
                use (5.4s, line 2) holds 10.
 
     `
-  with_tool(() => expect run_command("-p 120", input: input) == CommandResult { stdout: expected })
+  expect_booth_script("-p 120", input, expected)
 }
 
 test "a chant is cued whole, with no count to wait for" with scenarios {
@@ -301,7 +309,7 @@ test "a chant is cued whole, with no count to wait for" with scenarios {
         Out    ANN: Sit.
 
     `
-  with_tool(() => expect run_command("-p 120", input: input) == CommandResult { stdout: expected })
+  expect_booth_script("-p 120", input, expected)
 }
 
 test "a cue reaches back if any two of its sayings overlap, and only then" with scenarios {
@@ -325,7 +333,7 @@ test "a cue reaches back if any two of its sayings overlap, and only then" with 
         SAY    He nods.
 
     `
-  with_tool(() => expect run_command("-p 120", input: input) == CommandResult { stdout: expected })
+  expect_booth_script("-p 120", input, expected)
 }
 
 test "--pace takes the place of the script's pace" with scenarios {
@@ -355,12 +363,9 @@ test "a script with mistakes gets a list of them, and no booth script" with scen
 
           `,
       }
-
-    expect run_command("", input: "ANN: Hello.") == CommandResult {
-      exit_code: 1,
-      stderr: "between: no pace is given: add a mark like \{pace 160}, or --pace 160\n",
-    }
   })
+
+  expect_refusal("", "ANN: Hello.", `no pace is given: add a mark like {pace 160}, or --pace 160`)
 }
 
 test "a mistake's message is printed whole, and can't act on the terminal" with scenarios {
@@ -420,7 +425,7 @@ test "a source in an earlier scene is kept for a high description that needs it"
                higher priority.
 
     `
-  with_tool(() => expect run_command("-p 120", input: input) == CommandResult { stdout: expected })
+  expect_booth_script("-p 120", input, expected)
 }
 
 test "a source stays long, and is marked to keep, in the pause that needs it" with scenarios {
@@ -449,7 +454,7 @@ test "a source stays long, and is marked to keep, in the pause that needs it" wi
         To     Ben recoils.
 
     `
-  with_tool(() => expect run_command("-p 120", input: input) == CommandResult { stdout: expected })
+  expect_booth_script("-p 120", input, expected)
 }
 
 test "the rows to keep are in the order of their needs, and none is repeated" with scenarios {
@@ -489,7 +494,7 @@ test "the rows to keep are in the order of their needs, and none is repeated" wi
         To     It fires.
 
     `
-  with_tool(() => expect run_command("-p 120", input: input) == CommandResult { stdout: expected })
+  expect_booth_script("-p 120", input, expected)
 }
 
 test "a need with no source is refused" with scenarios {
@@ -498,12 +503,7 @@ test "a need with no source is refused" with scenarios {
     BEN: Yes. {describe: He lifts the urn. | needs "urn": He lifts it.} {pause 3}
     ANN: Careful. {describe: The urn cracks.} {pause 3}
     `
-  with_tool(() => {
-    expect run_command("-p 120", input: input) == CommandResult {
-      exit_code: 1,
-      stderr: `between: line 2: no earlier description has the words "urn"` + "\n",
-    }
-  })
+  expect_refusal("-p 120", input, `line 2: no earlier description has the words "urn"`)
 }
 
 test "a ninth open need is refused" with scenarios {
@@ -514,13 +514,12 @@ test "a ninth open need is refused" with scenarios {
     BEN: Tea? {describe needs "CUP": He drinks.} {pause 2}
     ANN: Dark. {describe needs "lamp": She lights it.} {pause 2}
     `
-  with_tool(() => {
-    expect run_command("-p 120", input: input) == CommandResult {
-      exit_code: 1,
-      stderr: "between: line 5: this makes more than 8 needs open at once: drop a need, or "
-        + "repeat its words in a nearer description\n",
-    }
-  })
+  expect_refusal(
+    "-p 120",
+    input,
+    "line 5: this makes more than 8 needs open at once: drop a need, or "
+      + "repeat its words in a nearer description",
+  )
 }
 
 test "a chain of needs is left out with its first source" with scenarios {
@@ -563,7 +562,7 @@ test "a chain of needs is left out with its first source" with scenarios {
         Why    It needs "snatches" from line 2, which isn't said.
 
     `
-  with_tool(() => expect run_command("-p 120", input: input) == CommandResult { stdout: expected })
+  expect_booth_script("-p 120", input, expected)
 }
 
 test "a source that's shortened past the needed words doesn't meet the need" with scenarios {
@@ -605,7 +604,7 @@ test "a source that's shortened past the needed words doesn't meet the need" wit
         Why    It needs "letter" from line 2, which isn't said.
 
     `
-  with_tool(() => expect run_command("-p 120", input: input) == CommandResult { stdout: expected })
+  expect_booth_script("-p 120", input, expected)
 }
 
 test "a description that would push out its own source is left out" with scenarios {
@@ -636,7 +635,7 @@ test "a description that would push out its own source is left out" with scenari
                (1s, line 3) holds 2.
 
     `
-  with_tool(() => expect run_command("-p 120", input: input) == CommandResult { stdout: expected })
+  expect_booth_script("-p 120", input, expected)
 }
 
 test "a wording with a second colon for its needs is refused" with scenarios {
@@ -645,13 +644,12 @@ test "a wording with a second colon for its needs is refused" with scenarios {
     ANN: Don't.
     {describe: Ben shoots through his hat. | needs "hat": needs "gun": He fires.} {pause 3}
     `
-  with_tool(() => {
-    expect run_command("--pace 120", input: input) == CommandResult {
-      exit_code: 1,
-      stderr: "between: line 3: a wording's needs all go before one colon, as in "
-        + "needs \"hat\" needs \"gun\": He fires.\n",
-    }
-  })
+  expect_refusal(
+    "--pace 120",
+    input,
+    "line 3: a wording's needs all go before one colon, as in "
+      + "needs \"hat\" needs \"gun\": He fires.",
+  )
 }
 
 test "--fallbacks adds the quickest wording, and the time with it" with scenarios {
@@ -671,12 +669,9 @@ test "--fallbacks adds the quickest wording, and the time with it" with scenario
         Out    BEN: Only me.
 
     `
-  with_tool(() => {
-    expect run_command("--fallbacks --pace 120", input: input) == CommandResult { stdout: expected }
-    expect run_command("--pace 120", input: input) == CommandResult {
-      stdout: expected.replace(", or 1s", "").replace("    Or     Ben enters.\n", ""),
-    }
-  })
+  expect_booth_script("--fallbacks --pace 120", input, expected)
+  without = expected.replace(", or 1s", "").replace("    Or     Ben enters.\n", "")
+  expect_booth_script("--pace 120", input, without)
 }
 
 test "the second time is for the whole entry, and is rounded up once" with scenarios {
@@ -703,9 +698,7 @@ test "the second time is for the whole entry, and is rounded up once" with scena
         Out    BEN: Thank you.
 
     `
-  with_tool(() => {
-    expect run_command("--fallbacks", input: input) == CommandResult { stdout: expected }
-  })
+  expect_booth_script("--fallbacks", input, expected)
 }
 
 test "a fallback is quicker than the wording that's said, and changes neither list" with scenarios {
@@ -750,9 +743,7 @@ test "a fallback is quicker than the wording that's said, and changes neither li
                (1s, line 6) holds 2.
 
     `
-  with_tool(() => {
-    expect run_command("--pace 120 --fallbacks", input: input) == CommandResult { stdout: expected }
-  })
+  expect_booth_script("--pace 120 --fallbacks", input, expected)
 }
 
 test "fallbacks are counted as for timing, and the first of a tie is taken" with scenarios {
@@ -772,9 +763,7 @@ test "fallbacks are counted as for timing, and the first of a tie is taken" with
         Out    BEN: This one.
 
     `
-  with_tool(() => {
-    expect run_command("--fallbacks --pace 120", input: input) == CommandResult { stdout: expected }
-  })
+  expect_booth_script("--fallbacks --pace 120", input, expected)
 }
 
 test "a wording that only looks shorter is no fallback" with scenarios {
@@ -795,9 +784,7 @@ test "a wording that only looks shorter is no fallback" with scenarios {
         Out    ANN: I see.
 
     `
-  with_tool(() => {
-    expect run_command("--fallbacks --pace 120", input: input) == CommandResult { stdout: expected }
-  })
+  expect_booth_script("--fallbacks --pace 120", input, expected)
 }
 
 test "a fallback is wrapped, and a silence has none" with scenarios {
@@ -829,9 +816,7 @@ test "a fallback is wrapped, and a silence has none" with scenarios {
         Out    BEN: Oh.
 
     `
-  with_tool(() => {
-    expect run_command("--fallbacks --pace 180", input: input) == CommandResult { stdout: expected }
-  })
+  expect_booth_script("--fallbacks --pace 180", input, expected)
 }
 
 test "a fallback comes after the rows to keep, and breaks no need" with scenarios {
@@ -857,9 +842,7 @@ test "a fallback comes after the rows to keep, and breaks no need" with scenario
         Or     He takes it.
 
     `
-  with_tool(() => {
-    expect run_command("--fallbacks -p 120", input: input) == CommandResult { stdout: expected }
-  })
+  expect_booth_script("--fallbacks -p 120", input, expected)
 }
 
 test "the second time is given even if it rounds to the first" with scenarios {
@@ -904,7 +887,7 @@ test "a surprise that doesn't fit isn't given away by the next description" with
                (1s, line 2) holds 2.
 
     `
-  with_tool(() => expect run_command("-p 160", input: input) == CommandResult { stdout: expected })
+  expect_booth_script("-p 160", input, expected)
 }
 
 test "a surprise isn't dropped so that later descriptions can be said early" with scenarios {
@@ -941,7 +924,7 @@ test "a surprise isn't dropped so that later descriptions can be said early" wit
         Why    Every open pause in its stretch comes before line 2's surprise.
 
     `
-  with_tool(() => expect run_command("-p 160", input: input) == CommandResult { stdout: expected })
+  expect_booth_script("-p 160", input, expected)
 }
 
 test "a need in single quotes is refused, and isn't printed as words to say" with scenarios {
@@ -950,13 +933,12 @@ test "a need in single quotes is refused, and isn't printed as words to say" wit
     BEN: So. {describe: Nora takes the letter to the fire. | needs ‘a letter’: She burns it.} {pause 2.5}
     ANN: No.
     `
-  with_tool(() => {
-    expect run_command("-p 160", input: input) == CommandResult {
-      exit_code: 1,
-      stderr: "between: line 2: a wording that begins with 'needs' takes double quotes and one "
-        + "colon, as in needs \"a letter\": She burns it.\n",
-    }
-  })
+  expect_refusal(
+    "-p 160",
+    input,
+    "line 2: a wording that begins with 'needs' takes double quotes and one "
+      + "colon, as in needs \"a letter\": She burns it.",
+  )
 }
 
 test "an option after the mark's colon is refused, and isn't printed as words to say"
@@ -966,13 +948,12 @@ test "an option after the mark's colon is refused, and isn't printed as words to
     [He opens it.] {describe high: surprise: A gun.}
     BEN: Nothing.
     `
-  with_tool(() => {
-    expect run_command("-p 160", input: input) == CommandResult {
-      exit_code: 1,
-      stderr: "between: line 2: a mark's options all go before its first colon, as in "
-        + "\{describe high surprise: A gun.}\n",
-    }
-  })
+  expect_refusal(
+    "-p 160",
+    input,
+    "line 2: a mark's options all go before its first colon, as in "
+      + "\{describe high surprise: A gun.}",
+  )
 }
 
 test "a page break doesn't hide a heading or a name" with scenarios {
@@ -1002,7 +983,7 @@ test "a page break doesn't hide a heading or a name" with scenarios {
         Why    No pause is marked in its stretch.
 
     `
-  with_tool(() => expect run_command("-p 160", input: input) == CommandResult { stdout: expected })
+  expect_booth_script("-p 160", input, expected)
 }
 
 test "a comment inside a word doesn't hide it from a quote" with scenarios {
@@ -1027,7 +1008,7 @@ test "a comment inside a word doesn't hide it from a quote" with scenarios {
         Why    No pause is marked in its stretch.
 
     `
-  with_tool(() => expect run_command("-p 160", input: input) == CommandResult { stdout: expected })
+  expect_booth_script("-p 160", input, expected)
 }
 
 test "punctuation after a mark or a direction stays in the cue" with scenarios {
@@ -1049,7 +1030,7 @@ test "punctuation after a mark or a direction stays in the cue" with scenarios {
         SAY    Needs must, and he goes.
 
     `
-  with_tool(() => expect run_command("-p 160", input: input) == CommandResult { stdout: expected })
+  expect_booth_script("-p 160", input, expected)
 }
 
 test "an emoji isn't an actor's word, and takes no time to say" with scenarios {
@@ -1071,5 +1052,5 @@ test "an emoji isn't an actor's word, and takes no time to say" with scenarios {
         SAY    ⚠️ Strobe lights.
 
     `
-  with_tool(() => expect run_command("-p 160", input: input) == CommandResult { stdout: expected })
+  expect_booth_script("-p 160", input, expected)
 }
