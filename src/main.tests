@@ -35,17 +35,17 @@ const booth_script = `
 
   `
 
-fn with_tool(scene: fn()) {
+pub fn with_tool(scene: fn()) {
   scenarios.run(main, autostart: false, files: [("play.txt", play)], scene)
 }
 
 // Expects just this booth script, with no message and an exit code of 0.
-fn expect_booth_script(arguments: Str, input: Str, expected: Str) {
+pub fn expect_booth_script(arguments: Str, input: Str, expected: Str) {
   with_tool(() => expect run_command(arguments, input: input) == CommandResult { stdout: expected })
 }
 
 // Expects just this message, with no booth script and an exit code of 1.
-fn expect_refusal(arguments: Str, input: Str, message: Str) {
+pub fn expect_refusal(arguments: Str, input: Str, message: Str) {
   refusal = CommandResult { exit_code: 1, stderr: "between: {message}\n" }
   with_tool(() => expect run_command(arguments, input: input) == refusal)
 }
@@ -175,22 +175,6 @@ test "a description stays in its scene, however the next heading was typed" with
   expect_booth_script("-p 120", input, expected)
 }
 
-test "a mistyped heading is refused, and doesn't join two scenes" with scenarios {
-  (heading, line) = each(("#Two", 3), ("\n\{pause 1} #", 4), ("#1 fan", 3))
-  input = `
-    # One
-    ANN: Hello. {pause 5} Goodbye.
-    HEADING
-    BEN: Good day. {describe after start: A ship at night.}
-    `.replace("HEADING", heading)
-  expect_refusal(
-    "-p 120",
-    input,
-    "line {line}: a heading needs a space and a title after its #, "
-      + "and speech can't begin a line with #",
-  )
-}
-
 test "a direction in front of a name or a heading doesn't hide it" with scenarios {
   input = `
     # One
@@ -242,19 +226,6 @@ test "a time of day doesn't name a speaker" with scenarios {
 
     `
   expect_booth_script("-p 120", input, expected)
-}
-
-test "an open bracket that would swallow an actor's line is refused" with scenarios {
-  input = `
-    ANN: Hello. {describe: She waves.} (She sits.
-    BEN: Two things: a) {pause 3} money.
-    ANN: Sit.
-    `
-  expect_refusal(
-    "-p 120",
-    input,
-    "line 1: this ( isn't closed in its paragraph before line 2 names a speaker",
-  )
 }
 
 test "letters that touch a digit take time to say" with scenarios {
@@ -349,30 +320,6 @@ test "a long wording is wrapped, and control codes aren't passed on" with scenar
     expect page.stdout.ends_with(
       "    SAY    \u{fffd}[2J{" word".repeat(12)}\n           word word\n"
     )
-  })
-}
-
-test "a script with mistakes gets a list of them, and no booth script" with scenarios {
-  with_tool(() => {
-    expect run_command("-p 99", input: "\{describe after \"tea\": Hi.}\n\{silence}")
-      == CommandResult {
-        exit_code: 1,
-        stderr: `
-          between: line 1: nobody says "tea" earlier in this scene
-          between: line 2: a silence needs its length in seconds, as in {silence 2.5}
-
-          `,
-      }
-  })
-
-  expect_refusal("", "ANN: Hello.", `no pace is given: add a mark like {pace 160}, or --pace 160`)
-}
-
-test "a mistake's message is printed whole, and can't act on the terminal" with scenarios {
-  quote = "don’t go ".repeat(40)
-  with_tool(() => {
-    expect run_command("-p 99", input: "\{describe after \"{quote}\u{1b}[2J\": Hi.}").stderr
-      == "between: line 1: nobody says \"{quote}\\x1b[2J\" earlier in this scene\n"
   })
 }
 
@@ -497,31 +444,6 @@ test "the rows to keep are in the order of their needs, and none is repeated" wi
   expect_booth_script("-p 120", input, expected)
 }
 
-test "a need with no source is refused" with scenarios {
-  input = `
-    ANN: Mind the urn. [An urn.] {describe: She turns to the urns.} {pause 3}
-    BEN: Yes. {describe: He lifts the urn. | needs "urn": He lifts it.} {pause 3}
-    ANN: Careful. {describe: The urn cracks.} {pause 3}
-    `
-  expect_refusal("-p 120", input, `line 2: no earlier description has the words "urn"`)
-}
-
-test "a ninth open need is refused" with scenarios {
-  input = `
-    ANN: Look. {describe: Cup, pen, key, map, hat, gun, urn, rope, lamp.} {pause 5}
-    BEN: Mine. {describe needs "cup" needs "pen" needs "key" needs "map": He takes four.} {pause 2}
-    ANN: Mine. {describe needs "hat" needs "gun" needs "urn" needs "rope": She takes four.} {pause 2}
-    BEN: Tea? {describe needs "CUP": He drinks.} {pause 2}
-    ANN: Dark. {describe needs "lamp": She lights it.} {pause 2}
-    `
-  expect_refusal(
-    "-p 120",
-    input,
-    "line 5: this makes more than 8 needs open at once: drop a need, or "
-      + "repeat its words in a nearer description",
-  )
-}
-
 test "a chain of needs is left out with its first source" with scenarios {
   input = `
     ANN: Look. {describe: She draws a sealed letter from her coat.} {pause 2}
@@ -636,20 +558,6 @@ test "a description that would push out its own source is left out" with scenari
 
     `
   expect_booth_script("-p 120", input, expected)
-}
-
-test "a wording with a second colon for its needs is refused" with scenarios {
-  input = `
-    {describe: Ben has a hat and a gun.} {pause 4}
-    ANN: Don't.
-    {describe: Ben shoots through his hat. | needs "hat": needs "gun": He fires.} {pause 3}
-    `
-  expect_refusal(
-    "--pace 120",
-    input,
-    "line 3: a wording's needs all go before one colon, as in "
-      + "needs \"hat\" needs \"gun\": He fires.",
-  )
 }
 
 test "--fallbacks adds the quickest wording, and the time with it" with scenarios {
@@ -925,35 +833,6 @@ test "a surprise isn't dropped so that later descriptions can be said early" wit
 
     `
   expect_booth_script("-p 160", input, expected)
-}
-
-test "a need in single quotes is refused, and isn't printed as words to say" with scenarios {
-  input = `
-    ANN: Hi. {describe: He draws a letter.}
-    BEN: So. {describe: Nora takes the letter to the fire. | needs ‘a letter’: She burns it.} {pause 2.5}
-    ANN: No.
-    `
-  expect_refusal(
-    "-p 160",
-    input,
-    "line 2: a wording that begins with 'needs' takes double quotes and one "
-      + "colon, as in needs \"a letter\": She burns it.",
-  )
-}
-
-test "an option after the mark's colon is refused, and isn't printed as words to say"
-    with scenarios {
-  input = `
-    ANN: What's in the drawer? {pause 3}
-    [He opens it.] {describe high: surprise: A gun.}
-    BEN: Nothing.
-    `
-  expect_refusal(
-    "-p 160",
-    input,
-    "line 2: a mark's options all go before its first colon, as in "
-      + "\{describe high surprise: A gun.}",
-  )
 }
 
 test "a page break doesn't hide a heading or a name" with scenarios {
