@@ -1,4 +1,5 @@
-// These tests run the real main on a simulated machine.
+// These tests run the real main on a simulated machine. Those of its options, input and output are
+// here, and the rest are in command/, by subject.
 import server/scenarios { CommandResult, run_command, write_file }
 
 const play = `
@@ -85,6 +86,11 @@ test "a script that can't be read" with scenarios {
   with_tool(() => {
     expect run_command("x")
       == CommandResult { exit_code: 2, stderr: "between: \"x\": no such file or folder\n" }
+    expect run_command("--pace 120 missing.txt") == CommandResult {
+      exit_code: 2,
+      stderr: "between: \"missing.txt\": no such file or folder\n",
+    }
+
     write_file("binary", [u8(0xff), 0xfe])
     expect run_command("binary")
       == CommandResult { exit_code: 2, stderr: "between: the script isn't plain text in UTF-8\n" }

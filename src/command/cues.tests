@@ -1,5 +1,5 @@
 // The rows that tell her when a pause starts and ends.
-import server/scenarios { run_command }
+import server/scenarios { CommandResult, run_command, write_file }
 import ../main { expect_booth_script, with_tool }
 
 test "a pause with no words before it is cued from what came last" with scenarios {
@@ -100,4 +100,38 @@ test "punctuation after a mark or a direction stays in the cue" with scenarios {
 
     `
   expect_booth_script("-p 160", input, expected)
+}
+
+test "a cue may be the start of the play, and unused pauses are one wait" with scenarios {
+  input = `
+    {pace 200}
+    [Dark.] {describe: A lamp is lit.} {pause 2.09}
+    # Two
+    {pause 1} {pause .5s} [A bell.] {describe surprise: Dawn breaks.} {pause 1}
+    ANN: Up!
+
+    `
+  expected = `
+    BOOTH SCRIPT
+    2 of 2 descriptions placed, at 120 words a minute.
+
+    1. Pause of 2s, with 2s to say (line 2)
+        After  the start
+        Then   [Dark.]
+        SAY    A lamp is lit.
+
+    == Two ==
+
+    2. Pause of 1s, with 1s to say (line 4)
+        After  the start of the scene
+        Wait   1.5s
+        Then   [A bell.]
+        SAY    Dawn breaks.
+        Out    ANN: Up!
+
+    `
+  with_tool(() => {
+    write_file("play.txt", "\u{feff}" + input.replace("\n", "\r\n"))
+    expect run_command("-p 120 play.txt") == CommandResult { stdout: expected }
+  })
 }

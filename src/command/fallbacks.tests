@@ -203,3 +203,29 @@ test "a fallback comes after the rows to keep, and breaks no need" with scenario
     `
   expect_booth_script("--fallbacks -p 120", input, expected)
 }
+
+test "a fallback gives way if its source's fallback cuts the words that it needs" with scenarios {
+  input = `
+    ANN: Look. {describe: Ben draws a sealed letter. | Ben draws a letter. | Ben fumbles.} {pause 3}
+    BEN: Mine. {describe needs "letter": He slits it open with a knife. | needs "sealed": He unseals. | He opens it.} {pause 4}
+
+    `
+  expected = `
+    BOOTH SCRIPT
+    2 of 2 descriptions placed, at 120 words a minute.
+
+    1. Pause of 3s, with 2.5s to say, or 2s (line 1)
+        After  ANN: Look.
+        SAY    Ben draws a sealed letter.
+        Keep   "letter" for number 2
+        Or     Ben draws a letter.
+        Out    BEN: Mine.
+
+    2. Pause of 4s, with 3.5s to say, or 1.5s (line 2)
+        After  BEN: Mine.
+        SAY    He slits it open with a knife.
+        Or     He opens it.
+
+    `
+  expect_booth_script("--pace 120 --fallbacks", input, expected)
+}

@@ -144,3 +144,49 @@ test "a surprise isn't dropped so that later descriptions can be said early" wit
     `
   expect_booth_script("-p 160", input, expected)
 }
+
+test "each description waits for the last surprise, and its reason says whose that is"
+    with scenarios {
+  input = `
+    ANN: Wait. {describe low: She stiffens.} {silence 2}
+    BEN: Hush. {pause 5} {describe surprise: A shot.}
+    {describe high surprise: Ben falls.}
+    {describe: Ann runs to him.}
+    ANN: Ben! {describe: Blackout.} {pause 0.4}
+
+    `
+  expected = `
+    BOOTH SCRIPT
+    0 of 5 descriptions placed, at 120 words a minute.
+
+    1. Protected silence of 2s (line 1)
+        After  ANN: Wait.
+        HOLD   Say nothing.
+        Out    BEN: Hush.
+
+    == DIDN'T FIT ==
+
+    Line 1, low priority
+        Text   She stiffens.
+        Why    Its stretch has only protected silence.
+
+    Line 2, medium priority, a surprise
+        Text   A shot.
+        Why    Every open pause in its stretch comes before the surprise.
+
+    Line 3, high priority, a surprise
+        Text   Ben falls.
+        Why    Every open pause in its stretch comes before the surprise.
+
+    Line 4, medium priority
+        Text   Ann runs to him.
+        Why    Every open pause in its stretch comes before line 3's surprise.
+
+    Line 5, medium priority
+        Text   Blackout.
+        Why    Its shortest wording has 1 word. The longest pause that it may use
+               (0.4s, line 5) holds 0.
+
+    `
+  expect_booth_script("--pace 120", input, expected)
+}

@@ -14,8 +14,11 @@ test "a script with mistakes gets a list of them, and no booth script" with scen
           `,
       }
   })
+}
 
-  expect_refusal("", "ANN: Hello.", `no pace is given: add a mark like {pace 160}, or --pace 160`)
+test "a script with no pace is refused" with scenarios {
+  input = each("ANN: Hello.", "ANN: Hello. \{describe: She waves.} \{pause 2}\n")
+  expect_refusal("", input, `no pace is given: add a mark like {pace 160}, or --pace 160`)
 }
 
 test "a mistake's message is printed whole, and can't act on the terminal" with scenarios {
@@ -102,6 +105,20 @@ test "a need in single quotes is refused, and isn't printed as words to say" wit
     `
   expect_refusal(
     "-p 160",
+    input,
+    "line 2: a wording that begins with 'needs' takes double quotes and one "
+      + "colon, as in needs \"a letter\": She burns it.",
+  )
+}
+
+test "a second need in single quotes is refused for its quotes" with scenarios {
+  input = `
+    ANN: Look. {describe: Ben has a hat and a gun.} {pause 4}
+    BEN: So. {describe: needs "hat": needs 'gun': He fires.} {pause 3}
+
+    `
+  expect_refusal(
+    "--pace 120",
     input,
     "line 2: a wording that begins with 'needs' takes double quotes and one "
       + "colon, as in needs \"a letter\": She burns it.",

@@ -165,3 +165,31 @@ test "an emoji isn't an actor's word, and takes no time to say" with scenarios {
     `
   expect_booth_script("-p 160", input, expected)
 }
+
+test "directions may nest, wrap and hold marks, among names and words" with scenarios {
+  input = `
+    NORA (to Ann (her aunt),
+    softly) {comment: cut?}: Is that well{comment: hyphen?}-known
+    McDUFF: [He stops]! Quite (he {pause 1} coughs), yes {describe: He turns.} [He turns {silence 2} away.] {pause 1}
+    ANN: Go.
+
+    `
+  expected = `
+    BOOTH SCRIPT
+    1 of 1 description placed, at 120 words a minute.
+
+    1. Protected silence of 2s (line 3)
+        After  NORA: Is that well-known
+               McDUFF: Quite, yes
+        Then   [He turns]
+        HOLD   Say nothing.
+
+    2. Pause of 1s, with 1s to say (line 3)
+        After  the whole 2s of number 1
+        Then   [away.]
+        SAY    He turns.
+        Out    ANN: Go.
+
+    `
+  expect_booth_script("--pace 120", input, expected)
+}
