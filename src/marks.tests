@@ -6,6 +6,15 @@ fn refusal(inside: Str) -> Text {
   "accepted"
 }
 
+// Lists each wording's needs, its text and the words that it's timed as.
+fn needs_of(inside: Str) -> List<Text> {
+  :describe(note) = parse(inside) else panic("it's a description")
+  note.wordings.map(wording => "{wording.needs.join("/")} > {wording.text} > {wording.word_count}")
+}
+
+// Wherever a wording's words to say may begin.
+const wording_starts = ["describe:", "describe low: Hi. |", `describe: needs "hat":`]
+
 test "the simple marks" {
   expect parse("pace 160") == :pace(160)
   expect parse(" Pause\n 2.5s ") == :pause(25)
@@ -69,12 +78,6 @@ test "a bound is a quote or the right edge of the scene" {
   bound = each("", "end", "home", `"home`, `""`, `"…"`)
   expect refusal("describe after {bound}: Hi.")
     == "'after' needs some of the actors' words in double quotes, or the word start"
-}
-
-// Lists each wording's needs, its text and the words that it's timed as.
-fn needs_of(inside: Str) -> List<Text> {
-  :describe(note) = parse(inside) else panic("it's a description")
-  note.wordings.map(wording => "{wording.needs.join("/")} > {wording.text} > {wording.word_count}")
 }
 
 test "a mark's needs apply to every wording, and come before a wording's own" {
@@ -146,9 +149,6 @@ fn quotation_marks() -> List<Text> {
 
   found
 }
-
-// Wherever a wording's words to say may begin.
-const wording_starts = ["describe:", "describe low: Hi. |", `describe: needs "hat":`]
 
 test "a need is read or refused, and never said, however it's quoted" {
   mark = each(quotation_marks() + [""])

@@ -9,7 +9,8 @@ fn pauses_in_stretch(text: Str) -> List<Int> {
     .map(pause => pause.length / 10)
 }
 
-fn mistakes(text: Str) -> List<Text> {
+// Lists each of the script's mistakes, after its line.
+pub fn mistakes(text: Str) -> List<Text> {
   _ = read(text, pace: 160) catch :mistakes(found) {
     return found.map(mistake => "{mistake.line}: {mistake.message}")
   }

@@ -1,3 +1,5 @@
+import ./reader { mistakes }
+
 // Lists each need as its description, its wording, its words and its source.
 fn found(text: Str) -> List<Text> {
   var listed = List<Text>()
@@ -8,14 +10,6 @@ fn found(text: Str) -> List<Text> {
   }
 
   listed
-}
-
-fn mistakes(text: Str) -> List<Text> {
-  _ = reader.read(text, pace: 60) catch :mistakes(listed) {
-    return listed.map(mistake => "{mistake.line}: {mistake.message}")
-  }
-
-  []
 }
 
 test "the source is the nearest earlier description with the words in any wording, in any scene" {
