@@ -1,6 +1,7 @@
 // Cuts a marked script into its pieces: headings, speakers, speech, stage directions and marks.
 import scan
 import unicode
+import ./lines
 import ./marks { Mark }
 import ./seams { Seam }
 import ./words
@@ -49,8 +50,6 @@ const ends_speech = ascii_set("\{}[(\n")
 const ends_round = ascii_set("\{}[()\n")
 const ends_square = ascii_set("\{}[](\n")
 const ends_both = ascii_set("\{}[]()\n")
-const other_line_ends = ["\r\n", "\r", "\u{b}", "\u{85}", "\u{2028}", "\u{2029}"]
-const form_feed: Ascii = '\u{c}'
 
 const mistyped_heading =
   "a heading needs a space and a title after its #, and speech can't begin a line with #"
@@ -67,7 +66,7 @@ fn OpenDirection.brackets_like(self, bracket: Char) -> edit List<Progress> {
 fn OpenDirection.unclosed(self) -> Text { "this {@opener} isn't closed in its paragraph" }
 
 pub fn read(text: Str) -> Markup {
-  plain = plain_text(text)
+  plain = lines.plain_text(text)
   var reader = Reader { scanner: scan.new(plain) }
   reader.start_line()
   while not reader.scanner.is_at_end() { reader.read_next() }
@@ -75,35 +74,6 @@ pub fn read(text: Str) -> Markup {
   Markup { pieces, mistakes } = take reader.markup
   Markup { pieces: seams.mend(pieces), mistakes }
 }
-
-// Ends every line with LF, and drops byte-order marks, which joined files have in the middle too.
-fn plain_text(text: Str) -> Text {
-  var plain = text.replace("\u{feff}", "")
-  for line_end in other_line_ends { plain = plain.replace(line_end, "\n") }
-  if not plain.has(form_feed) { return plain }
-  plain.split('\n').map(line => cut_at_page_breaks(line)).join("\n")
-}
-
-// Ends the line at each form feed between two pieces of text. Any other is left as a space, so that
-// it makes no blank line.
-fn cut_at_page_breaks(line: Str) -> Text {
-  var lines = "", has_text = false
-  for at, part in line.split(form_feed).list() {
-    is_text = not trim(part).is_empty()
-    if at > 0 {
-      lines.push(if has_text and is_text { '\n' } else { form_feed })
-    }
-
-    lines.add(part)
-    if is_text { has_text = true }
-  }
-
-  lines
-}
-
-fn looks_blank(c: Char) -> Bool { c.is_space() or unicode.is_default_ignorable(c) }
-
-fn trim(text: Str) -> Str { unicode.trim_where(text, c => looks_blank(c)) }
 
 fn Reader.add(edit self, take content: Content) {
   @markup.pieces.push(Piece { line: @line, content })
@@ -146,12 +116,12 @@ fn Reader.add_text(edit self, text: Str) {
   if text.is_empty() { return }
   seam = replace(edit @seam, :other)
   if edit @direction is some(open) { open.text.add(text) }
-  if trim(text).is_empty() { return }
+  if lines.is_blank(text) { return }
 
   (head, after_colon) = cut_at_colon(text)
   if @is_at_start() and is_name(head) {
-    @progress.name = Name { piece: @markup.pieces.size, text: words.on_one_line(trim(head)) }
-  } else if not trim(head).is_empty() {
+    @progress.name = Name { piece: @markup.pieces.size, text: words.on_one_line(lines.trim(head)) }
+  } else if not lines.is_blank(head) {
     @progress.name = none
   }
 
@@ -176,7 +146,7 @@ fn Reader.add_speaker(edit self, name: Name) {
 
 fn Reader.start_line(edit self) {
   var ahead = copy @scanner
-  if trim(ahead.eat_until('\n')).is_empty() { @end_paragraph() }
+  if lines.is_blank(ahead.eat_until('\n')) { @end_paragraph() }
   @read_heading()
   @progress = Progress {}
 }
@@ -185,7 +155,7 @@ fn Reader.start_line(edit self) {
 // mistake.
 fn Reader.read_heading(edit self) {
   var ahead = copy @scanner
-  _ = ahead.eat_chars_while(c => c != '\n' and looks_blank(c))
+  _ = ahead.eat_chars_while(c => c != '\n' and lines.looks_blank(c))
   if ahead.peek() != '#' { return }
   title = heading_title(ahead.eat_until('\n')) else {
     if @direction is none { @report(@line, mistyped_heading) }
@@ -199,7 +169,7 @@ fn Reader.read_heading(edit self) {
 }
 
 fn heading_title(line: Str) -> Str? {
-  (hashes, rest) = unicode.split_prefix_where(trim(line), c => c == '#')
+  (hashes, rest) = unicode.split_prefix_where(lines.trim(line), c => c == '#')
   (gap, title) = unicode.split_prefix_where(rest, c => c.is_space())
   if hashes.is_empty() or gap.is_empty() { none } else { title }
 }
