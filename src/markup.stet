@@ -81,7 +81,7 @@ fn Reader.add(edit self, take content: Content) {
 
 fn Reader.add_speech(edit self, text: Str, seam: Seam) {
   @markup.pieces.push(Piece { line: @line, content: :speech(text), seam })
-  if words.may_end_mid_word(text) { @seam = :comment_after_word }
+  @seam = seams.after_speech(text)
 }
 
 fn Reader.report(edit self, line: Int, message: Str) {
@@ -207,7 +207,7 @@ fn Reader.read_mark(edit self) {
 }
 
 fn Reader.add_mark(edit self, take mark: Mark) {
-  if mark is not :comment or @seam is not :comment_after_word { @seam = :aside }
+  @seam = seams.after_mark(@seam, mark)
   @add(:mark(mark))
 }
 

@@ -1,14 +1,25 @@
 // Mends the actors' text where it has been cut. This waits until the whole script has been read,
 // since text that looks like speech may turn out to be a name.
 import unicode
+import ./marks { Mark }
 import ./markup { Piece }
 import ./words
 
 // What stands directly in front of a piece of speech.
 pub type Seam =
-  | comment_after_word  // Only comments have come since the last character of a word.
-  | aside               // Any other mark, or a direction.
-  | other
+  | word   // A character that may be inside a word, with at most comments after it.
+  | aside  // A direction, or any other mark.
+  | other  // A space, punctuation, a speaker's name or the start of a line.
+
+pub fn after_speech(text: Str) -> Seam {
+  if words.may_end_mid_word(text) { :word } else { :other }
+}
+
+// A comment is the only mark that doesn't split a word.
+pub table after_mark(before: Seam, mark: Mark) -> Seam {
+  :word | :comment => :word
+  _     | _        => :aside
+}
 
 pub fn mend(take pieces: List<Piece>) -> List<Piece> {
   var mended = join_words(pieces)
@@ -21,7 +32,7 @@ fn join_words(take pieces: List<Piece>) -> List<Piece> {
   var joined = List<Piece>(), last_speech = 0
   for piece in take pieces {
     if piece.content is :speech(text) {
-      if piece.seam is :comment_after_word and words.may_continue_word(text) {
+      if piece.seam is :word and words.may_continue_word(text) {
         add_to_last_word(edit joined[last_speech], text)
         continue
       }
