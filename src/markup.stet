@@ -3,6 +3,7 @@ import scan
 import unicode
 import ./lines
 import ./marks { Mark }
+import ./names { LineSoFar }
 import ./seams { Seam }
 import ./words
 
@@ -15,31 +16,24 @@ pub data Mistake { line: Int, message: Text }
 // A mark that has a mistake is left out of the pieces.
 pub data Markup { pieces: List<Piece> = [], mistakes: List<Mistake> = [] }
 
+// An opening bracket, and what had been read of its line in front of it.
+data Bracket { line: Int, before: LineSoFar }
+
 // A stage direction whose closing bracket is still to come.
 data OpenDirection {
   line: Int,
   opener: Char,
   text: Text = "",
-  // For each bracket that's open, including the direction's own, the progress in front of it.
-  round: List<Progress> = [],
-  square: List<Progress> = [],
-}
-
-// Text that began a line, and is a speaker's name if a colon is next. Its place among the pieces is
-// `piece`.
-data Name { piece: Size, text: Text }
-
-// How far the reader is into a line. Marks and whole directions leave this as it is.
-data Progress {
-  text_line: Int = 0,  // The line on which there has been text, or 0 if there hasn't.
-  name: Name? = none,
+  // The brackets that are open, including the direction's own.
+  round: List<Bracket> = [],
+  square: List<Bracket> = [],
 }
 
 type Reader {
   scanner: scan.Scanner,
   line: Int = 1,
   direction: OpenDirection? = none,
-  progress: Progress = Progress {},
+  line_so_far: LineSoFar = LineSoFar(),
   // The seam that speech would have if it came next.
   seam: Seam = :other,
   markup: Markup = Markup {},
@@ -59,7 +53,7 @@ fn OpenDirection.text_ends(self) -> AsciiSet {
   if @square.is_empty() { ends_round } else if @round.is_empty() { ends_square } else { ends_both }
 }
 
-fn OpenDirection.brackets_like(self, bracket: Char) -> edit List<Progress> {
+fn OpenDirection.brackets_like(self, bracket: Char) -> edit List<Bracket> {
   if bracket is '[' | ']' { @square } else { @round }
 }
 
@@ -79,22 +73,17 @@ fn Reader.add(edit self, take content: Content) {
   @markup.pieces.push(Piece { line: @line, content })
 }
 
-fn Reader.add_speech(edit self, text: Str, seam: Seam) {
-  @markup.pieces.push(Piece { line: @line, content: :speech(text), seam })
-  @seam = seams.after_speech(text)
-}
-
 fn Reader.report(edit self, line: Int, message: Str) {
   @markup.mistakes.push(Mistake { line, message })
 }
 
 fn Reader.read_next(edit self) {
   ends = if @direction is some(open) { open.text_ends() } else { ends_speech }
-  @add_text(@scanner.eat_until_one_of(ends))
+  @read_text(@scanner.eat_until_one_of(ends))
   c = @scanner.next() else return
   match c {
     '\n' => {
-      @add_text(" ")
+      if edit @direction is some(open) { open.text.add(" ") }
       @line += 1
       @start_line()
     }
@@ -104,51 +93,50 @@ fn Reader.read_next(edit self) {
     else => @close_bracket(c)
   }
 
-  if c is '{' | ']' | ')' and @direction is none and @is_at_start() { @read_heading() }
+  // Marks and directions may stand in front of a heading.
+  if c is '{' | ']' | ')' and @direction is none and @line_so_far.is_at_start() { @read_heading() }
 }
 
-// Returns true if the line has had nothing but marks and directions so far.
-fn Reader.is_at_start(self) -> Bool { @progress.text_line != @line }
-
-// Directions and marks may come between a name and its colon, so a name stands as speech until the
-// colon has been read. Names are looked for inside a direction too, so that it can't hide one.
-fn Reader.add_text(edit self, text: Str) {
+fn Reader.read_text(edit self, text: Str) {
   if text.is_empty() { return }
-  seam = replace(edit @seam, :other)
-  if edit @direction is some(open) { open.text.add(text) }
-  if lines.is_blank(text) { return }
 
-  (head, after_colon) = cut_at_colon(text)
-  if @is_at_start() and is_name(head) {
-    @progress.name = Name { piece: @markup.pieces.size, text: words.on_one_line(lines.trim(head)) }
-  } else if not lines.is_blank(head) {
-    @progress.name = none
-  }
-
-  @progress.text_line = @line
-  if after_colon is some(speech) and @progress.name.take() is some(name) {
-    @add_speaker(name)
-    @add_speech(speech, :other)
-  } else if @direction is none {
-    @add_speech(text, seam)
+  // Names are looked for inside a direction too, so that it can't hide one.
+  if @line_so_far.read(text, piece: @markup.pieces.size) is some(found) {
+    if @direction is none { @add_speaker(found) } else { @refuse_hidden_name() }
+    @seam = :other
+    @add_speech(found.speech)
+  } else if edit @direction is some(open) {
+    open.text.add(text)
+  } else if lines.is_blank(text) {
+    @seam = :other
+  } else {
+    @add_speech(text)
   }
 }
 
-fn Reader.add_speaker(edit self, name: Name) {
-  if @direction.take() is some(open) {
-    @report(open.line, "{open.unclosed()} before line {@line} names a speaker")
-  } else if edit @markup.pieces.get(name.piece) is some(piece) {
-    piece.content = :speaker(name.text)
-  } else {
-    @add(:speaker(name.text))
-  }
+fn Reader.add_speech(edit self, text: Str) {
+  @markup.pieces.push(Piece { line: @line, content: :speech(text), seam: @seam })
+  @seam = seams.after_speech(text)
+}
+
+// A name that was taken for speech keeps its place, in front of the marks and directions since.
+fn Reader.add_speaker(edit self, found: names.Found) {
+  at = found.guessed_piece else return @add(:speaker(found.name))
+  @markup.pieces[at].content = :speaker(found.name)
+}
+
+// Drops the open direction, so that the rest of the script is still read for mistakes.
+fn Reader.refuse_hidden_name(edit self) {
+  open = @direction.take() else panic("a direction is open")
+  @report(open.line, "{open.unclosed()} before line {@line} names a speaker")
 }
 
 fn Reader.start_line(edit self) {
   var ahead = copy @scanner
   if lines.is_blank(ahead.eat_until('\n')) { @end_paragraph() }
   @read_heading()
-  @progress = Progress {}
+  @line_so_far = LineSoFar()
+  @seam = :other
 }
 
 // Reads the rest of the line, if it's a heading. Outside a direction, any other # here is a
@@ -174,25 +162,6 @@ fn heading_title(line: Str) -> Str? {
   if hashes.is_empty() or gap.is_empty() { none } else { title }
 }
 
-// Cuts text at the first colon that could end a name, which the one in "10:30" can't.
-fn cut_at_colon(text: Str) -> (Str, Str?) {
-  for at, byte in text.bytes {
-    if byte != ':' { continue }
-    (head, rest) = (text[..at], text[at + 1..])
-    (_, digits_before) = unicode.split_suffix_where(head, c => unicode.is_digit(c))
-    (digits_after, _) = unicode.split_prefix_where(rest, c => unicode.is_digit(c))
-    if digits_before.is_empty() or digits_after.is_empty() { return (head, rest) }
-  }
-
-  (text, none)
-}
-
-// A name is mostly in capitals, which allows "McDUFF:" and leaves "I said this: …" as speech.
-fn is_name(text: Str) -> Bool {
-  letters = text.char_list()
-  letters.count(c => unicode.is_upper(c)) > letters.count(c => unicode.is_lower(c))
-}
-
 // Reads a mark whose opening brace has been read. A mark may run over several lines.
 fn Reader.read_mark(edit self) {
   @flush_direction()
@@ -203,7 +172,9 @@ fn Reader.read_mark(edit self) {
     @report(@line, `this { is never closed`)
   }
 
-  @line += inside.count("\n")
+  line_ends = inside.count("\n")
+  @line += line_ends
+  if line_ends > 0 { @line_so_far.wrap() }
 }
 
 fn Reader.add_mark(edit self, take mark: Mark) {
@@ -219,24 +190,21 @@ fn Reader.open_bracket(edit self, bracket: Char) {
   }
 
   edit open = @direction else panic("a direction is open")
-  open.brackets_like(bracket).push(replace(edit @progress, Progress { text_line: @line }))
+  open.brackets_like(bracket).push(Bracket { line: @line, before: @line_so_far.enter_bracket() })
 }
 
 fn Reader.close_bracket(edit self, bracket: Char) {
   // There's no direction if a name in the text just before this bracket has ended it.
-  edit open = @direction else return @add_text("{bracket}")
-  before = open.brackets_like(bracket).pop() else panic("a bracket like it is open")
-  inside = replace(edit @progress, before)
-  if open.brackets_like(open.opener).is_empty() {
-    @flush_direction()
-    @direction = none
-    @seam = :aside
-  } else {
-    open.text.push_char(bracket)
-
-    // The direction is still open, so it would hide a name whose colon follows this bracket.
-    if inside.name is not none { @progress.name = inside.name }
-  }
+  edit open = @direction else return @read_text("{bracket}")
+  opening = open.brackets_like(bracket).pop() else panic("a bracket like it is open")
+  is_still_open = not open.brackets_like(open.opener).is_empty()
+  if is_still_open { open.text.push_char(bracket) }
+  @line_so_far.leave_bracket(opening.before, is_in_direction: is_still_open)
+  if opening.line < @line { @line_so_far.wrap() }
+  if is_still_open { return }
+  @flush_direction()
+  @direction = none
+  @seam = :aside
 }
 
 // Adds as much of a stage direction as has been read, so that a mark inside one keeps its place.
