@@ -1,6 +1,10 @@
 // Cuts a marked script into its pieces: headings, speakers, speech, stage directions and marks.
+//
+// The reader walks the text and adds the pieces. It leaves line ends to lines.stet, speakers' names
+// to names.stet, brackets to directions.stet, and words that a mark has cut to seams.stet.
 import scan
 import unicode
+import ./directions { Bracket, OpenDirection }
 import ./lines
 import ./marks { Mark }
 import ./names { LineSoFar }
@@ -16,19 +20,6 @@ pub data Mistake { line: Int, message: Text }
 // A mark that has a mistake is left out of the pieces.
 pub data Markup { pieces: List<Piece> = [], mistakes: List<Mistake> = [] }
 
-// An opening bracket, and what had been read of its line in front of it.
-data Bracket { line: Int, before: LineSoFar }
-
-// A stage direction whose closing bracket is still to come.
-data OpenDirection {
-  line: Int,
-  opener: Char,
-  text: Text = "",
-  // The brackets that are open, including the direction's own.
-  round: List<Bracket> = [],
-  square: List<Bracket> = [],
-}
-
 type Reader {
   scanner: scan.Scanner,
   line: Int = 1,
@@ -41,23 +32,9 @@ type Reader {
 
 const braces = ascii_set(`{}`)
 const ends_speech = ascii_set("\{}[(\n")
-const ends_round = ascii_set("\{}[()\n")
-const ends_square = ascii_set("\{}[](\n")
-const ends_both = ascii_set("\{}[]()\n")
 
 const mistyped_heading =
   "a heading needs a space and a title after its #, and speech can't begin a line with #"
-
-// A closing bracket with no opening one is ordinary text.
-fn OpenDirection.text_ends(self) -> AsciiSet {
-  if @square.is_empty() { ends_round } else if @round.is_empty() { ends_square } else { ends_both }
-}
-
-fn OpenDirection.brackets_like(self, bracket: Char) -> edit List<Bracket> {
-  if bracket is '[' | ']' { @square } else { @round }
-}
-
-fn OpenDirection.unclosed(self) -> Text { "this {@opener} isn't closed in its paragraph" }
 
 pub fn read(text: Str) -> Markup {
   plain = lines.plain_text(text)
@@ -83,7 +60,7 @@ fn Reader.read_next(edit self) {
   c = @scanner.next() else return
   match c {
     '\n' => {
-      if edit @direction is some(open) { open.text.add(" ") }
+      if edit @direction is some(open) { open.add_text(" ") }
       @line += 1
       @start_line()
     }
@@ -106,7 +83,7 @@ fn Reader.read_text(edit self, text: Str) {
     @seam = :other
     @add_speech(found.speech)
   } else if edit @direction is some(open) {
-    open.text.add(text)
+    open.add_text(text)
   } else if lines.is_blank(text) {
     @seam = :other
   } else {
@@ -182,36 +159,32 @@ fn Reader.add_mark(edit self, take mark: Mark) {
   @add(:mark(mark))
 }
 
-fn Reader.open_bracket(edit self, bracket: Char) {
+fn Reader.open_bracket(edit self, c: Char) {
+  bracket = Bracket { line: @line, before: @line_so_far.enter_bracket() }
   if edit @direction is some(open) {
-    open.text.push_char(bracket)
+    open.open_bracket(c, bracket)
   } else {
-    @direction = OpenDirection { line: @line, opener: bracket }
+    @direction = OpenDirection(c, bracket)
   }
-
-  edit open = @direction else panic("a direction is open")
-  open.brackets_like(bracket).push(Bracket { line: @line, before: @line_so_far.enter_bracket() })
 }
 
-fn Reader.close_bracket(edit self, bracket: Char) {
+fn Reader.close_bracket(edit self, c: Char) {
   // There's no direction if a name in the text just before this bracket has ended it.
-  edit open = @direction else return @read_text("{bracket}")
-  opening = open.brackets_like(bracket).pop() else panic("a bracket like it is open")
-  is_still_open = not open.brackets_like(open.opener).is_empty()
-  if is_still_open { open.text.push_char(bracket) }
-  @line_so_far.leave_bracket(opening.before, is_in_direction: is_still_open)
+  edit open = @direction else return @read_text("{c}")
+  opening = open.close_bracket(c)
+  @line_so_far.leave_bracket(opening.before, is_in_direction: not open.has_ended())
   if opening.line < @line { @line_so_far.wrap() }
-  if is_still_open { return }
-  @flush_direction()
-  @direction = none
-  @seam = :aside
+  if open.has_ended() {
+    @flush_direction()
+    @direction = none
+    @seam = :aside
+  }
 }
 
 // Adds as much of a stage direction as has been read, so that a mark inside one keeps its place.
 fn Reader.flush_direction(edit self) {
   edit open = @direction else return
-  text = words.on_one_line(replace(edit open.text, ""))
-  if not words.split(text).is_empty() { @add(:direction(text)) }
+  if open.take_text() is some(text) { @add(:direction(text)) }
 }
 
 // A bracket that stayed open would hide the actors' lines, so it has to close in its paragraph.
