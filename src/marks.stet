@@ -189,40 +189,18 @@ fn cut_need(text: Str) -> (Str, Str) {
   }
 }
 
-// Returns what follows "needs", if `text` begins with that and a quotation mark.
-fn after_needs(text: Str) -> Str? {
+// How a wording begins, or what's left of one.
+type Opening =
+  | need(from_quote: Str)  // "needs" and a double quotation mark.
+  | mistyped_need  // "needs", and either another kind of quotation mark or a colon later on.
+  | other
+
+fn opening_of(text: Str) -> Opening {
   (keyword, rest) = cut_keyword(text)
-  (opening, _) = unicode.split_prefix_where(rest, c => is_quotation_mark(c))
-  if keyword == "needs" and not opening.is_empty() { rest } else { none }
-}
-
-// Returns a wording's own needs, and its words to say.
-fn cut_own_needs(text: Str) -> (List<Text>, Str) {
-  // A wording that doesn't begin with a need is said whole, and one that does never loses it.
-  claim if after_needs(text) is none { succeeds and result.0.is_empty() and result.1 == text }
-  claim if succeeds and after_needs(text) is not none { not result.0.is_empty() }
-
-  // A need is never taken for words to say.
-  claim if succeeds { after_needs(result.1) is none }
-
-  var needs = List<Text>(), rest = text
-  while after_needs(rest) is some(at_quote) {
-    (quote, after_quote) = cut_need(at_quote)
-    needs.push(quote)
-    rest = after_quote
-  }
-
-  if needs.is_empty() { return (needs, text) }
-  after_colon = rest.strip_prefix(":")
-    else fail BadMark { message: "a wording's needs end with a colon, before the words to say" }
-  to_say = after_colon.trim_start()
-  if after_needs(to_say) is not none {
-    fail BadMark {
-      message: `a wording's needs all go before one colon, as in needs "hat" needs "gun": He fires.`,
-    }
-  }
-
-  (needs, to_say)
+  if keyword != "needs" { return :other }
+  next = rest.chars.first() else return :other
+  if is_quotation_mark(next) { return :need(rest) }
+  if looks_like_quotation_mark(next) or rest.has(':') { :mistyped_need } else { :other }
 }
 
 // The first and the last code of each range, in turn.
@@ -235,11 +213,27 @@ fn looks_like_quotation_mark(c: Char) -> Bool {
     or quotation_mark_ranges.chunks(2).any(range => range[0] <= Int(c) <= range[1])
 }
 
-fn looks_like_need(text: Str) -> Bool {
-  (keyword, rest) = cut_keyword(text)
-  if keyword != "needs" { return false }
-  (opening, _) = unicode.split_prefix_where(rest, c => looks_like_quotation_mark(c))
-  not opening.is_empty() or rest.has(':')
+data WordingParts { own_needs: List<Text>, to_say: Str }
+
+fn cut_own_needs(text: Str) -> WordingParts {
+  // A wording that doesn't begin with a need is said whole, and one that does never loses it.
+  claim if opening_of(text) is :need(_) {
+    if succeeds { not result.own_needs.is_empty() }
+  } else {
+    succeeds and result.own_needs.is_empty() and result.to_say == text
+  }
+
+  var own_needs = List<Text>(), rest = text
+  while opening_of(rest) is :need(from_quote) {
+    (quote, after_quote) = cut_need(from_quote)
+    own_needs.push(quote)
+    rest = after_quote
+  }
+
+  if own_needs.is_empty() { return WordingParts { own_needs, to_say: text } }
+  after_colon = rest.strip_prefix(":")
+    else fail BadMark { message: "a wording's needs end with a colon, before the words to say" }
+  WordingParts { own_needs, to_say: after_colon.trim_start() }
 }
 
 // Returns true if `text` begins with one or more options and then a colon.
@@ -253,42 +247,40 @@ fn begins_with_options(text: Str) -> Bool {
   }
 }
 
-// If a mistyped need or option were taken for words to say, she would read it out, and it would
-// hold nothing back.
+// If a stray need or option were taken for words to say, she would read it out, and it would hold
+// nothing back. A need is an option too, so where both fit, the message is the one about needs.
 fn check_words_to_say(text: Str) {
-  if looks_like_need(text) {
-    fail BadMark {
-      message: "a wording that begins with 'needs' takes double quotes and one colon, as in "
-        + `needs "a letter": She burns it.`,
-    }
+  message: Text = match opening_of(text) {
+    :need(_) =>
+      `a wording's needs all go before one colon, as in needs "hat" needs "gun": He fires.`
+    :mistyped_need => "a wording that begins with 'needs' takes double quotes and one colon, as in "
+      + `needs "a letter": She burns it.`
+    :other if begins_with_options(text) =>
+      `a mark's options all go before its first colon, as in {describe high surprise: A gun.}`
+    :other => return
   }
 
-  if begins_with_options(text) {
-    fail BadMark {
-      message: `a mark's options all go before its first colon, as in {describe high surprise: A gun.}`,
-    }
-  }
+  fail BadMark { message }
 }
 
 // `shared_needs` are the mark's, which apply to every wording.
 fn parse_wordings(text: Str, shared_needs: List<Text>) -> List<Wording> {
   claim if succeeds {
     result.size == text.parts('|').size and every at, wording in result {
-      cut_own_needs(text.parts('|')[at].trim()) returns (own_needs, to_say)
-        and wording.text == to_say
-        and wording.needs == shared_needs + own_needs
+      cut_own_needs(text.parts('|')[at].trim()) returns parts
+        and wording.text == parts.to_say
+        and wording.needs == shared_needs + parts.own_needs
     }
   }
 
+  // A need is never taken for words to say, even if it's mistyped.
   claim if succeeds {
-    every wording in result {
-      every quote in shared_needs { wording.needs.has(quote) }
-    }
+    every wording in result { opening_of(wording.text) is :other }
   }
 
   var wordings = List<Wording>()
   for part in text.split('|') {
-    (own_needs, to_say) = cut_own_needs(part.trim())
+    WordingParts { own_needs, to_say } = cut_own_needs(part.trim())
     check_words_to_say(to_say)
     word_count = words.spoken_count(to_say)
     if word_count == 0 { fail BadMark { message: "a wording has no words" } }
