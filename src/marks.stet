@@ -20,12 +20,12 @@ Wording is Equal
 pub type Bound = nearest_word | quote(Text) | scene_edge
 
 pub data Note {
-  priority: Priority = :medium,
-  is_surprise: Bool = false,
-  after: Bound = :nearest_word,
-  before: Bound = :nearest_word,
+  priority: Priority,
+  is_surprise: Bool,
+  after: Bound,
+  before: Bound,
   // The preferred wording, and then the shorter ones.
-  wordings: List<Wording> = [],
+  wordings: List<Wording>,
 }
 
 pub type Mark = pace(Pace) | pause(Tenths) | silence(Tenths) | describe(Note) | comment
@@ -71,54 +71,64 @@ table option_kind(option: Option) -> Str {
   :needs(_)    => "'needs'"
 }
 
+// All that's given between "describe" and the colon, and the text that follows the colon.
+data Options {
+  priority: Priority = :medium,
+  is_surprise: Bool = false,
+  after: Bound = :nearest_word,
+  before: Bound = :nearest_word,
+  needs: List<Text> = [],
+  rest: Str,
+}
+
 // Reads what follows "describe": the options, in any order, and then a colon and the wordings.
 fn parse_note(text: Str) -> Note {
   // The note is a surprise just if its options say so, and their needs apply to every wording.
   claim if succeeds {
-    cut_options(text) returns (options, needs, _)
+    cut_options(text) returns options
       and result.is_surprise == options.is_surprise
-      and every quote in needs {
+      and every quote in options.needs {
         every wording in result.wordings { wording.needs.has(quote) }
       }
   }
 
-  (options, needs, rest) = cut_options(text)
-  Note { ..options, wordings: parse_wordings(rest, needs) }
+  Options { priority, is_surprise, after, before, needs, rest } = cut_options(text)
+  Note { priority, is_surprise, after, before, wordings: parse_wordings(rest, needs) }
 }
 
-// Returns a note with no wordings yet, the needs among its options, and what follows their colon.
-fn cut_options(text: Str) -> (Note, List<Text>, Str) {
+fn cut_options(text: Str) -> Options {
   // It's a surprise just if that option was read, whatever came before or after it.
   claim if succeeds {
-    result.0.is_surprise == any cut_option(_) returned cut { cut.0 is :surprise }
+    result.is_surprise == any cut_option(_) returned (option, _) { option is :surprise }
   }
 
   // No need that was read is lost.
   claim if succeeds {
     every cut_option(_) returned cut {
-      if cut.0 is :needs(quote) { result.1.has(quote) }
+      if cut is (:needs(quote), _) { result.needs.has(quote) }
     }
   }
 
-  var note = Note {}, given = Set<Text>(), needs = List<Text>(), rest = text
-  while not rest.starts_with(":") {
-    (option, after_option) = cut_option(rest)
-    rest = after_option
+  var options = Options { rest: text }, given = Set<Text>()
+  while not options.rest.starts_with(":") {
+    (option, after_option) = cut_option(options.rest)
+    options.rest = after_option
     kind = option_kind(option)
     if option is not :needs(_) and not given.add(kind) {
       fail BadMark { message: "{kind} is given twice" }
     }
 
     match option {
-      :priority(priority) => note.priority = priority
-      :surprise => note.is_surprise = true
-      :after(bound) => note.after = bound
-      :before(bound) => note.before = bound
-      :needs(quote) => needs.push(quote)
+      :priority(priority) => options.priority = priority
+      :surprise => options.is_surprise = true
+      :after(bound) => options.after = bound
+      :before(bound) => options.before = bound
+      :needs(quote) => options.needs.push(quote)
     }
   }
 
-  (note, needs, rest.trim_prefix(":"))
+  options.rest = options.rest.trim_prefix(":")
+  options
 }
 
 // Returns the option at the start of `text`, and what follows it.

@@ -23,8 +23,13 @@ test "the simple marks" {
 }
 
 test "a description needs only a wording" {
-  expect parse("describe: She waves.")
-    == :describe(Note { wordings: [Wording { text: "She waves.", word_count: 2 }] })
+  expect parse("describe: She waves.") == :describe(Note {
+    priority: :medium,
+    is_surprise: false,
+    after: :nearest_word,
+    before: :nearest_word,
+    wordings: [Wording { text: "She waves.", word_count: 2 }],
+  })
 }
 
 test "a description with every option" {
