@@ -169,7 +169,7 @@ data Choice { said: List<Mention>, wordings: List<Size> }
 fn choices(play: Script, at: Size, open: [Mention], said: [Mention]) -> List<Choice> {
   claim every choice in result { is_choice(play, at, open, said, choice) }
   claim every wording in 0..play.descriptions[at].wordings.size {
-    if has_needs(play, at, wording, said) {
+    if needs_are_among(play, at, wording, said) {
       any choice in result { choice.wordings.has(wording) }
     }
   }

@@ -34,7 +34,7 @@ pub fn read(text: Str, pace: Pace? = none) -> Script {
   }
 
   claim if succeeds { reading.has_surprises(result.descriptions) }
-  claim if succeeds { reading.has_needs(result.descriptions) }
+  claim if succeeds { reading.needs_are_as_marked(result.descriptions) }
   claim if succeeds { rules.needs_look_back(result) }
   claim if succeeds { script.pauses_match_beats(result.pauses, result.beats) }
 
@@ -53,12 +53,12 @@ pub fn read(text: Str, pace: Pace? = none) -> Script {
   found = markup.read(text)
   var draft = Draft.of(found.pieces, found.mistakes)
   needs = sources.find_needs(draft.notes, edit draft.mistakes)
-  descriptions = draft.find_stretches(needs)
+  descriptions = draft.build_descriptions(needs)
   if not draft.mistakes.is_empty() {
     fail BadScript.mistakes(draft.mistakes.sorted_by(mistake => mistake.line))
   }
 
-  prove reading.marks_of(descriptions) == sources.marks_of(draft.notes)
+  prove reading.wordings_of(descriptions) == sources.wordings_of(draft.notes)
 
   chosen_pace = (pace else draft.pace) else fail BadScript.no_pace
   Script { pace: chosen_pace, beats: take draft.beats, pauses: take draft.pauses, descriptions }
@@ -151,8 +151,9 @@ fn Draft.add_pause(edit self, line: Int, length: Tenths, is_protected: Bool) {
   @pauses.push(Pause { line, place, length, is_protected })
 }
 
-// Returns the descriptions, and adds a mistake for each quote that isn't found.
-fn Draft.find_stretches(edit self, needs: [List<Need>]) -> List<Description> {
+// Gives each note its stretch, its needs and the surprise that it waits for. Adds a mistake for
+// each quote that isn't found.
+fn Draft.build_descriptions(edit self, needs: [List<Need>]) -> List<Description> {
   claim @mistakes.size >= (old @mistakes).size
   claim if @mistakes.is_empty() { describe_notes(result, @notes, @beats) }
   claim if @mistakes.is_empty() and are_in_order(@notes) { reading.has_surprises(result) }

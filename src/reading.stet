@@ -210,9 +210,9 @@ pub spec fn has_words(wording: Wording, keys: [Text]) -> Bool {
   has_run(quoted(wording.text), keys)
 }
 
-// `marks` has each description's wordings, and none from `start` up to `end` has the words.
-pub spec fn lack_words(marks: [List<Wording>], start: Int, end: Int, keys: [Text]) -> Bool {
-  every at, wordings in marks {
+// `all_wordings` has each description's wordings, and none from `start` up to `end` has the words.
+pub spec fn lack_words(all_wordings: [List<Wording>], start: Int, end: Int, keys: [Text]) -> Bool {
+  every at, wordings in all_wordings {
     if start <= at < end {
       every wording in wordings { not has_words(wording, keys) }
     }
@@ -221,24 +221,29 @@ pub spec fn lack_words(marks: [List<Wording>], start: Int, end: Int, keys: [Text
 
 // The mention is of the last description before `end` that has the words, and knows which of its
 // wordings do.
-pub spec fn is_source(marks: [List<Wording>], end: Int, keys: [Text], mention: Mention) -> Bool {
+pub spec fn is_source(
+  all_wordings: [List<Wording>],
+  end: Int,
+  keys: [Text],
+  mention: Mention,
+) -> Bool {
   mention.source < end
-    and marks.get(mention.source) is some(wordings)
+    and all_wordings.get(mention.source) is some(wordings)
     and mention.said_in.size == wordings.size
     and (every at, wording in wordings { mention.said_in[at] == has_words(wording, keys) })
     and mention.said_in.has(true)
-    and lack_words(marks, mention.source + 1, end, keys)
+    and lack_words(all_wordings, mention.source + 1, end, keys)
 }
 
 // These are just the needs that the description at `at` was marked with, each with its source.
-pub spec fn are_needs_of(marks: [List<Wording>], at: Int, needs: [Need]) -> Bool {
+pub spec fn are_needs_of(all_wordings: [List<Wording>], at: Int, needs: [Need]) -> Bool {
   opaque
-  wordings = marks.get(at) else return false
+  wordings = all_wordings.get(at) else return false
 
   (every need in needs {
     wordings.get(need.wording) is some(wording)
       and wording.needs.has(need.quote)
-      and is_source(marks, at, quoted(need.quote), need.mention)
+      and is_source(all_wordings, at, quoted(need.quote), need.mention)
   })
     and every position, wording in wordings {
       every quote in wording.needs {
@@ -247,13 +252,13 @@ pub spec fn are_needs_of(marks: [List<Wording>], at: Int, needs: [Need]) -> Bool
     }
 }
 
-pub spec fn marks_of(descriptions: [Description]) -> [List<Wording>] {
+pub spec fn wordings_of(descriptions: [Description]) -> [List<Wording>] {
   descriptions.map(description => description.wordings)
 }
 
-pub spec fn has_needs(descriptions: [Description]) -> Bool {
+pub spec fn needs_are_as_marked(descriptions: [Description]) -> Bool {
   every at, description in descriptions {
-    are_needs_of(marks_of(descriptions), at, description.needs)
+    are_needs_of(wordings_of(descriptions), at, description.needs)
   }
 }
 

@@ -215,19 +215,19 @@ pub proof fn something_is_said(play: Script, plan: [Placement], placement: Place
 // `said` has the nearest description before `later` that has the words, in a wording that does.
 pub spec fn supplies(play: Script, said: [Placement], later: Placement, keys: [Text]) -> Bool {
   opaque
-  marks = reading.marks_of(play.descriptions)
+  all_wordings = reading.wordings_of(play.descriptions)
 
   any earlier in said {
     is_in_script(play, earlier)
-      and reading.has_words(marks[earlier.description][earlier.wording], keys)
-      and reading.lack_words(marks, earlier.description + 1, later.description, keys)
+      and reading.has_words(all_wordings[earlier.description][earlier.wording], keys)
+      and reading.lack_words(all_wordings, earlier.description + 1, later.description, keys)
   }
 }
 
 // She never says a wording unless she has already said the words that it was marked as needing,
 // from their source.
 pub proof fn needed_words_come_first(play: Script, plan: [Placement], at: Int, quote: Text) {
-  require reading.has_needs(play.descriptions), is_valid(play, plan), 0 <= at < plan.size
+  require reading.needs_are_as_marked(play.descriptions), is_valid(play, plan), 0 <= at < plan.size
   require play.descriptions[plan[at].description].wordings[plan[at].wording].needs.has(quote)
   claim supplies(play, plan[..at], plan[at], reading.quoted(quote))
 }

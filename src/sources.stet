@@ -19,29 +19,30 @@ type Finder {
   searches: Map<List<Text>, Search> = Map(),
 }
 
-pub spec fn marks_of(notes: [MarkedNote]) -> [List<Wording>] {
+pub spec fn wordings_of(notes: [MarkedNote]) -> [List<Wording>] {
   notes.map(marked => marked.note.wordings)
 }
 
-spec fn are_keys_of(keys: [List<List<Text>>], marks: [List<Wording>]) -> Bool {
-  keys.size <= marks.size and every at, own in keys {
-    own.size == marks[at].size
-      and every wording, said in own { said == quoted(marks[at][wording].text) }
+spec fn are_keys_of(keys: [List<List<Text>>], all_wordings: [List<Wording>]) -> Bool {
+  keys.size <= all_wordings.size and every at, own in keys {
+    own.size == all_wordings[at].size
+      and every wording, said in own { said == quoted(all_wordings[at][wording].text) }
   }
 }
 
-spec fn Search.is_right(self, marks: [List<Wording>], wanted: [Text]) -> Bool {
+spec fn Search.is_right(self, all_wordings: [List<Wording>], wanted: [Text]) -> Bool {
   if @found is some(mention) {
-    reading.is_source(marks, @end, wanted, mention)
+    reading.is_source(all_wordings, @end, wanted, mention)
   } else {
-    reading.lack_words(marks, 0, @end, wanted)
+    reading.lack_words(all_wordings, 0, @end, wanted)
   }
 }
 
 // All that the finder remembers is true, and is of the descriptions before `end`.
-spec fn Finder.is_right(self, marks: [List<Wording>], end: Int) -> Bool {
-  are_keys_of(@keys, marks)
-    and every wanted, search in @searches { search.end <= end and search.is_right(marks, wanted) }
+spec fn Finder.is_right(self, all_wordings: [List<Wording>], end: Int) -> Bool {
+  are_keys_of(@keys, all_wordings) and every wanted, search in @searches {
+    search.end <= end and search.is_right(all_wordings, wanted)
+  }
 }
 
 // Returns each note's needs, and adds a mistake for each that has no source, or if too many are
@@ -49,7 +50,7 @@ spec fn Finder.is_right(self, marks: [List<Wording>], end: Int) -> Bool {
 pub fn find_needs(notes: [MarkedNote], edit mistakes: List<Mistake>) -> List<List<Need>> {
   claim mistakes.size >= (old mistakes).size and result.size == notes.size
   claim if mistakes.is_empty() {
-    every at, needs in result { reading.are_needs_of(marks_of(notes), at, needs) }
+    every at, needs in result { reading.are_needs_of(wordings_of(notes), at, needs) }
   }
 
   var finder = Finder {}, found = List<List<Need>>()
@@ -98,9 +99,9 @@ fn first_over_limit(needs: [List<Need>]) -> Size? {
 
 // Returns the needs of the note at `at` that have a source, and the words of those that don't.
 fn Finder.needs_of(edit self, notes: [MarkedNote], at: Size) -> (List<Need>, List<Text>) {
-  proved require at < notes.size and @is_right(marks_of(notes), at)
-  claim @is_right(marks_of(notes), at)
-  claim if result.1.is_empty() { reading.are_needs_of(marks_of(notes), at, result.0) }
+  proved require at < notes.size and @is_right(wordings_of(notes), at)
+  claim @is_right(wordings_of(notes), at)
+  claim if result.1.is_empty() { reading.are_needs_of(wordings_of(notes), at, result.0) }
 
   var needs = List<Need>(), missing = List<Text>()
   for wording, written in notes[at].note.wordings {
@@ -120,20 +121,20 @@ fn Finder.needs_of(edit self, notes: [MarkedNote], at: Size) -> (List<Need>, Lis
 
 // Looks for the words among the notes before `end`.
 fn Finder.find(edit self, notes: [MarkedNote], end: Size, wanted: List<Text>) -> Mention? {
-  proved require end <= notes.size and @is_right(marks_of(notes), end)
-  claim @is_right(marks_of(notes), end)
-  claim if result is some(mention) { reading.is_source(marks_of(notes), end, wanted, mention) }
-  claim if result is none { reading.lack_words(marks_of(notes), 0, end, wanted) }
+  proved require end <= notes.size and @is_right(wordings_of(notes), end)
+  claim @is_right(wordings_of(notes), end)
+  claim if result is some(mention) { reading.is_source(wordings_of(notes), end, wanted, mention) }
+  claim if result is none { reading.lack_words(wordings_of(notes), 0, end, wanted) }
 
   while @keys.size < end {
-    invariant are_keys_of(@keys, marks_of(notes))
+    invariant are_keys_of(@keys, wordings_of(notes))
 
     @keys.push(keys_of(notes[@keys.size].note.wordings))
   }
 
   earlier = @searches.get(wanted) else Search {}
   found =
-    last_mention(@keys, earlier.end, end, wanted, proof_only(marks_of(notes))) else earlier.found
+    last_mention(@keys, earlier.end, end, wanted, proof_only(wordings_of(notes))) else earlier.found
   @searches[wanted] = Search { end, found }
   found
 }
@@ -150,11 +151,11 @@ fn last_mention(
   start: Size,
   end: Size,
   wanted: [Text],
-  marks: ProofOnly<[List<Wording>]>,
+  all_wordings: ProofOnly<[List<Wording>]>,
 ) -> Mention? {
-  proved require end <= keys.size and are_keys_of(keys, marks)
-  claim if result is some(mention) { reading.is_source(marks, end, wanted, mention) }
-  claim if result is none { reading.lack_words(marks, start, end, wanted) }
+  proved require end <= keys.size and are_keys_of(keys, all_wordings)
+  claim if result is some(mention) { reading.is_source(all_wordings, end, wanted, mention) }
+  claim if result is none { reading.lack_words(all_wordings, start, end, wanted) }
 
   for source in reverse start..end {
     said_in = keys[source].map(said => has_run(said, wanted))

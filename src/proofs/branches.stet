@@ -17,7 +17,7 @@ spec fn are_sound(play: Script, branches: [Branch], done: Int) -> Bool {
   every branch in branches { branch.is_sound(play, done) }
 }
 
-spec fn has_needs(play: Script, description: Int, wording: Int, said: [Mention]) -> Bool {
+spec fn needs_are_among(play: Script, description: Int, wording: Int, said: [Mention]) -> Bool {
   needs = play.descriptions.get(description)?.needs else return true
   every need in needs {
     if need.wording == wording { said.has(need.mention) }
@@ -74,7 +74,7 @@ spec fn is_choice(
   choice: Choice,
 ) -> Bool {
   every wording in choice.wordings {
-    has_needs(play, description, wording, said)
+    needs_are_among(play, description, wording, said)
       and choice.said == said_with(open, said, description, wording)
   }
 }
@@ -117,7 +117,7 @@ spec fn has_offshoots(
 ) -> Bool {
   every placement: Placement {
     if placement.description == description
-        and has_needs(play, description, placement.wording, branch.said) {
+        and needs_are_among(play, description, placement.wording, branch.said) {
       every partial in branch.frontier {
         if partial.outcome().has_room(play, placement) {
           holds(
@@ -150,7 +150,7 @@ spec fn is_grown(
   })
     and every placement: Placement {
       if placement.description == description
-          and has_needs(play, description, placement.wording, branch.said) {
+          and needs_are_among(play, description, placement.wording, branch.said) {
         every partial in branch.frontier {
           if partial.outcome().has_room(play, placement) {
             holds(
@@ -198,7 +198,7 @@ proof fn stays_grounded(
   said: [Mention],
 ) {
   require is_grounded(play, plan, said)
-  require has_needs(play, placement.description, placement.wording, said)
+  require needs_are_among(play, placement.description, placement.wording, said)
   claim is_grounded(
     play,
     plan + [placement],
@@ -372,7 +372,7 @@ proof fn held_with(
   // The description couldn't go before the first pause, so moving the rest there changes nothing.
   prove last.pause >= outlook.first_pause
   prove earlier.has_room(play, last) and earlier.after(play, last) == outcome_of(play, plan)
-  prove has_needs(play, last.description, last.wording, branch.said)
+  prove needs_are_among(play, last.description, last.wording, branch.said)
   prove has_said_as_much(said, next.open, plan)
   prove every partial in branch.frontier {
     if partial.outcome().covers(earlier) { is_held(play, next, branches, plan) }
