@@ -1,22 +1,22 @@
 // Lays out the booth script: what to say in each pause, what was shortened, and what didn't fit.
 import ./cues { Cue }
 import ./fallbacks { Fallbacks }
-import ./instructions { in_parts }
 import ./marks { Wording }
 import ./omissions
 import ./page { Entry, LeftOut, Page }
 import ./planner { Placement }
-import ./rules
 import ./script { Description, Place, Script }
+import ./specs/booth_spec { in_parts }
+import ./specs/plan_spec
 import ./timing { seconds_text }
 
 pub fn render(play: Script, plan: [Placement], with_fallbacks: Bool) -> Page {
   // Only a plan that keeps every rule is ever laid out.
-  proved require rules.is_valid(play, plan) and rules.is_best(play, plan)
-  proved require rules.gives_nothing_away(play, plan)
+  proved require plan_spec.is_valid(play, plan) and plan_spec.is_best(play, plan)
+  proved require plan_spec.gives_nothing_away(play, plan)
   proved require script.pauses_match_beats(play.pauses, play.beats)
-  proved require rules.needs_look_back(play)
-  claim in_parts(result.parts) == instructions.for_plan(
+  proved require plan_spec.needs_look_back(play)
+  claim in_parts(result.parts) == booth_spec.for_plan(
     play,
     plan,
     if with_fallbacks { fallbacks.choose(play, plan) } else { Map() },
@@ -45,14 +45,14 @@ fn fallback_wording(play: Script, quicker: Fallbacks, placement: Placement) -> r
 
 // Returns the time to say an entry with every fallback taken, or none if it has no fallback.
 fn hurried_time(play: Script, quicker: Fallbacks, said: [Placement]) -> Int? {
-  proved require every placement in said { rules.is_in_script(play, placement) }
-  claim result == instructions.hurried_time(play, quicker, said)
+  proved require every placement in said { plan_spec.is_in_script(play, placement) }
+  claim result == booth_spec.hurried_time(play, quicker, said)
 
   if not said.any(placement => quicker.has(placement.description)) { return none }
   var word_count = 0
   for done, placement in said {
     invariant word_count
-      == said[..done].sum(each => rules.word_count(play, rules.hurried(quicker, each)))
+      == said[..done].sum(each => plan_spec.word_count(play, plan_spec.hurried(quicker, each)))
 
     wording = fallback_wording(play, quicker, placement) else chosen_wording(play, placement)
     word_count += wording.word_count
@@ -64,7 +64,7 @@ fn hurried_time(play: Script, quicker: Fallbacks, said: [Placement]) -> Int? {
 // Returns the placements in each pause.
 fn by_pause(play: Script, plan: [Placement]) -> List<List<Placement>> {
   claim result.size == play.pauses.size
-  claim every pause, said in result { said == instructions.placed_in(plan, pause) }
+  claim every pause, said in result { said == booth_spec.placed_in(plan, pause) }
 
   var said_in = List.filled(play.pauses.size, List<Placement>())
   for placement in plan { said_in[placement.pause].push(placement) }
@@ -109,9 +109,10 @@ fn keep_rows(play: Script, plan: [Placement], numbers: [Int?]) -> Keeps {
 
 // Adds a numbered entry for each pause that's used, and for each protected silence.
 fn add_entries(edit page: Page, play: Script, plan: [Placement], quicker: Fallbacks) {
-  proved require rules.is_valid(play, plan) and script.pauses_match_beats(play.pauses, play.beats)
+  proved require plan_spec.is_valid(play, plan)
+    and script.pauses_match_beats(play.pauses, play.beats)
   claim in_parts(page.parts)
-    == in_parts((old page).parts) + instructions.for_pauses(play, plan, quicker, play.pauses.size)
+    == in_parts((old page).parts) + booth_spec.for_pauses(play, plan, quicker, play.pauses.size)
 
   said_in = by_pause(play, plan)
   numbers = entry_numbers(play, said_in)
@@ -124,7 +125,7 @@ fn add_entries(edit page: Page, play: Script, plan: [Placement], quicker: Fallba
     invariant 0 <= done <= play.pauses.size
     invariant every at, pause in play.pauses { (at < done) == (pause.place < place) }
     invariant in_parts(page.parts)
-      == in_parts((old page).parts) + instructions.for_pauses(play, plan, quicker, done)
+      == in_parts((old page).parts) + booth_spec.for_pauses(play, plan, quicker, done)
 
     if beat is :heading(title) {
       page.add(:heading(title))
@@ -165,14 +166,14 @@ fn add_entry(
   previous: Str,
   plan: ProofOnly<[Placement]>,
 ) {
-  proved require rules.is_valid(play, plan) and said == instructions.placed_in(plan, at)
+  proved require plan_spec.is_valid(play, plan) and said == booth_spec.placed_in(plan, at)
   proved require at < play.pauses.size and (play.pauses[at].is_protected or said.size > 0)
   claim in_parts(page.parts)
-    == in_parts((old page).parts) + instructions.for_pause(play, plan, quicker, at)
+    == in_parts((old page).parts) + booth_spec.for_pause(play, plan, quicker, at)
 
   pause = play.pauses[at]
   word_count = said.sum(placement => chosen_wording(play, placement).word_count)
-  prove word_count == rules.words_said(play, plan, at)
+  prove word_count == plan_spec.words_said(play, plan, at)
   prove if pause.is_protected { said.is_empty() }
   needed = timing.speaking_time(word_count, play.pace)
   page.add(:entry(Entry { number, pause, needed, hurried: hurried_time(play, quicker, said) }))
@@ -189,8 +190,7 @@ fn add_wordings(
   keeps: Keeps,
   quicker: Fallbacks,
 ) {
-  claim in_parts(page.parts)
-    == in_parts((old page).parts) + instructions.to_say(play, quicker, said)
+  claim in_parts(page.parts) == in_parts((old page).parts) + booth_spec.to_say(play, quicker, said)
 
   for placement in said {
     page.add(:say(chosen_wording(play, placement).text))
@@ -242,17 +242,17 @@ fn add_shortened(edit page: Page, play: Script, plan: [Placement]) {
 }
 
 fn add_left_out(edit page: Page, play: Script, plan: [Placement]) {
-  proved require rules.is_in_order(plan)
+  proved require plan_spec.is_in_order(plan)
   claim in_parts(page.parts)
     == in_parts((old page).parts)
-      + rules.unplaced(play, plan).flat_map(at => instructions.for_left_out(play, at))
+      + plan_spec.unplaced(play, plan).flat_map(at => booth_spec.for_left_out(play, at))
 
   left_out = omissions.left_out(play, plan)
   if not left_out.is_empty() { page.add(:heading("DIDN'T FIT")) }
   for done, at in left_out {
     invariant in_parts(page.parts)
-      == in_parts((old page).parts)
-        + rules.unplaced(play, plan)[..done].flat_map(each => instructions.for_left_out(play, each))
+      == in_parts((old page).parts) + plan_spec.unplaced(play, plan)[..done]
+        .flat_map(each => booth_spec.for_left_out(play, each))
 
     description = play.descriptions[at]
     page.add(:left_out(LeftOut {
@@ -267,7 +267,7 @@ fn add_left_out(edit page: Page, play: Script, plan: [Placement]) {
 }
 
 fn explanation(play: Script, plan: [Placement], description: Description) -> Text {
-  proved require rules.is_in_order(plan)
+  proved require plan_spec.is_in_order(plan)
 
   match omissions.reason(play, plan, description) {
     :no_pause => "No pause is marked in its stretch."

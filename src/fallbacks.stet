@@ -4,22 +4,22 @@
 // They're chosen in order, so where two can't both be taken, the source's stays.
 import ./omissions
 import ./planner { Placement }
-import ./rules
 import ./script { Mention, Need, Script }
+import ./specs/plan_spec
 
 // The wording to fall back on, for each description that has one. Both are positions.
 pub type Fallbacks = Map<Size, Size>
 
 pub fn choose(play: Script, plan: [Placement]) -> Fallbacks {
-  proved require rules.needs_look_back(play) and rules.is_valid(play, plan)
-  claim rules.are_fallbacks(play, plan, result)
+  proved require plan_spec.needs_look_back(play) and plan_spec.is_valid(play, plan)
+  claim plan_spec.are_fallbacks(play, plan, result)
 
   kept = words_to_keep(play, plan)
   var chosen: Fallbacks = Map()
   for done, placement in plan {
     invariant every at, _ in chosen { done > 0 and at <= plan[done - 1].description }
     invariant every earlier in plan[..done] {
-      rules.is_fallback(play, plan, chosen, earlier, chosen.get(earlier.description))
+      plan_spec.is_fallback(play, plan, chosen, earlier, chosen.get(earlier.description))
     }
 
     at = placement.description
@@ -34,7 +34,7 @@ fn words_to_keep(play: Script, plan: [Placement]) -> List<List<Mention>> {
   claim result.size == play.descriptions.size
   claim every at, mentions in result {
     every mention: Mention {
-      mentions.has(mention) == (mention.source == at and rules.is_needed(play, plan, mention))
+      mentions.has(mention) == (mention.source == at and plan_spec.is_needed(play, plan, mention))
     }
   }
 
@@ -46,7 +46,7 @@ fn words_to_keep(play: Script, plan: [Placement]) -> List<List<Mention>> {
         every mention: Mention {
           mentions.has(mention)
             == (mention.source == at
-              and (rules.is_needed(play, plan[..done], mention) or any other in needs[..seen] {
+              and (plan_spec.is_needed(play, plan[..done], mention) or any other in needs[..seen] {
                 other.wording == placement.wording and other.mention == mention
               }))
         }
@@ -67,24 +67,24 @@ fn quickest(
   kept: [Mention],
   earlier: Fallbacks,
 ) -> Size? {
-  proved require rules.is_in_order(plan) and rules.is_in_script(play, placement)
+  proved require plan_spec.is_in_order(plan) and plan_spec.is_in_script(play, placement)
   proved require every mention: Mention {
     kept.has(mention)
-      == (mention.source == placement.description and rules.is_needed(play, plan, mention))
+      == (mention.source == placement.description and plan_spec.is_needed(play, plan, mention))
   }
 
-  claim rules.is_fallback(play, plan, earlier, placement, result)
+  claim plan_spec.is_fallback(play, plan, earlier, placement, result)
 
   description = play.descriptions[placement.description]
   var best = placement.wording
   for at, wording in description.wordings {
     invariant best == placement.wording
       or (best < at
-        and description.wordings[best].word_count < rules.word_count(play, placement)
-        and rules.may_stand_in(play, plan, earlier, placement.description, best))
+        and description.wordings[best].word_count < plan_spec.word_count(play, placement)
+        and plan_spec.may_stand_in(play, plan, earlier, placement.description, best))
     invariant every other in 0..at {
-      if description.wordings[other].word_count < rules.word_count(play, placement)
-          and rules.may_stand_in(play, plan, earlier, placement.description, other) {
+      if description.wordings[other].word_count < plan_spec.word_count(play, placement)
+          and plan_spec.may_stand_in(play, plan, earlier, placement.description, other) {
         (description.wordings[best].word_count, Int(best))
           <= (description.wordings[other].word_count, Int(other))
       }
@@ -104,7 +104,9 @@ fn quickest(
 
 // The need is met whether or not she takes its source's fallback.
 fn is_always_met(plan: [Placement], earlier: Fallbacks, need: Need) -> Bool {
-  claim if rules.is_in_order(plan) { result == rules.is_always_said(plan, earlier, need.mention) }
+  claim if plan_spec.is_in_order(plan) {
+    result == plan_spec.is_always_said(plan, earlier, need.mention)
+  }
 
   if not omissions.is_met(plan, need) { return false }
   fallback = earlier.get(need.mention.source) else return true

@@ -7,9 +7,9 @@ import system
 import ./booth
 import ./planner
 import ./reader { BadScript }
-import ./reading
-import ./rules
 import ./script { Script }
+import ./specs/plan_spec
+import ./specs/reader_spec
 import ./timing { Pace }
 
 // Fits an audio describer's notes into the pauses of a play, and prints a booth script.
@@ -45,13 +45,13 @@ fn report_bad_script(problem: BadScript) -> u8 {
 
 fn print_booth_script(play: Script, with_fallbacks: Bool) fails io.Error {
   proved require script.pauses_match_beats(play.pauses, play.beats)
-  proved require rules.needs_look_back(play) and reading.has_surprises(play.descriptions)
+  proved require plan_spec.needs_look_back(play) and reader_spec.has_surprises(play.descriptions)
   claim if succeeds {
     io.printed() == booth.render(play, planner.best_plan(play), with_fallbacks).text
   }
 
   plan = planner.best_plan(play)
-  proof rules.surprises_are_kept(play, plan)
+  proof plan_spec.surprises_are_kept(play, plan)
   page = booth.render(play, plan, with_fallbacks)
   io.with_stdout(add => add(page.text))
 }

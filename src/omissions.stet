@@ -1,7 +1,7 @@
 // Finds the descriptions that a plan leaves out, and why.
 import ./planner { Placement }
-import ./rules
 import ./script { Description, Need, Pause, Script }
+import ./specs/plan_spec
 import ./timing
 
 pub type Reason =
@@ -22,7 +22,7 @@ pub fn left_out(play: Script, plan: [Placement]) -> List<Size> {
     result.has(description) == not plan.any(placement => placement.description == description)
   }
 
-  claim result.map(at => Int(at)) == rules.unplaced(play, plan)
+  claim result.map(at => Int(at)) == plan_spec.unplaced(play, plan)
 
   var is_placed = List.filled(play.descriptions.size, false)
   for at, placement in plan {
@@ -36,7 +36,7 @@ pub fn left_out(play: Script, plan: [Placement]) -> List<Size> {
   var missing = List<Size>()
   for description in 0..play.descriptions.size {
     invariant missing.map(at => Int(at))
-      == range_list(0, description).filter(at => not rules.is_placed(plan, at))
+      == range_list(0, description).filter(at => not plan_spec.is_placed(plan, at))
 
     if not is_placed[description] { missing.push(description) }
   }
@@ -74,7 +74,7 @@ spec fn fits_alone(play: Script, description: Description, wording: Int) -> Bool
 
 spec fn lacks_a_need(plan: [Placement], description: Description, wording: Int) -> Bool {
   any need in description.needs {
-    need.wording == wording and not rules.is_said(plan, need.mention)
+    need.wording == wording and not plan_spec.is_said(plan, need.mention)
   }
 }
 
@@ -94,7 +94,7 @@ spec fn is_true(reason: Reason, play: Script, plan: [Placement], description: De
         not fits_alone(play, description, wording)
       }
     :unmet(need) => description.needs.has(need)
-      and not rules.is_said(plan, need.mention)
+      and not plan_spec.is_said(plan, need.mention)
       and fits_alone(play, description, need.wording)
       and every wording in 0..description.wordings.size {
         if fits_alone(play, description, wording) { lacks_a_need(plan, description, wording) }
@@ -106,7 +106,7 @@ spec fn is_true(reason: Reason, play: Script, plan: [Placement], description: De
 }
 
 pub fn reason(play: Script, plan: [Placement], description: Description) -> Reason {
-  proved require rules.is_in_order(plan)
+  proved require plan_spec.is_in_order(plan)
   claim if script.is_in_order(play.pauses) { is_true(result, play, plan, description) }
 
   (start, end) = planner.pauses_in_stretch(play, description)
@@ -131,7 +131,7 @@ pub fn reason(play: Script, plan: [Placement], description: Description) -> Reas
 // Returns the first unmet need of the first wording that fits in `room` words, or none if any such
 // wording has all that it needs.
 fn need_in_the_way(plan: [Placement], description: Description, room: Size) -> Need? {
-  proved require rules.is_in_order(plan)
+  proved require plan_spec.is_in_order(plan)
   proved require any wording in description.wordings { wording.word_count <= room }
   claim (result is not none) == every at, wording in description.wordings {
     if wording.word_count <= room { lacks_a_need(plan, description, at) }
@@ -139,7 +139,7 @@ fn need_in_the_way(plan: [Placement], description: Description, room: Size) -> N
 
   claim if result is some(need) {
     description.needs.has(need)
-      and not rules.is_said(plan, need.mention)
+      and not plan_spec.is_said(plan, need.mention)
       and description.wordings.get(need.wording) is some(wording)
       and wording.word_count <= room
   }
@@ -163,7 +163,7 @@ fn need_in_the_way(plan: [Placement], description: Description, room: Size) -> N
 }
 
 pub fn is_met(plan: [Placement], need: Need) -> Bool {
-  claim if rules.is_in_order(plan) { result == rules.is_said(plan, need.mention) }
+  claim if plan_spec.is_in_order(plan) { result == plan_spec.is_said(plan, need.mention) }
 
   at = plan.partition_point(placement => placement.description < need.mention.source)
   plan.get(at) is some(found) and need.mention.is_said_by(found.description, found.wording)

@@ -3,9 +3,9 @@
 import printf
 import unicode
 import unicode/wrapping
-import ./instructions { in_part, in_parts }
 import ./marks { Priority }
 import ./script { Pause }
+import ./specs/booth_spec { in_part, in_parts }
 import ./timing { seconds_text }
 
 const page_width = 78

@@ -8,8 +8,8 @@
 // for each set of those, and plans only compete within one (see branches.stet).
 part branches, proofs/planner, proofs/branches
 
-import ./rules { Score, Tally }
 import ./script { Description, Mention, Pause, Script }
+import ./specs/plan_spec { Score, Tally }
 import ./timing
 
 // Each field is a position: in the script's descriptions, in its pauses, and in that description's
@@ -52,23 +52,23 @@ spec fn is_sound(play: Script, partial: Partial, done: Int) -> Bool {
   plan = trail_placements(partial.trail)
 
   (every placement in plan {
-    rules.is_allowed(play, placement)
+    plan_spec.is_allowed(play, placement)
       and placement.description < done
       and placement.pause <= partial.pause
   })
-    and rules.is_in_order(plan)
-    and rules.never_overruns(play, plan)
-    and partial.words_used == rules.words_said(play, plan, partial.pause)
-    and partial.merit.score() == rules.score(play, plan)
+    and plan_spec.is_in_order(plan)
+    and plan_spec.never_overruns(play, plan)
+    and partial.words_used == plan_spec.words_said(play, plan, partial.pause)
+    and partial.merit.score() == plan_spec.score(play, plan)
 }
 
 // Returns the placements in the order in which they're said.
 pub fn best_plan(play: Script) -> List<Placement> {
-  claim every placement in result { rules.is_allowed(play, placement) }
-  claim rules.is_in_order(result)
-  claim rules.never_overruns(play, result)
-  claim rules.meets_needs(play, result)
-  claim if script.is_in_order(play.pauses) { rules.is_best(play, result) }
+  claim every placement in result { plan_spec.is_allowed(play, placement) }
+  claim plan_spec.is_in_order(result)
+  claim plan_spec.never_overruns(play, result)
+  claim plan_spec.meets_needs(play, result)
+  claim if script.is_in_order(play.pauses) { plan_spec.is_best(play, result) }
 
   ahead = outlooks(play)
   var branches: List<Branch> = [Branch { said: [], frontier: [Partial {}] }]
@@ -163,7 +163,7 @@ fn ways_to_place(
       every partial in frontier { is_tried(play, partial, placement, ways) }
     }
   } by {
-    prove if rules.is_allowed(play, placement) {
+    prove if plan_spec.is_allowed(play, placement) {
       start <= placement.pause < end
         and is_pause_tried(play, description, wordings, placement.pause, frontier, ways)
     }

@@ -1,10 +1,10 @@
 // Turns a marked script's text into a Script, or lists its mistakes.
 import ./marks { Mark, Note }
 import ./markup { Mistake, Piece }
-import ./reading
-import ./rules
 import ./script { Beat, Description, Need, Pause, Place, Script, Spoken, Surprise }
 import ./sources
+import ./specs/plan_spec
+import ./specs/reader_spec
 import ./stretches { Scene }
 import ./timing { Pace, Tenths }
 import ./words
@@ -27,15 +27,21 @@ type Draft {
 
 // `pace` takes the place of the script's own.
 pub fn read(text: Str, pace: Pace? = none) -> Script {
-  claim if succeeds { reading.has_pauses(markup.read(text).pieces, result.pauses) }
-  claim if succeeds { reading.has_beats(markup.read(text).pieces, result.beats) }
   claim if succeeds {
-    reading.has_descriptions(markup.read(text).pieces, result.beats, result.descriptions)
+    reader_spec.has_pauses(markup.read(text).pieces, result.pauses)
   }
 
-  claim if succeeds { reading.has_surprises(result.descriptions) }
-  claim if succeeds { reading.needs_are_as_marked(result.descriptions) }
-  claim if succeeds { rules.needs_look_back(result) }
+  claim if succeeds {
+    reader_spec.has_beats(markup.read(text).pieces, result.beats)
+  }
+
+  claim if succeeds {
+    reader_spec.has_descriptions(markup.read(text).pieces, result.beats, result.descriptions)
+  }
+
+  claim if succeeds { reader_spec.has_surprises(result.descriptions) }
+  claim if succeeds { reader_spec.needs_are_as_marked(result.descriptions) }
+  claim if succeeds { plan_spec.needs_look_back(result) }
   claim if succeeds { script.pauses_match_beats(result.pauses, result.beats) }
 
   // A mark that couldn't be read is never passed over.
@@ -46,7 +52,7 @@ pub fn read(text: Str, pace: Pace? = none) -> Script {
     if pace is some(given) {
       result.pace == given
     } else {
-      reading.gives_pace(markup.read(text).pieces, result.pace)
+      reader_spec.gives_pace(markup.read(text).pieces, result.pace)
     }
   }
 
@@ -58,18 +64,18 @@ pub fn read(text: Str, pace: Pace? = none) -> Script {
     fail BadScript.mistakes(draft.mistakes.sorted_by(mistake => mistake.line))
   }
 
-  prove reading.wordings_of(descriptions) == sources.wordings_of(draft.notes)
+  prove reader_spec.wordings_of(descriptions) == sources.wordings_of(draft.notes)
 
   chosen_pace = (pace else draft.pace) else fail BadScript.no_pace
   Script { pace: chosen_pace, beats: take draft.beats, pauses: take draft.pauses, descriptions }
 }
 
 spec fn has_notes(pieces: [Piece], notes: [MarkedNote]) -> Bool {
-  notes.size == pieces.count(piece => reading.is_note(piece)) and every at, piece in pieces {
+  notes.size == pieces.count(piece => reader_spec.is_note(piece)) and every at, piece in pieces {
     if piece.content is :mark(:describe(note)) {
-      notes.get(pieces[..at].count(each => reading.is_note(each))) is some(marked)
+      notes.get(pieces[..at].count(each => reader_spec.is_note(each))) is some(marked)
         and marked.line == piece.line
-        and marked.event == reading.place_after(pieces[..at])
+        and marked.event == reader_spec.place_after(pieces[..at])
         and marked.note == note
     }
   }
@@ -77,7 +83,7 @@ spec fn has_notes(pieces: [Piece], notes: [MarkedNote]) -> Bool {
 
 spec fn describe_notes(descriptions: [Description], notes: [MarkedNote], beats: [Beat]) -> Bool {
   descriptions.size == notes.size and every at, marked in notes {
-    reading.is_as_marked(descriptions[at], marked.note, marked.line, marked.event, beats)
+    reader_spec.is_as_marked(descriptions[at], marked.note, marked.line, marked.event, beats)
   }
 }
 
@@ -88,24 +94,24 @@ spec fn are_in_order(notes: [MarkedNote]) -> Bool {
 }
 
 fn Draft.of(pieces: [Piece], take mistakes: List<Mistake>) -> Draft {
-  claim reading.has_pauses(pieces, result.pauses)
-  claim reading.has_beats(pieces, result.beats)
+  claim reader_spec.has_pauses(pieces, result.pauses)
+  claim reader_spec.has_beats(pieces, result.beats)
   claim script.pauses_match_beats(result.pauses, result.beats)
   claim has_notes(pieces, result.notes) and are_in_order(result.notes)
   claim every marked in result.notes { marked.event <= result.beats.size }
   claim result.mistakes.size >= (old mistakes).size
-  claim if result.pace is some(pace) { reading.gives_pace(pieces, pace) }
+  claim if result.pace is some(pace) { reader_spec.gives_pace(pieces, pace) }
 
   var draft = Draft { mistakes }
   for at, piece in pieces {
     // The draft's beats are at all times those of the pieces so far.
-    invariant reading.has_beats(pieces[..at], draft.beats)
-    invariant draft.speaker.bytes == reading.speaker_after(pieces[..at])
+    invariant reader_spec.has_beats(pieces[..at], draft.beats)
+    invariant draft.speaker.bytes == reader_spec.speaker_after(pieces[..at])
     invariant script.pauses_match_beats(draft.pauses, draft.beats)
 
     spec before = draft.beats
     draft.add(piece.line, piece.content)
-    proof reading.one_more_piece(pieces, at, before, draft.beats)
+    proof reader_spec.one_more_piece(pieces, at, before, draft.beats)
   }
 
   draft
@@ -113,7 +119,7 @@ fn Draft.of(pieces: [Piece], take mistakes: List<Mistake>) -> Draft {
 
 fn Draft.add(edit self, line: Int, content: markup.Content) {
   claim (old @beats).is_prefix_of(@beats)
-  claim reading.is_at(content, (old @speaker).bytes, @beats, (old @beats).size)
+  claim reader_spec.is_at(content, (old @speaker).bytes, @beats, (old @beats).size)
 
   match content {
     :heading(title) => {
@@ -156,7 +162,7 @@ fn Draft.add_pause(edit self, line: Int, length: Tenths, is_protected: Bool) {
 fn Draft.build_descriptions(edit self, needs: [List<Need>]) -> List<Description> {
   claim @mistakes.size >= (old @mistakes).size
   claim if @mistakes.is_empty() { describe_notes(result, @notes, @beats) }
-  claim if @mistakes.is_empty() and are_in_order(@notes) { reading.has_surprises(result) }
+  claim if @mistakes.is_empty() and are_in_order(@notes) { reader_spec.has_surprises(result) }
   claim if @mistakes.is_empty() {
     every at, description in result { needs.get(at) == description.needs }
   }

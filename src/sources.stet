@@ -2,8 +2,8 @@
 import ./marks { Wording }
 import ./markup { Mistake }
 import ./reader { MarkedNote }
-import ./reading { quoted }
 import ./script { Mention, Need }
+import ./specs/reader_spec { quoted }
 import ./words
 
 // The planner's work can double with each need that's open.
@@ -32,9 +32,9 @@ spec fn are_keys_of(keys: [List<List<Text>>], all_wordings: [List<Wording>]) -> 
 
 spec fn Search.is_right(self, all_wordings: [List<Wording>], wanted: [Text]) -> Bool {
   if @found is some(mention) {
-    reading.is_source(all_wordings, @end, wanted, mention)
+    reader_spec.is_source(all_wordings, @end, wanted, mention)
   } else {
-    reading.lack_words(all_wordings, 0, @end, wanted)
+    reader_spec.lack_words(all_wordings, 0, @end, wanted)
   }
 }
 
@@ -50,7 +50,7 @@ spec fn Finder.is_right(self, all_wordings: [List<Wording>], end: Int) -> Bool {
 pub fn find_needs(notes: [MarkedNote], edit mistakes: List<Mistake>) -> List<List<Need>> {
   claim mistakes.size >= (old mistakes).size and result.size == notes.size
   claim if mistakes.is_empty() {
-    every at, needs in result { reading.are_needs_of(wordings_of(notes), at, needs) }
+    every at, needs in result { reader_spec.are_needs_of(wordings_of(notes), at, needs) }
   }
 
   var finder = Finder {}, found = List<List<Need>>()
@@ -101,7 +101,7 @@ fn first_over_limit(needs: [List<Need>]) -> Size? {
 fn Finder.needs_of(edit self, notes: [MarkedNote], at: Size) -> (List<Need>, List<Text>) {
   proved require at < notes.size and @is_right(wordings_of(notes), at)
   claim @is_right(wordings_of(notes), at)
-  claim if result.1.is_empty() { reading.are_needs_of(wordings_of(notes), at, result.0) }
+  claim if result.1.is_empty() { reader_spec.are_needs_of(wordings_of(notes), at, result.0) }
 
   var needs = List<Need>(), missing = List<Text>()
   for wording, written in notes[at].note.wordings {
@@ -123,8 +123,11 @@ fn Finder.needs_of(edit self, notes: [MarkedNote], at: Size) -> (List<Need>, Lis
 fn Finder.find(edit self, notes: [MarkedNote], end: Size, wanted: List<Text>) -> Mention? {
   proved require end <= notes.size and @is_right(wordings_of(notes), end)
   claim @is_right(wordings_of(notes), end)
-  claim if result is some(mention) { reading.is_source(wordings_of(notes), end, wanted, mention) }
-  claim if result is none { reading.lack_words(wordings_of(notes), 0, end, wanted) }
+  claim if result is some(mention) {
+    reader_spec.is_source(wordings_of(notes), end, wanted, mention)
+  }
+
+  claim if result is none { reader_spec.lack_words(wordings_of(notes), 0, end, wanted) }
 
   while @keys.size < end {
     invariant are_keys_of(@keys, wordings_of(notes))
@@ -154,8 +157,8 @@ fn last_mention(
   all_wordings: ProofOnly<[List<Wording>]>,
 ) -> Mention? {
   proved require end <= keys.size and are_keys_of(keys, all_wordings)
-  claim if result is some(mention) { reading.is_source(all_wordings, end, wanted, mention) }
-  claim if result is none { reading.lack_words(all_wordings, start, end, wanted) }
+  claim if result is some(mention) { reader_spec.is_source(all_wordings, end, wanted, mention) }
+  claim if result is none { reader_spec.lack_words(all_wordings, start, end, wanted) }
 
   for source in reverse start..end {
     said_in = keys[source].map(said => has_run(said, wanted))
@@ -166,7 +169,7 @@ fn last_mention(
 }
 
 fn has_run(said: [Text], wanted: [Text]) -> Bool {
-  claim result == reading.has_run(said, wanted)
+  claim result == reader_spec.has_run(said, wanted)
 
   for start in 0..said.size - wanted.size + 1 {
     if said[start..start + wanted.size] == wanted { return true }

@@ -2,8 +2,8 @@
 part proofs/stretches
 
 import ./marks { Bound }
-import ./reading { heard, is_word }
 import ./script { Beat, Place }
+import ./specs/reader_spec { heard, is_word }
 import ./words
 
 // The beats between two headings.
@@ -19,7 +19,8 @@ pub type Scene {
 pub spec fn Scene.is_in(self, beats: [Beat]) -> Bool {
   @start <= @end <= beats.size
     and (every event in @start..=@end {
-      reading.scene_start(beats, event) == @start and reading.scene_end(beats, event) == @end
+      reader_spec.scene_start(beats, event) == @start
+        and reader_spec.scene_end(beats, event) == @end
     })
     and @has_words(beats, @end)
 }
@@ -48,7 +49,7 @@ pub fn Scene.around(beats: [Beat], event: Place) -> Scene {
   end = beats[event..].find_where(beat => beat is :heading(_)).map(at => event + at) else beats.size
   var scene = Scene { start, end }
   prove every place in start..=end {
-    reading.scene_start(beats, place) == start and reading.scene_end(beats, place) == end
+    reader_spec.scene_start(beats, place) == start and reader_spec.scene_end(beats, place) == end
   }
 
   for place in start..end {
@@ -72,10 +73,10 @@ fn Scene.words_before(self, event: Place) -> Size {
 // Returns the first place in the stretch, or none if the quote isn't said before the event.
 pub fn Scene.stretch_start(self, event: Place, after: Bound, beats: ProofOnly<[Beat]>) -> Place? {
   proved require @is_in(beats) and @holds(event)
-  claim if result is some(start) { reading.starts_stretch(beats, event, after, start) }
+  claim if result is some(start) { reader_spec.starts_stretch(beats, event, after, start) }
   claim if result is none {
     after is :quote(quote) and every place in @start..event {
-      not reading.quote_ends_at(beats, @start, place, reading.quoted(quote))
+      not reader_spec.quote_ends_at(beats, @start, place, reader_spec.quoted(quote))
     }
   }
 
@@ -85,10 +86,10 @@ pub fn Scene.stretch_start(self, event: Place, after: Bound, beats: ProofOnly<[B
     :nearest_word => if said == 0 { @start } else { @word_places[said - 1] + 1 }
     :quote(quote) => {
       keys = words.keys(quote)
-      prove keys == reading.quoted(quote)
+      prove keys == reader_spec.quoted(quote)
       for last in reverse keys.size - 1..said {
         invariant every at in max(last, 0)..said {
-          not reading.quote_ends_at(beats, @start, @word_places[at], keys)
+          not reader_spec.quote_ends_at(beats, @start, @word_places[at], keys)
         }
 
         proof if last >= 0 { quote_at_word(self, beats, last, keys) }
@@ -103,10 +104,10 @@ pub fn Scene.stretch_start(self, event: Place, after: Bound, beats: ProofOnly<[B
 // Returns the first place past the stretch, or none if the quote isn't said after the event.
 pub fn Scene.stretch_end(self, event: Place, before: Bound, beats: ProofOnly<[Beat]>) -> Place? {
   proved require @is_in(beats) and @holds(event)
-  claim if result is some(end) { reading.ends_stretch(beats, event, before, end) }
+  claim if result is some(end) { reader_spec.ends_stretch(beats, event, before, end) }
   claim if result is none {
     before is :quote(quote) and every place in event..@end {
-      not reading.quote_starts_at(beats, place, @end, reading.quoted(quote))
+      not reader_spec.quote_starts_at(beats, place, @end, reader_spec.quoted(quote))
     }
   }
 
@@ -116,10 +117,10 @@ pub fn Scene.stretch_end(self, event: Place, before: Bound, beats: ProofOnly<[Be
     :nearest_word => @word_places.get(said) else @end
     :quote(quote) => {
       keys = words.keys(quote)
-      prove keys == reading.quoted(quote)
+      prove keys == reader_spec.quoted(quote)
       for first in said..@word_keys.size - keys.size + 1 {
         invariant every at in said..min(first, @word_places.size) {
-          not reading.quote_starts_at(beats, @word_places[at], @end, keys)
+          not reader_spec.quote_starts_at(beats, @word_places[at], @end, keys)
         }
 
         proof if first < @word_places.size { quote_at_word(self, beats, first, keys) }
@@ -128,7 +129,7 @@ pub fn Scene.stretch_end(self, event: Place, before: Bound, beats: ProofOnly<[Be
 
       // The last few words are too few to hold the quote.
       prove every at in said..@word_places.size {
-        not reading.quote_starts_at(beats, @word_places[at], @end, keys)
+        not reader_spec.quote_starts_at(beats, @word_places[at], @end, keys)
       } by {
         quote_at_word(self, beats, at, keys)
       }

@@ -4,7 +4,7 @@ part of planner
 
 // The plan meets its own needs, and has said these mentions.
 spec fn is_grounded(play: Script, plan: [Placement], said: [Mention]) -> Bool {
-  rules.meets_needs(play, plan) and every mention in said { rules.is_said(plan, mention) }
+  plan_spec.meets_needs(play, plan) and every mention in said { plan_spec.is_said(plan, mention) }
 }
 
 spec fn Branch.is_sound(self, play: Script, done: Int) -> Bool {
@@ -166,7 +166,7 @@ spec fn is_grown(
 
 spec fn has_said_as_much(said: [Mention], open: [Mention], plan: [Placement]) -> Bool {
   every mention in open {
-    if rules.is_said(plan, mention) { said.has(mention) }
+    if plan_spec.is_said(plan, mention) { said.has(mention) }
   }
 }
 
@@ -184,7 +184,7 @@ spec fn is_complete(play: Script, outlook: Outlook, branches: [Branch], done: In
   opaque
 
   every plan: List<Placement> {
-    if rules.is_valid(play, plan) and places_only(plan, done) {
+    if plan_spec.is_valid(play, plan) and places_only(plan, done) {
       is_held(play, outlook, branches, plan)
     }
   }
@@ -358,7 +358,7 @@ proof fn held_with(
   branches: [Branch],
   plan: [Placement],
 ) {
-  require rules.is_valid(play, plan), plan.size > 0
+  require plan_spec.is_valid(play, plan), plan.size > 0
   require looks_ahead(play, plan[plan.size - 1].description, outlook, next)
   require branch.stands_for(play, outlook, plan[..plan.size - 1])
   require is_grown(play, plan[plan.size - 1].description, next, branch, branches)
@@ -402,7 +402,7 @@ proof fn plan_stays_held(
   require is_complete(play, outlook, before, description),
     looks_ahead(play, description, outlook, next)
   require every branch in before { is_grown(play, description, next, branch, branches) }
-  require rules.is_valid(play, plan), places_only(plan, description + 1)
+  require plan_spec.is_valid(play, plan), places_only(plan, description + 1)
   claim is_held(play, next, branches, plan)
 
   if places_only(plan, description) {
@@ -437,7 +437,7 @@ proof fn stays_complete(
   claim is_complete(play, next, branches, description + 1)
 
   prove every plan: List<Placement> {
-    if rules.is_valid(play, plan) and places_only(plan, description + 1) {
+    if plan_spec.is_valid(play, plan) and places_only(plan, description + 1) {
       is_held(play, next, branches, plan)
     }
   } by {
@@ -449,6 +449,6 @@ proof fn last_is_best(play: Script, outlook: Outlook, branches: [Branch], plan: 
   require is_complete(play, outlook, branches, play.descriptions.size), branches.size == 1
   require is_rising(branches[0].frontier)
   require branches[0].frontier.last() is some(best)
-    and best.merit.score() == rules.score(play, plan)
-  claim rules.is_best(play, plan)
+    and best.merit.score() == plan_spec.score(play, plan)
+  claim plan_spec.is_best(play, plan)
 }

@@ -22,22 +22,22 @@ spec fn outcome_of(play: Script, plan: [Placement]) -> Outcome {
   last = plan.last() else return Outcome {}
   Outcome {
     pause: last.pause,
-    words_used: rules.words_said(play, plan, last.pause),
-    score: rules.score(play, plan),
+    words_used: plan_spec.words_said(play, plan, last.pause),
+    score: plan_spec.score(play, plan),
   }
 }
 
 spec fn Outcome.after(self, play: Script, placement: Placement) -> Outcome {
   Outcome {
     pause: placement.pause,
-    words_used: rules.word_count(play, placement)
+    words_used: plan_spec.word_count(play, placement)
       + if @pause == placement.pause { @words_used } else { 0 },
     score: @score.plus(play, placement),
   }
 }
 
 spec fn Outcome.has_room(self, play: Script, placement: Placement) -> Bool {
-  rules.is_allowed(play, placement)
+  plan_spec.is_allowed(play, placement)
     and @pause <= placement.pause
     and @after(play, placement).words_used * 600 <= play.pauses[placement.pause].length * play.pace
 }
@@ -273,9 +273,9 @@ proof fn steps_are_enough(
 
 // A plan that keeps the rules is a shorter one that keeps them, followed by its last placement.
 proof fn without_last(play: Script, plan: [Placement]) {
-  require rules.is_valid(play, plan), plan.size > 0
-  claim rules.is_valid(play, plan[..plan.size - 1])
-  claim rules.may_follow(play, plan[..plan.size - 1], plan[plan.size - 1])
+  require plan_spec.is_valid(play, plan), plan.size > 0
+  claim plan_spec.is_valid(play, plan[..plan.size - 1])
+  claim plan_spec.may_follow(play, plan[..plan.size - 1], plan[plan.size - 1])
   claim places_only(plan[..plan.size - 1], plan[plan.size - 1].description)
   claim outcome_of(play, plan[..plan.size - 1]).words_used >= 0
   claim outcome_of(play, plan[..plan.size - 1]).has_room(play, plan[plan.size - 1])

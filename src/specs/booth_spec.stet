@@ -1,11 +1,11 @@
 // What a booth script has to tell the describer, written for the prover. It shares no code with the
 // booth script. Cues, headings and reasons aren't instructions, and are only tested.
-import ./fallbacks { Fallbacks }
-import ./marks { Priority }
-import ./page { Part }
-import ./planner { Placement }
-import ./rules
-import ./script { Pause, Script }
+import ../fallbacks { Fallbacks }
+import ../marks { Priority }
+import ../page { Part }
+import ../planner { Placement }
+import ../script { Pause, Script }
+import ./plan_spec
 
 pub spec type Instruction =
   | summary(placed: Int, total: Int, pace: Int)
@@ -56,7 +56,7 @@ pub spec fn to_say(play: Script, quicker: Fallbacks, said: [Placement]) -> [Inst
 // If anything in `said` has a fallback, this is the time with all of them taken, rounded up once.
 pub spec fn hurried_time(play: Script, quicker: Fallbacks, said: [Placement]) -> Int? {
   if not said.any(placement => quicker.has(placement.description)) { return none }
-  words = said.sum(placement => rules.word_count(play, rules.hurried(quicker, placement)))
+  words = said.sum(placement => plan_spec.word_count(play, plan_spec.hurried(quicker, placement)))
   (words * 600).ceil_div(play.pace)
 }
 
@@ -72,7 +72,7 @@ pub spec fn for_pause(
   if pause.is_protected { return [:entry(pause, 0, none), :hold] }
   said = placed_in(plan, at)
   if said.is_empty() { return [] }
-  needed = (rules.words_said(play, plan, at) * 600).ceil_div(play.pace)
+  needed = (plan_spec.words_said(play, plan, at) * 600).ceil_div(play.pace)
   [Instruction.entry(pause, needed, hurried_time(play, quicker, said))]
     + to_say(play, quicker, said)
 }
@@ -108,12 +108,12 @@ pub spec fn for_left_out(play: Script, at: Int) -> [Instruction] {
 pub spec fn for_plan(play: Script, plan: [Placement], quicker: Fallbacks) -> [Instruction] {
   [Instruction.summary(plan.size, play.descriptions.size, play.pace)]
     + for_pauses(play, plan, quicker, play.pauses.size)
-    + rules.unplaced(play, plan).flat_map(at => for_left_out(play, at))
+    + plan_spec.unplaced(play, plan).flat_map(at => for_left_out(play, at))
 }
 
 // No entry gives her more to say than its pause lasts, and a silence never gives her anything.
 pub proof fn no_entry_overruns(play: Script, plan: [Placement], quicker: Fallbacks, at: Int) {
-  require rules.is_valid(play, plan), 0 <= at < play.pauses.size
+  require plan_spec.is_valid(play, plan), 0 <= at < play.pauses.size
   claim every instruction in for_pause(play, plan, quicker, at) {
     match instruction {
       :entry(pause, needed, _) => needed <= pause.length
@@ -137,7 +137,7 @@ pub proof fn fallbacks_change_nothing_else(play: Script, plan: [Placement], quic
   claim without_fallbacks(for_plan(play, plan, quicker)) == for_plan(play, plan, Map())
 
   pauses_are_unchanged(play, plan, quicker, play.pauses.size)
-  left_out_is_unchanged(play, rules.unplaced(play, plan))
+  left_out_is_unchanged(play, plan_spec.unplaced(play, plan))
 }
 
 proof fn pauses_are_unchanged(play: Script, plan: [Placement], quicker: Fallbacks, count: Int) {

@@ -1,9 +1,9 @@
 // What it means for a Script to say what its pieces do, written for the prover. It shares no code
 // with the reader, apart from the splitting of speech into words.
-import ./marks { Bound, Note, Wording }
-import ./markup { Content, Piece }
-import ./script { Beat, Description, Mention, Need, Pause, Script }
-import ./words { Word }
+import ../marks { Bound, Note, Wording }
+import ../markup { Content, Piece }
+import ../script { Beat, Description, Mention, Need, Pause, Script }
+import ../words { Word }
 
 pub spec fn is_pause(piece: Piece) -> Bool { piece.content is :mark(:pause(_) | :silence(_)) }
 

@@ -1,10 +1,10 @@
 // The rules that every plan has to keep, written for the prover. They share no code with the
 // planner, so a slip there can't change them.
-import ./fallbacks { Fallbacks }
-import ./marks { Priority }
-import ./planner { Placement }
-import ./reading
-import ./script { Mention, Pause, Script }
+import ../fallbacks { Fallbacks }
+import ../marks { Priority }
+import ../planner { Placement }
+import ../script { Mention, Pause, Script }
+import ./reader_spec
 
 pub spec fn is_in_script(play: Script, placement: Placement) -> Bool {
   placement.description < play.descriptions.size
@@ -41,7 +41,7 @@ pub spec fn gives_nothing_away(play: Script, plan: [Placement]) -> Bool {
 
 // Waiting for the last surprise bars every pause that's too early for any of them, and no other.
 pub proof fn waits_just_long_enough(play: Script, at: Int, pause: Pause) {
-  require reading.has_surprises(play.descriptions), 0 <= at < play.descriptions.size
+  require reader_spec.has_surprises(play.descriptions), 0 <= at < play.descriptions.size
   claim is_too_early(play, at, pause)
     == (play.descriptions[at].waits_for is some(surprise) and pause.place < surprise.event)
   decreases at
@@ -51,7 +51,7 @@ pub proof fn waits_just_long_enough(play: Script, at: Int, pause: Pause) {
 
 // This holds for any plan that keeps the rules, so it does whichever fallbacks she takes.
 pub proof fn surprises_are_kept(play: Script, plan: [Placement]) {
-  require reading.has_surprises(play.descriptions), is_valid(play, plan)
+  require reader_spec.has_surprises(play.descriptions), is_valid(play, plan)
   claim gives_nothing_away(play, plan)
 
   prove every placement in plan {
@@ -215,21 +215,23 @@ pub proof fn something_is_said(play: Script, plan: [Placement], placement: Place
 // `said` has the nearest description before `later` that has the words, in a wording that does.
 pub spec fn supplies(play: Script, said: [Placement], later: Placement, keys: [Text]) -> Bool {
   opaque
-  all_wordings = reading.wordings_of(play.descriptions)
+  all_wordings = reader_spec.wordings_of(play.descriptions)
 
   any earlier in said {
     is_in_script(play, earlier)
-      and reading.has_words(all_wordings[earlier.description][earlier.wording], keys)
-      and reading.lack_words(all_wordings, earlier.description + 1, later.description, keys)
+      and reader_spec.has_words(all_wordings[earlier.description][earlier.wording], keys)
+      and reader_spec.lack_words(all_wordings, earlier.description + 1, later.description, keys)
   }
 }
 
 // She never says a wording unless she has already said the words that it was marked as needing,
 // from their source.
 pub proof fn needed_words_come_first(play: Script, plan: [Placement], at: Int, quote: Text) {
-  require reading.needs_are_as_marked(play.descriptions), is_valid(play, plan), 0 <= at < plan.size
+  require reader_spec.needs_are_as_marked(play.descriptions),
+    is_valid(play, plan),
+    0 <= at < plan.size
   require play.descriptions[plan[at].description].wordings[plan[at].wording].needs.has(quote)
-  claim supplies(play, plan[..at], plan[at], reading.quoted(quote))
+  claim supplies(play, plan[..at], plan[at], reader_spec.quoted(quote))
 }
 
 // The placement as it's said if she takes any fallback that it has.
