@@ -7,15 +7,18 @@ import ./page { Entry, LeftOut, Page }
 import ./planner { Placement }
 import ./script { Description, Place, Script }
 import ./specs/booth_spec { in_parts }
+import ./specs/fallback_spec
 import ./specs/plan_spec
+import ./specs/reader_spec
+import ./specs/score_spec
 import ./timing { seconds_text }
 
 pub fn render(play: Script, plan: [Placement], with_fallbacks: Bool) -> Page {
   // Only a plan that keeps every rule is ever laid out.
-  proved require plan_spec.is_valid(play, plan) and plan_spec.is_best(play, plan)
+  proved require plan_spec.is_valid(play, plan) and score_spec.is_best(play, plan)
   proved require plan_spec.gives_nothing_away(play, plan)
   proved require script.pauses_match_beats(play.pauses, play.beats)
-  proved require plan_spec.needs_look_back(play)
+  proved require reader_spec.needs_look_back(play)
   claim in_parts(result.parts) == booth_spec.for_plan(
     play,
     plan,
@@ -52,7 +55,7 @@ fn hurried_time(play: Script, quicker: Fallbacks, said: [Placement]) -> Int? {
   var word_count = 0
   for done, placement in said {
     invariant word_count
-      == said[..done].sum(each => plan_spec.word_count(play, plan_spec.hurried(quicker, each)))
+      == said[..done].sum(each => plan_spec.word_count(play, fallback_spec.hurried(quicker, each)))
 
     wording = fallback_wording(play, quicker, placement) else chosen_wording(play, placement)
     word_count += wording.word_count

@@ -5,21 +5,23 @@
 import ./omissions
 import ./planner { Placement }
 import ./script { Mention, Need, Script }
+import ./specs/fallback_spec
 import ./specs/plan_spec
+import ./specs/reader_spec
 
 // The wording to fall back on, for each description that has one. Both are positions.
 pub type Fallbacks = Map<Size, Size>
 
 pub fn choose(play: Script, plan: [Placement]) -> Fallbacks {
-  proved require plan_spec.needs_look_back(play) and plan_spec.is_valid(play, plan)
-  claim plan_spec.are_fallbacks(play, plan, result)
+  proved require reader_spec.needs_look_back(play) and plan_spec.is_valid(play, plan)
+  claim fallback_spec.are_fallbacks(play, plan, result)
 
   kept = words_to_keep(play, plan)
   var chosen: Fallbacks = Map()
   for done, placement in plan {
     invariant every at, _ in chosen { done > 0 and at <= plan[done - 1].description }
     invariant every earlier in plan[..done] {
-      plan_spec.is_fallback(play, plan, chosen, earlier, chosen.get(earlier.description))
+      fallback_spec.is_fallback(play, plan, chosen, earlier, chosen.get(earlier.description))
     }
 
     at = placement.description
@@ -73,7 +75,7 @@ fn quickest(
       == (mention.source == placement.description and plan_spec.is_needed(play, plan, mention))
   }
 
-  claim plan_spec.is_fallback(play, plan, earlier, placement, result)
+  claim fallback_spec.is_fallback(play, plan, earlier, placement, result)
 
   description = play.descriptions[placement.description]
   var best = placement.wording
@@ -81,10 +83,10 @@ fn quickest(
     invariant best == placement.wording
       or (best < at
         and description.wordings[best].word_count < plan_spec.word_count(play, placement)
-        and plan_spec.may_stand_in(play, plan, earlier, placement.description, best))
+        and fallback_spec.may_stand_in(play, plan, earlier, placement.description, best))
     invariant every other in 0..at {
       if description.wordings[other].word_count < plan_spec.word_count(play, placement)
-          and plan_spec.may_stand_in(play, plan, earlier, placement.description, other) {
+          and fallback_spec.may_stand_in(play, plan, earlier, placement.description, other) {
         (description.wordings[best].word_count, Int(best))
           <= (description.wordings[other].word_count, Int(other))
       }
@@ -105,7 +107,7 @@ fn quickest(
 // The need is met whether or not she takes its source's fallback.
 fn is_always_met(plan: [Placement], earlier: Fallbacks, need: Need) -> Bool {
   claim if plan_spec.is_in_order(plan) {
-    result == plan_spec.is_always_said(plan, earlier, need.mention)
+    result == fallback_spec.is_always_said(plan, earlier, need.mention)
   }
 
   if not omissions.is_met(plan, need) { return false }

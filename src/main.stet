@@ -45,7 +45,7 @@ fn report_bad_script(problem: BadScript) -> u8 {
 
 fn print_booth_script(play: Script, with_fallbacks: Bool) fails io.Error {
   proved require script.pauses_match_beats(play.pauses, play.beats)
-  proved require plan_spec.needs_look_back(play) and reader_spec.has_surprises(play.descriptions)
+  proved require reader_spec.needs_look_back(play) and reader_spec.has_surprises(play.descriptions)
   claim if succeeds {
     io.printed() == booth.render(play, planner.best_plan(play), with_fallbacks).text
   }

@@ -9,7 +9,8 @@
 part branches, proofs/planner, proofs/branches
 
 import ./script { Description, Mention, Pause, Script }
-import ./specs/plan_spec { Score, Tally }
+import ./specs/plan_spec
+import ./specs/score_spec { Score, Tally }
 import ./timing
 
 // Each field is a position: in the script's descriptions, in its pauses, and in that description's
@@ -59,7 +60,7 @@ spec fn is_sound(play: Script, partial: Partial, done: Int) -> Bool {
     and plan_spec.is_in_order(plan)
     and plan_spec.never_overruns(play, plan)
     and partial.words_used == plan_spec.words_said(play, plan, partial.pause)
-    and partial.merit.score() == plan_spec.score(play, plan)
+    and partial.merit.score() == score_spec.score(play, plan)
 }
 
 // Returns the placements in the order in which they're said.
@@ -68,7 +69,7 @@ pub fn best_plan(play: Script) -> List<Placement> {
   claim plan_spec.is_in_order(result)
   claim plan_spec.never_overruns(play, result)
   claim plan_spec.meets_needs(play, result)
-  claim if script.is_in_order(play.pauses) { plan_spec.is_best(play, result) }
+  claim if script.is_in_order(play.pauses) { score_spec.is_best(play, result) }
 
   ahead = outlooks(play)
   var branches: List<Branch> = [Branch { said: [], frontier: [Partial {}] }]

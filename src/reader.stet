@@ -41,7 +41,7 @@ pub fn read(text: Str, pace: Pace? = none) -> Script {
 
   claim if succeeds { reader_spec.has_surprises(result.descriptions) }
   claim if succeeds { reader_spec.needs_are_as_marked(result.descriptions) }
-  claim if succeeds { plan_spec.needs_look_back(result) }
+  claim if succeeds { reader_spec.needs_look_back(result) }
   claim if succeeds { script.pauses_match_beats(result.pauses, result.beats) }
 
   // A mark that couldn't be read is never passed over.

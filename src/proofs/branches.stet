@@ -449,6 +449,6 @@ proof fn last_is_best(play: Script, outlook: Outlook, branches: [Branch], plan: 
   require is_complete(play, outlook, branches, play.descriptions.size), branches.size == 1
   require is_rising(branches[0].frontier)
   require branches[0].frontier.last() is some(best)
-    and best.merit.score() == plan_spec.score(play, plan)
-  claim plan_spec.is_best(play, plan)
+    and best.merit.score() == score_spec.score(play, plan)
+  claim score_spec.is_best(play, plan)
 }

@@ -23,7 +23,7 @@ spec fn outcome_of(play: Script, plan: [Placement]) -> Outcome {
   Outcome {
     pause: last.pause,
     words_used: plan_spec.words_said(play, plan, last.pause),
-    score: plan_spec.score(play, plan),
+    score: score_spec.score(play, plan),
   }
 }
 

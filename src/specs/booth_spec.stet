@@ -5,6 +5,7 @@ import ../marks { Priority }
 import ../page { Part }
 import ../planner { Placement }
 import ../script { Pause, Script }
+import ./fallback_spec
 import ./plan_spec
 
 pub spec type Instruction =
@@ -56,7 +57,8 @@ pub spec fn to_say(play: Script, quicker: Fallbacks, said: [Placement]) -> [Inst
 // If anything in `said` has a fallback, this is the time with all of them taken, rounded up once.
 pub spec fn hurried_time(play: Script, quicker: Fallbacks, said: [Placement]) -> Int? {
   if not said.any(placement => quicker.has(placement.description)) { return none }
-  words = said.sum(placement => plan_spec.word_count(play, plan_spec.hurried(quicker, placement)))
+  words =
+    said.sum(placement => plan_spec.word_count(play, fallback_spec.hurried(quicker, placement)))
   (words * 600).ceil_div(play.pace)
 }
 

@@ -1,7 +1,5 @@
 // The rules that every plan has to keep, written for the prover. They share no code with the
 // planner, so a slip there can't change them.
-import ../fallbacks { Fallbacks }
-import ../marks { Priority }
 import ../planner { Placement }
 import ../script { Mention, Pause, Script }
 import ./reader_spec
@@ -122,96 +120,6 @@ pub spec fn is_placed(plan: [Placement], description: Int) -> Bool {
   plan.any(placement => placement.description == description)
 }
 
-// A number for each priority.
-pub spec data Tally { high: Int = 0, medium: Int = 0, low: Int = 0 }
-
-// How many descriptions a plan places, how many steps it goes down their lists of wordings, and how
-// many beats lie between them and their events.
-pub spec data Score { placed: Tally = Tally {}, shortened: Tally = Tally {}, distance: Int = 0 }
-
-pub spec fn Tally.plus(self, priority: Priority, amount: Int) -> Tally {
-  match priority {
-    :high => Tally { ..self, high: @high + amount }
-    :medium => Tally { ..self, medium: @medium + amount }
-    :low => Tally { ..self, low: @low + amount }
-  }
-}
-
-pub spec fn Tally.exceeds(self, other: Tally) -> Bool {
-  if @high != other.high { return @high > other.high }
-  if @medium != other.medium { return @medium > other.medium }
-  @low > other.low
-}
-
-pub spec fn Score.plus(self, play: Script, placement: Placement) -> Score {
-  if not is_in_script(play, placement) { return self }
-  description = play.descriptions[placement.description]
-  place = play.pauses[placement.pause].place
-  Score {
-    placed: @placed.plus(description.priority, 1),
-    shortened: @shortened.plus(description.priority, placement.wording),
-    distance: @distance + max(place - description.event, description.event - place),
-  }
-}
-
-// Placing more is best, then shortening less, and then staying nearer.
-pub spec fn Score.beats(self, other: Score) -> Bool {
-  if @placed != other.placed { return @placed.exceeds(other.placed) }
-  if @shortened != other.shortened { return other.shortened.exceeds(@shortened) }
-  @distance < other.distance
-}
-
-pub spec fn score(play: Script, plan: [Placement]) -> Score {
-  last = plan.last() else return Score {}
-  score(play, plan[..plan.size - 1]).plus(play, last)
-}
-
-// No plan that keeps the rules is better.
-pub spec fn is_best(play: Script, plan: [Placement]) -> Bool {
-  every other: List<Placement> {
-    if is_valid(play, other) { not score(play, other).beats(score(play, plan)) }
-  }
-}
-
-pub spec fn count_placed(play: Script, plan: [Placement], priority: Priority) -> Int {
-  plan.count(placement => {
-    is_in_script(play, placement) and play.descriptions[placement.description].priority == priority
-  })
-}
-
-proof fn score_counts_placements(play: Script, plan: [Placement]) {
-  claim score(play, plan).placed == Tally {
-    high: count_placed(play, plan, :high),
-    medium: count_placed(play, plan, :medium),
-    low: count_placed(play, plan, :low),
-  }
-}
-
-// To say more descriptions of any priority, the best plan would have to give up one of a higher.
-pub proof fn none_is_dropped_needlessly(play: Script, plan: [Placement], other: List<Placement>) {
-  require is_best(play, plan), is_valid(play, other)
-
-  spec high = count_placed(play, other, :high) - count_placed(play, plan, :high)
-  spec medium = count_placed(play, other, :medium) - count_placed(play, plan, :medium)
-  spec low = count_placed(play, other, :low) - count_placed(play, plan, :low)
-  claim high <= 0
-  claim if medium > 0 { high < 0 }
-  claim if low > 0 { high < 0 or medium < 0 }
-
-  // Both scores begin with these counts.
-  score_counts_placements(play, plan)
-  score_counts_placements(play, other)
-}
-
-// She isn't left with nothing to say, if any description would fit by itself and needs nothing.
-pub proof fn something_is_said(play: Script, plan: [Placement], placement: Placement) {
-  require is_best(play, plan), is_allowed(play, placement), may_follow(play, [], placement)
-  require word_count(play, placement) * 600 <= play.pauses[placement.pause].length * play.pace
-  claim plan.size > 0
-
-  none_is_dropped_needlessly(play, plan, [placement])
-}
-
 // `said` has the nearest description before `later` that has the words, in a wording that does.
 pub spec fn supplies(play: Script, said: [Placement], later: Placement, keys: [Text]) -> Bool {
   opaque
@@ -234,24 +142,6 @@ pub proof fn needed_words_come_first(play: Script, plan: [Placement], at: Int, q
   claim supplies(play, plan[..at], plan[at], reader_spec.quoted(quote))
 }
 
-// The placement as it's said if she takes any fallback that it has.
-pub spec fn hurried(quicker: Fallbacks, placement: Placement) -> Placement {
-  Placement { ..placement, wording: quicker.get(placement.description) else placement.wording }
-}
-
-// Each need's source comes before it.
-pub spec fn needs_look_back(play: Script) -> Bool {
-  every at, description in play.descriptions {
-    every need in description.needs { need.mention.source < at }
-  }
-}
-
-// The mention is said whether or not she takes its source's fallback.
-pub spec fn is_always_said(plan: [Placement], quicker: Fallbacks, mention: Mention) -> Bool {
-  is_said(plan, mention)
-    and if quicker.get(mention.source) is some(wording) { mention.said_in.get(wording) == true }
-}
-
 // One of the plan's wordings needs the mention.
 pub spec fn is_needed(play: Script, plan: [Placement], mention: Mention) -> Bool {
   any placement in plan {
@@ -260,75 +150,4 @@ pub spec fn is_needed(play: Script, plan: [Placement], mention: Mention) -> Bool
         need.wording == placement.wording and need.mention == mention
       }
   }
-}
-
-// This wording of the description at `at` has all that it needs, and all that the plan needs of it.
-pub spec fn may_stand_in(
-  play: Script,
-  plan: [Placement],
-  quicker: Fallbacks,
-  at: Int,
-  wording: Int,
-) -> Bool {
-  description = play.descriptions.get(at) else return false
-
-  (every need in description.needs {
-    if need.wording == wording { is_always_said(plan, quicker, need.mention) }
-  })
-    and every mention: Mention {
-      if mention.source == at and is_needed(play, plan, mention) {
-        mention.said_in.get(wording) == true
-      }
-    }
-}
-
-// `found` is the first of the quickest wordings that may stand in for the placement's and have
-// fewer words. It's none just if there are no such wordings.
-pub spec fn is_fallback(
-  play: Script,
-  plan: [Placement],
-  quicker: Fallbacks,
-  placement: Placement,
-  found: Size?,
-) -> Bool {
-  wordings = play.descriptions.get(placement.description)?.wordings else return false
-  planned = word_count(play, placement)
-
-  (if found is some(at) {
-    at < wordings.size
-      and wordings[at].word_count < planned
-      and may_stand_in(play, plan, quicker, placement.description, at)
-  })
-    and every other, wording in wordings {
-      if wording.word_count < planned
-          and may_stand_in(play, plan, quicker, placement.description, other) {
-        found is some(at)
-          and at < wordings.size
-          and (wordings[at].word_count, Int(at)) <= (wording.word_count, Int(other))
-      }
-    }
-}
-
-pub spec fn are_fallbacks(play: Script, plan: [Placement], quicker: Fallbacks) -> Bool {
-  every placement in plan {
-    is_fallback(play, plan, quicker, placement, quicker.get(placement.description))
-  }
-}
-
-// `show` is the plan as she says it one night, having taken any of the fallbacks.
-pub spec fn is_mix(plan: [Placement], quicker: Fallbacks, show: [Placement]) -> Bool {
-  show.size == plan.size
-    and every at, said in show { said == plan[at] or said == hurried(quicker, plan[at]) }
-}
-
-// Whichever fallbacks she takes, she overruns no pause, and says nothing without what it needs.
-pub proof fn any_mix_is_valid(
-  play: Script,
-  plan: [Placement],
-  quicker: Fallbacks,
-  show: [Placement],
-) {
-  require needs_look_back(play), is_valid(play, plan), are_fallbacks(play, plan, quicker)
-  require is_mix(plan, quicker, show)
-  claim is_valid(play, show)
 }

@@ -271,3 +271,10 @@ pub proof fn event_is_at_its_mark(pieces: [Piece], play: Script, note: Int, paus
     and play.descriptions.get(pieces[..note].count(each => is_note(each))) is some(description)
     and (found.place >= description.event) == (pause > note)
 }
+
+// Each need's source comes before it.
+pub spec fn needs_look_back(play: Script) -> Bool {
+  every at, description in play.descriptions {
+    every need in description.needs { need.mention.source < at }
+  }
+}
