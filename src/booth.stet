@@ -101,8 +101,7 @@ fn keep_rows(play: Script, plan: [Placement], numbers: [Int?]) -> Keeps {
   var keeps: Keeps = Map()
   for placement in plan {
     number = numbers[placement.pause] else panic("a pause that's used has an entry")
-    for need in play.descriptions[placement.description].needs {
-      if need.wording != placement.wording { continue }
+    for need in play.descriptions[placement.description].needs[placement.wording] {
       keeps.get_or_insert(need.mention.source, Set()).add("\"{need.quote}\" for number {number}")
     }
   }
@@ -290,7 +289,7 @@ fn explanation(play: Script, plan: [Placement], description: Description) -> Tex
       line = play.descriptions[need.mention.source].line
       "It needs \"{need.quote}\" from line {line}, which isn't said."
     }
-    :crowded_out if not description.needs.is_empty() =>
+    :crowded_out if description.needs.any(needs => not needs.is_empty()) =>
       "Saying it in order would push out what it needs, or a description of the same or higher "
         + "priority."
     :crowded_out =>

@@ -30,7 +30,10 @@ fn Outlook.before(self, play: Script, at: Size, description: Description) -> Out
   }
 
   var needed = copy @open
-  for need in description.needs { needed.push_unique(need.mention) }
+  for needs in description.needs {
+    for need in needs { needed.push_unique(need.mention) }
+  }
+
   (start, _) = pauses_in_stretch(play, description)
   Outlook {
     open: needed.filter(mention => mention.source < at),
@@ -177,10 +180,7 @@ fn choices(play: Script, at: Size, open: [Mention], said: [Mention]) -> List<Cho
   description = play.descriptions[at]
   var found = List<Choice>()
   for wording in 0..description.wordings.size {
-    if description.needs.any(need => need.wording == wording and not said.has(need.mention)) {
-      continue
-    }
-
+    if not description.needs[wording].all(need => said.has(need.mention)) { continue }
     now_said = open.filter(mention => said.has(mention) or mention.is_said_by(at, wording))
     if found.find_where(choice => choice.said == now_said) is some(same) {
       found[same].wordings.push(wording)

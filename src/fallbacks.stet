@@ -42,19 +42,18 @@ fn words_to_keep(play: Script, plan: [Placement]) -> List<List<Mention>> {
 
   var kept = List.filled(play.descriptions.size, List<Mention>())
   for done, placement in plan {
-    needs = play.descriptions[placement.description].needs
+    needs = play.descriptions[placement.description].needs[placement.wording]
     for seen, need in needs {
       invariant every at, mentions in kept {
         every mention: Mention {
           mentions.has(mention)
             == (mention.source == at
-              and (plan_spec.is_needed(play, plan[..done], mention) or any other in needs[..seen] {
-                other.wording == placement.wording and other.mention == mention
-              }))
+              and (plan_spec.is_needed(play, plan[..done], mention)
+                or any other in needs[..seen] { other.mention == mention }))
         }
       }
 
-      if need.wording == placement.wording { kept[need.mention.source].push(need.mention) }
+      kept[need.mention.source].push(need.mention)
     }
   }
 
@@ -94,9 +93,7 @@ fn quickest(
 
     if wording.word_count < description.wordings[best].word_count
         and kept.all(mention => mention.said_in[at])
-        and description.needs.all(
-          need => need.wording != at or is_always_met(plan, earlier, need)
-        ) {
+        and description.needs[at].all(need => is_always_met(plan, earlier, need)) {
       best = at
     }
   }

@@ -73,9 +73,7 @@ spec fn fits_alone(play: Script, description: Description, wording: Int) -> Bool
 }
 
 spec fn lacks_a_need(plan: [Placement], description: Description, wording: Int) -> Bool {
-  any need in description.needs {
-    need.wording == wording and not plan_spec.is_said(plan, need.mention)
-  }
+  any need in plan_spec.needs_of(description, wording) { not plan_spec.is_said(plan, need.mention) }
 }
 
 spec fn is_true(reason: Reason, play: Script, plan: [Placement], description: Description) -> Bool {
@@ -93,9 +91,11 @@ spec fn is_true(reason: Reason, play: Script, plan: [Placement], description: De
       and every wording in 0..description.wordings.size {
         not fits_alone(play, description, wording)
       }
-    :unmet(need) => description.needs.has(need)
-      and not plan_spec.is_said(plan, need.mention)
-      and fits_alone(play, description, need.wording)
+    :unmet(need) => not plan_spec.is_said(plan, need.mention)
+      and (any wording in 0..description.wordings.size {
+        fits_alone(play, description, wording)
+          and plan_spec.needs_of(description, wording).has(need)
+      })
       and every wording in 0..description.wordings.size {
         if fits_alone(play, description, wording) { lacks_a_need(plan, description, wording) }
       }
@@ -138,10 +138,9 @@ fn need_in_the_way(plan: [Placement], description: Description, room: Size) -> N
   }
 
   claim if result is some(need) {
-    description.needs.has(need)
-      and not plan_spec.is_said(plan, need.mention)
-      and description.wordings.get(need.wording) is some(wording)
-      and wording.word_count <= room
+    not plan_spec.is_said(plan, need.mention) and any at, wording in description.wordings {
+      wording.word_count <= room and plan_spec.needs_of(description, at).has(need)
+    }
   }
 
   var first: Need? = none
@@ -153,9 +152,7 @@ fn need_in_the_way(plan: [Placement], description: Description, room: Size) -> N
     }
 
     if wording.word_count > room { continue }
-    unmet = description.needs.first_where(need => need.wording == at and not is_met(plan, need))
-      else return none
-
+    unmet = description.needs[at].first_where(need => not is_met(plan, need)) else return none
     if first is none { first = unmet }
   }
 

@@ -1,7 +1,7 @@
 // Turns a marked script's text into a Script, or lists its mistakes.
 import ./marks { Mark, Note }
 import ./markup { Mistake, Piece }
-import ./script { Beat, Description, Need, Pause, Place, Script, Spoken, Surprise }
+import ./script { Beat, Description, Needs, Pause, Place, Script, Spoken, Surprise }
 import ./sources
 import ./specs/plan_spec
 import ./specs/reader_spec
@@ -159,7 +159,7 @@ fn Draft.add_pause(edit self, line: Int, length: Tenths, is_protected: Bool) {
 
 // Gives each note its stretch, its needs and the surprise that it waits for. Adds a mistake for
 // each quote that isn't found.
-fn Draft.build_descriptions(edit self, needs: [List<Need>]) -> List<Description> {
+fn Draft.build_descriptions(edit self, needs: [Needs]) -> List<Description> {
   claim @mistakes.size >= (old @mistakes).size
   claim if @mistakes.is_empty() { describe_notes(result, @notes, @beats) }
   claim if @mistakes.is_empty() and are_in_order(@notes) { reader_spec.has_surprises(result) }

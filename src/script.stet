@@ -25,8 +25,11 @@ pub fn Mention.is_said_by(self, description: Size, wording: Size) -> Bool {
   description == @source and @said_in[wording]
 }
 
-// The wording at this position may only be said after the mention has been.
-pub data Need { wording: Size, quote: Text, mention: Mention }
+// A wording that has this need may only be said after the mention has been.
+pub data Need { quote: Text, mention: Mention }
+
+// A description's needs, with a list for each of its wordings.
+pub type Needs = List<List<Need>>
 
 // The line of a surprise's mark, and the place of its event.
 pub data Surprise { line: Int, event: Place }
@@ -44,8 +47,7 @@ pub data Description {
   waits_for: Surprise?,
   // The preferred wording, and then the shorter ones.
   wordings: List<Wording>,
-  // The needs of each wording in turn.
-  needs: List<Need>,
+  needs: Needs,
 }
 
 // Each list is in the order of the script.

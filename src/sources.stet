@@ -2,7 +2,7 @@
 import ./marks { Wording }
 import ./markup { Mistake }
 import ./reader { MarkedNote }
-import ./script { Mention, Need }
+import ./script { Mention, Need, Needs }
 import ./specs/reader_spec { quoted }
 import ./words
 
@@ -45,15 +45,15 @@ spec fn Finder.is_right(self, all_wordings: [List<Wording>], end: Int) -> Bool {
   }
 }
 
-// Returns each note's needs, and adds a mistake for each that has no source, or if too many are
-// open.
-pub fn find_needs(notes: [MarkedNote], edit mistakes: List<Mistake>) -> List<List<Need>> {
+// Returns the needs of each note's wordings, and adds a mistake for each that has no source, or if
+// too many are open.
+pub fn find_needs(notes: [MarkedNote], edit mistakes: List<Mistake>) -> List<Needs> {
   claim mistakes.size >= (old mistakes).size and result.size == notes.size
   claim if mistakes.is_empty() {
     every at, needs in result { reader_spec.are_needs_of(wordings_of(notes), at, needs) }
   }
 
-  var finder = Finder {}, found = List<List<Need>>()
+  var finder = Finder {}, found = List<Needs>()
   for at, marked in notes {
     invariant mistakes.size >= (old mistakes).size and found.size == at
 
@@ -80,16 +80,18 @@ pub fn find_needs(notes: [MarkedNote], edit mistakes: List<Mistake>) -> List<Lis
 }
 
 // Returns the first description whose needs leave too many open at some point.
-fn first_over_limit(needs: [List<Need>]) -> Size? {
+fn first_over_limit(needs: [Needs]) -> Size? {
   // How many needs are open just after each description, and how far each need has been counted.
   var open_counts = List.filled(needs.size, 0), counted_to = Map<(Size, List<Text>), Size>()
   for at, own in needs {
-    for need in own {
-      source = need.mention.source
-      start = counted_to.put((source, words.keys(need.quote)), at) else source
-      for gap in start..at {
-        open_counts[gap] += 1
-        if open_counts[gap] > max_open_needs { return at }
+    for wording_needs in own {
+      for need in wording_needs {
+        source = need.mention.source
+        start = counted_to.put((source, words.keys(need.quote)), at) else source
+        for gap in start..at {
+          open_counts[gap] += 1
+          if open_counts[gap] > max_open_needs { return at }
+        }
       }
     }
   }
@@ -98,22 +100,25 @@ fn first_over_limit(needs: [List<Need>]) -> Size? {
 }
 
 // Returns the needs of the note at `at` that have a source, and the words of those that don't.
-fn Finder.needs_of(edit self, notes: [MarkedNote], at: Size) -> (List<Need>, List<Text>) {
+fn Finder.needs_of(edit self, notes: [MarkedNote], at: Size) -> (Needs, List<Text>) {
   proved require at < notes.size and @is_right(wordings_of(notes), at)
   claim @is_right(wordings_of(notes), at)
   claim if result.1.is_empty() { reader_spec.are_needs_of(wordings_of(notes), at, result.0) }
 
-  var needs = List<Need>(), missing = List<Text>()
-  for wording, written in notes[at].note.wordings {
-    for quote in written.needs {
+  var needs = Needs(), missing = List<Text>()
+  for wording in notes[at].note.wordings {
+    var own = List<Need>()
+    for quote in wording.needs {
       wanted = words.keys(quote)
       prove wanted == quoted(quote)
       if @find(notes, at, wanted) is some(mention) {
-        needs.push(Need { wording, quote, mention })
+        own.push(Need { quote, mention })
       } else {
         missing.push_unique(quote)
       }
     }
+
+    needs.push(own)
   }
 
   (needs, missing)

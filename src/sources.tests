@@ -4,8 +4,10 @@ import ./reader { mistakes }
 fn found(text: Str) -> List<Text> {
   var listed = List<Text>()
   for at, description in reader.read(text, pace: 60).descriptions {
-    for need in description.needs {
-      listed.push("{at}.{need.wording} {need.quote}: {need.mention.source} {need.mention.said_in}")
+    for wording, needs in description.needs {
+      for need in needs {
+        listed.push("{at}.{wording} {need.quote}: {need.mention.source} {need.mention.said_in}")
+      }
     }
   }
 

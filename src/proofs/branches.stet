@@ -17,11 +17,9 @@ spec fn are_sound(play: Script, branches: [Branch], done: Int) -> Bool {
   every branch in branches { branch.is_sound(play, done) }
 }
 
-spec fn needs_are_among(play: Script, description: Int, wording: Int, said: [Mention]) -> Bool {
-  needs = play.descriptions.get(description)?.needs else return true
-  every need in needs {
-    if need.wording == wording { said.has(need.mention) }
-  }
+spec fn needs_are_among(play: Script, at: Int, wording: Int, said: [Mention]) -> Bool {
+  description = play.descriptions.get(at) else return true
+  every need in plan_spec.needs_of(description, wording) { said.has(need.mention) }
 }
 
 spec fn said_without(open: [Mention], said: [Mention]) -> [Mention] {
@@ -38,7 +36,9 @@ spec fn said_with(open: [Mention], said: [Mention], description: Int, wording: I
 spec fn looks_ahead(play: Script, at: Int, before: Outlook, after: Outlook) -> Bool {
   description = play.descriptions.get(at) else return false
 
-  (every need in description.needs { need.mention.source >= at or before.open.has(need.mention) })
+  (every needs in description.needs {
+    every need in needs { need.mention.source >= at or before.open.has(need.mention) }
+  })
     and (every mention in after.open { mention.source >= at or before.open.has(mention) })
     and before.first_pause <= after.first_pause
     and every pause in 0..min(before.first_pause, play.pauses.size) {

@@ -3,7 +3,7 @@
 import ../fallbacks { Fallbacks }
 import ../planner { Placement }
 import ../script { Mention, Script }
-import ./plan_spec { is_needed, is_said, is_valid, word_count }
+import ./plan_spec { is_needed, is_said, is_valid, needs_of, word_count }
 import ./reader_spec { needs_look_back }
 
 // The placement as it's said if she takes any fallback that it has.
@@ -27,9 +27,7 @@ pub spec fn may_stand_in(
 ) -> Bool {
   description = play.descriptions.get(at) else return false
 
-  (every need in description.needs {
-    if need.wording == wording { is_always_said(plan, quicker, need.mention) }
-  })
+  (every need in needs_of(description, wording) { is_always_said(plan, quicker, need.mention) })
     and every mention: Mention {
       if mention.source == at and is_needed(play, plan, mention) {
         mention.said_in.get(wording) == true

@@ -1,7 +1,7 @@
 // The rules that every plan has to keep, written for the prover. They share no code with the
 // planner, so a slip there can't change them.
 import ../planner { Placement }
-import ../script { Mention, Pause, Script }
+import ../script { Description, Mention, Need, Pause, Script }
 import ./reader_spec
 
 pub spec fn is_in_script(play: Script, placement: Placement) -> Bool {
@@ -92,12 +92,14 @@ pub spec fn is_said(plan: [Placement], mention: Mention) -> Bool {
   }
 }
 
+pub spec fn needs_of(description: Description, wording: Int) -> [Need] {
+  description.needs.get(wording) else []
+}
+
 // All that the placement's wording needs is said in `earlier`.
 pub spec fn may_follow(play: Script, earlier: [Placement], placement: Placement) -> Bool {
   description = play.descriptions.get(placement.description) else return true
-  every need in description.needs {
-    if need.wording == placement.wording { is_said(earlier, need.mention) }
-  }
+  every need in needs_of(description, placement.wording) { is_said(earlier, need.mention) }
 }
 
 pub spec fn meets_needs(play: Script, plan: [Placement]) -> Bool {
@@ -146,8 +148,6 @@ pub proof fn needed_words_come_first(play: Script, plan: [Placement], at: Int, q
 pub spec fn is_needed(play: Script, plan: [Placement], mention: Mention) -> Bool {
   any placement in plan {
     play.descriptions.get(placement.description) is some(description)
-      and any need in description.needs {
-        need.wording == placement.wording and need.mention == mention
-      }
+      and any need in needs_of(description, placement.wording) { need.mention == mention }
   }
 }

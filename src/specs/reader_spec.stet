@@ -236,20 +236,19 @@ pub spec fn is_source(
 }
 
 // These are just the needs that the description at `at` was marked with, each with its source.
-pub spec fn are_needs_of(all_wordings: [List<Wording>], at: Int, needs: [Need]) -> Bool {
+pub spec fn are_needs_of(all_wordings: [List<Wording>], at: Int, needs: [List<Need>]) -> Bool {
   opaque
   wordings = all_wordings.get(at) else return false
 
-  (every need in needs {
-    wordings.get(need.wording) is some(wording)
-      and wording.needs.has(need.quote)
-      and is_source(all_wordings, at, quoted(need.quote), need.mention)
-  })
-    and every position, wording in wordings {
-      every quote in wording.needs {
-        any need in needs { need.wording == position and need.quote == quote }
+  needs.size == wordings.size and every position, wording in wordings {
+    (every need in needs[position] {
+      wording.needs.has(need.quote)
+        and is_source(all_wordings, at, quoted(need.quote), need.mention)
+    })
+      and every quote in wording.needs {
+        any need in needs[position] { need.quote == quote }
       }
-    }
+  }
 }
 
 pub spec fn wordings_of(descriptions: [Description]) -> [List<Wording>] {
@@ -262,6 +261,15 @@ pub spec fn needs_are_as_marked(descriptions: [Description]) -> Bool {
   }
 }
 
+// Each need's source comes before it.
+pub spec fn needs_look_back(play: Script) -> Bool {
+  every at, description in play.descriptions {
+    every needs in description.needs {
+      every need in needs { need.mention.source < at }
+    }
+  }
+}
+
 // A pause counts as being after an event just if it's marked after that description.
 pub proof fn event_is_at_its_mark(pieces: [Piece], play: Script, note: Int, pause: Int) {
   require has_pauses(pieces, play.pauses), has_descriptions(pieces, play.beats, play.descriptions)
@@ -270,11 +278,4 @@ pub proof fn event_is_at_its_mark(pieces: [Piece], play: Script, note: Int, paus
   claim play.pauses.get(pieces[..pause].count(each => is_pause(each))) is some(found)
     and play.descriptions.get(pieces[..note].count(each => is_note(each))) is some(description)
     and (found.place >= description.event) == (pause > note)
-}
-
-// Each need's source comes before it.
-pub spec fn needs_look_back(play: Script) -> Bool {
-  every at, description in play.descriptions {
-    every need in description.needs { need.mention.source < at }
-  }
 }
