@@ -2,6 +2,7 @@
 import ./cues { Cue }
 import ./fallbacks { Fallbacks }
 import ./marks { Wording }
+import ./needs { Demand }
 import ./omissions
 import ./page { Entry, LeftOut, Page }
 import ./planner { Placement }
@@ -94,21 +95,6 @@ fn entry_numbers(play: Script, said_in: [List<Placement>]) -> List<Int?> {
   numbers
 }
 
-// The rows that say what mustn't be cut, for each description that has any.
-type Keeps = Map<Size, Set<Text>>
-
-fn keep_rows(play: Script, plan: [Placement], numbers: [Int?]) -> Keeps {
-  var keeps: Keeps = Map()
-  for placement in plan {
-    number = numbers[placement.pause] else panic("a pause that's used has an entry")
-    for need in play.descriptions[placement.description].needs[placement.wording] {
-      keeps.get_or_insert(need.mention.source, Set()).add("\"{need.quote}\" for number {number}")
-    }
-  }
-
-  keeps
-}
-
 // Adds a numbered entry for each pause that's used, and for each protected silence.
 fn add_entries(edit page: Page, play: Script, plan: [Placement], quicker: Fallbacks) {
   proved require plan_spec.is_valid(play, plan)
@@ -118,7 +104,7 @@ fn add_entries(edit page: Page, play: Script, plan: [Placement], quicker: Fallba
 
   said_in = by_pause(play, plan)
   numbers = entry_numbers(play, said_in)
-  keeps = keep_rows(play, plan, numbers)
+  demands = needs.demands(play, plan)
 
   // Each cue is worked out from the previous entry, or from the start of the scene.
   var since = 0, previous = "the start"
@@ -144,9 +130,9 @@ fn add_entries(edit page: Page, play: Script, plan: [Placement], quicker: Fallba
       play,
       at,
       said_in[at],
-      keeps,
+      demands,
+      numbers,
       quicker,
-      number,
       since,
       previous,
       proof_only(plan),
@@ -161,9 +147,9 @@ fn add_entry(
   play: Script,
   at: Size,
   said: [Placement],
-  keeps: Keeps,
+  demands: [List<Demand>],
+  numbers: [Int?],
   quicker: Fallbacks,
-  number: Int,
   since: Place,
   previous: Str,
   plan: ProofOnly<[Placement]>,
@@ -174,6 +160,7 @@ fn add_entry(
     == in_parts((old page).parts) + booth_spec.for_pause(play, plan, quicker, at)
 
   pause = play.pauses[at]
+  number = numbers[at] else panic("this pause has an entry")
   word_count = said.sum(placement => chosen_wording(play, placement).word_count)
   prove word_count == plan_spec.words_said(play, plan, at)
   prove if pause.is_protected { said.is_empty() }
@@ -181,7 +168,7 @@ fn add_entry(
   page.add(:entry(Entry { number, pause, needed, hurried: hurried_time(play, quicker, said) }))
   add_cue(edit page, cues.cue(play, since, pause.place), previous)
   if pause.is_protected { page.add(:hold) }
-  add_wordings(edit page, play, said, keeps, quicker)
+  add_wordings(edit page, play, said, demands, numbers, quicker)
   if cues.out_cue(play, pause.place) is some(words) { page.add(:row(:out, words)) }
 }
 
@@ -189,22 +176,30 @@ fn add_wordings(
   edit page: Page,
   play: Script,
   said: [Placement],
-  keeps: Keeps,
+  demands: [List<Demand>],
+  numbers: [Int?],
   quicker: Fallbacks,
 ) {
   claim in_parts(page.parts) == in_parts((old page).parts) + booth_spec.to_say(play, quicker, said)
 
   for placement in said {
     page.add(:say(chosen_wording(play, placement).text))
-    if keeps.get(placement.description) is some(rows) { add_keeps(edit page, rows) }
+    add_keeps(edit page, demands[placement.description], numbers)
     if fallback_wording(play, quicker, placement) is some(wording) {
       page.add(:fallback(wording.text))
     }
   }
 }
 
-fn add_keeps(edit page: Page, rows: Set<Text>) {
+// Says what mustn't be cut from a wording, and which entry needs it. No row is repeated.
+fn add_keeps(edit page: Page, demands: [Demand], numbers: [Int?]) {
   claim in_parts(page.parts) == in_parts((old page).parts)
+
+  var rows = Set<Text>()
+  for demand in demands {
+    number = numbers[demand.pause] else panic("a pause that's used has an entry")
+    rows.add("\"{demand.need.quote}\" for number {number}")
+  }
 
   for row in rows { page.add(:row(:keep, row)) }
 }
@@ -289,7 +284,7 @@ fn explanation(play: Script, plan: [Placement], description: Description) -> Tex
       line = play.descriptions[need.mention.source].line
       "It needs \"{need.quote}\" from line {line}, which isn't said."
     }
-    :crowded_out if description.needs.any(needs => not needs.is_empty()) =>
+    :crowded_out if description.needs.any(own => not own.is_empty()) =>
       "Saying it in order would push out what it needs, or a description of the same or higher "
         + "priority."
     :crowded_out =>

@@ -2,9 +2,9 @@
 //
 // She chooses row by row, so every need has to be met by any mix of planned wordings and fallbacks.
 // They're chosen in order, so where two can't both be taken, the source's stays.
-import ./omissions
+import ./needs { Demand, Need }
 import ./planner { Placement }
-import ./script { Mention, Need, Script }
+import ./script { Script }
 import ./specs/fallback_spec
 import ./specs/plan_spec
 import ./specs/reader_spec
@@ -16,7 +16,7 @@ pub fn choose(play: Script, plan: [Placement]) -> Fallbacks {
   proved require reader_spec.needs_look_back(play) and plan_spec.is_valid(play, plan)
   claim fallback_spec.are_fallbacks(play, plan, result)
 
-  kept = words_to_keep(play, plan)
+  demands = needs.demands(play, plan)
   var chosen: Fallbacks = Map()
   for done, placement in plan {
     invariant every at, _ in chosen { done > 0 and at <= plan[done - 1].description }
@@ -25,39 +25,12 @@ pub fn choose(play: Script, plan: [Placement]) -> Fallbacks {
     }
 
     at = placement.description
-    if quickest(play, plan, placement, kept[at], chosen) is some(wording) { chosen[at] = wording }
+    if quickest(play, plan, placement, demands[at], chosen) is some(wording) {
+      chosen[at] = wording
+    }
   }
 
   chosen
-}
-
-// Returns what the plan's wordings need from each description.
-fn words_to_keep(play: Script, plan: [Placement]) -> List<List<Mention>> {
-  claim result.size == play.descriptions.size
-  claim every at, mentions in result {
-    every mention: Mention {
-      mentions.has(mention) == (mention.source == at and plan_spec.is_needed(play, plan, mention))
-    }
-  }
-
-  var kept = List.filled(play.descriptions.size, List<Mention>())
-  for done, placement in plan {
-    needs = play.descriptions[placement.description].needs[placement.wording]
-    for seen, need in needs {
-      invariant every at, mentions in kept {
-        every mention: Mention {
-          mentions.has(mention)
-            == (mention.source == at
-              and (plan_spec.is_needed(play, plan[..done], mention)
-                or any other in needs[..seen] { other.mention == mention }))
-        }
-      }
-
-      kept[need.mention.source].push(need.mention)
-    }
-  }
-
-  kept
 }
 
 // Returns the first of the quickest wordings that could be said, if it's quicker than the plan's.
@@ -65,15 +38,11 @@ fn quickest(
   play: Script,
   plan: [Placement],
   placement: Placement,
-  kept: [Mention],
+  demands: [Demand],
   earlier: Fallbacks,
 ) -> Size? {
   proved require plan_spec.is_in_order(plan) and plan_spec.is_in_script(play, placement)
-  proved require every mention: Mention {
-    kept.has(mention)
-      == (mention.source == placement.description and plan_spec.is_needed(play, plan, mention))
-  }
-
+  proved require needs.are_demands_on(play, plan, placement.description, demands)
   claim fallback_spec.is_fallback(play, plan, earlier, placement, result)
 
   description = play.descriptions[placement.description]
@@ -92,7 +61,7 @@ fn quickest(
     }
 
     if wording.word_count < description.wordings[best].word_count
-        and kept.all(mention => mention.said_in[at])
+        and demands.all(demand => demand.need.mention.said_in[at])
         and description.needs[at].all(need => is_always_met(plan, earlier, need)) {
       best = at
     }
@@ -107,7 +76,7 @@ fn is_always_met(plan: [Placement], earlier: Fallbacks, need: Need) -> Bool {
     result == fallback_spec.is_always_said(plan, earlier, need.mention)
   }
 
-  if not omissions.is_met(plan, need) { return false }
+  if not needs.is_met(plan, need) { return false }
   fallback = earlier.get(need.mention.source) else return true
   need.mention.said_in[fallback]
 }

@@ -1,6 +1,7 @@
 // Finds the descriptions that a plan leaves out, and why.
+import ./needs { Need }
 import ./planner { Placement }
-import ./script { Description, Need, Pause, Script }
+import ./script { Description, Pause, Script }
 import ./specs/plan_spec
 import ./timing
 
@@ -152,16 +153,9 @@ fn need_in_the_way(plan: [Placement], description: Description, room: Size) -> N
     }
 
     if wording.word_count > room { continue }
-    unmet = description.needs[at].first_where(need => not is_met(plan, need)) else return none
+    unmet = description.needs[at].first_where(need => not needs.is_met(plan, need)) else return none
     if first is none { first = unmet }
   }
 
   first
-}
-
-pub fn is_met(plan: [Placement], need: Need) -> Bool {
-  claim if plan_spec.is_in_order(plan) { result == plan_spec.is_said(plan, need.mention) }
-
-  at = plan.partition_point(placement => placement.description < need.mention.source)
-  plan.get(at) is some(found) and need.mention.is_said_by(found.description, found.wording)
 }

@@ -8,7 +8,8 @@
 // for each set of those, and plans only compete within one (see branches.stet).
 part branches, proofs/planner, proofs/branches
 
-import ./script { Description, Mention, Pause, Script }
+import ./needs { Mention }
+import ./script { Description, Pause, Script }
 import ./specs/plan_spec
 import ./specs/score_spec { Score, Tally }
 import ./timing

@@ -1,7 +1,8 @@
 // Turns a marked script's text into a Script, or lists its mistakes.
 import ./marks { Mark, Note }
 import ./markup { Mistake, Piece }
-import ./script { Beat, Description, Needs, Pause, Place, Script, Spoken, Surprise }
+import ./needs { Needs }
+import ./script { Beat, Description, Pause, Place, Script, Spoken, Surprise }
 import ./sources
 import ./specs/plan_spec
 import ./specs/reader_spec

@@ -1,5 +1,6 @@
 // A marked script, in the form that the planner and the booth script use.
 import ./marks { Priority, Wording }
+import ./needs { Needs }
 import ./timing { Pace, Tenths }
 import ./words { Word }
 
@@ -17,19 +18,6 @@ pub type Beat =
 pub data Spoken { speaker: Text, word: Word }
 
 pub data Pause { line: Int, place: Place, length: Tenths, is_protected: Bool }
-
-// Some words in the description at `source`. `said_in` tells which of its wordings have them.
-pub data Mention { source: Size, said_in: List<Bool> }
-
-pub fn Mention.is_said_by(self, description: Size, wording: Size) -> Bool {
-  description == @source and @said_in[wording]
-}
-
-// A wording that has this need may only be said after the mention has been.
-pub data Need { quote: Text, mention: Mention }
-
-// A description's needs, with a list for each of its wordings.
-pub type Needs = List<List<Need>>
 
 // The line of a surprise's mark, and the place of its event.
 pub data Surprise { line: Int, event: Place }

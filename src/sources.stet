@@ -1,8 +1,8 @@
 // Finds each need's source, which is the nearest earlier description that has its words.
 import ./marks { Wording }
 import ./markup { Mistake }
+import ./needs { Mention, Need, Needs }
 import ./reader { MarkedNote }
-import ./script { Mention, Need, Needs }
 import ./specs/reader_spec { quoted }
 import ./words
 

@@ -1,8 +1,9 @@
 // Which wording a description's fallback has to be, written for the prover. It shares no code with
 // src/fallbacks.stet.
 import ../fallbacks { Fallbacks }
+import ../needs { Mention }
 import ../planner { Placement }
-import ../script { Mention, Script }
+import ../script { Script }
 import ./plan_spec { is_needed, is_said, is_valid, needs_of, word_count }
 import ./reader_spec { needs_look_back }
 

@@ -1,7 +1,8 @@
 // The rules that every plan has to keep, written for the prover. They share no code with the
 // planner, so a slip there can't change them.
+import ../needs { Mention, Need }
 import ../planner { Placement }
-import ../script { Description, Mention, Need, Pause, Script }
+import ../script { Description, Pause, Script }
 import ./reader_spec
 
 pub spec fn is_in_script(play: Script, placement: Placement) -> Bool {

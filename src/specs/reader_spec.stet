@@ -2,7 +2,8 @@
 // with the reader, apart from the splitting of speech into words.
 import ../marks { Bound, Note, Wording }
 import ../markup { Content, Piece }
-import ../script { Beat, Description, Mention, Need, Pause, Script }
+import ../needs { Mention, Need }
+import ../script { Beat, Description, Pause, Script }
 import ../words { Word }
 
 pub spec fn is_pause(piece: Piece) -> Bool { piece.content is :mark(:pause(_) | :silence(_)) }
