@@ -1,6 +1,6 @@
 // Lays out the booth script: what to say in each pause, what was shortened, and what didn't fit.
 import ./cues { Cue }
-import ./fallbacks { Fallbacks }
+import ./fallbacks { Fallbacks, choose_fallbacks }
 import ./marks { Wording }
 import ./needs { Demand }
 import ./omissions
@@ -23,42 +23,43 @@ pub fn render(play: Script, plan: [Placement], with_fallbacks: Bool) -> Page {
   claim in_parts(result.parts) == booth_spec.for_plan(
     play,
     plan,
-    if with_fallbacks { fallbacks.choose(play, plan) } else { Map() },
+    if with_fallbacks { choose_fallbacks(play, plan) } else { Map() },
   )
 
-  quicker = if with_fallbacks { fallbacks.choose(play, plan) } else { Map() }
+  fallbacks = if with_fallbacks { choose_fallbacks(play, plan) } else { Map() }
   var page = Page()
   page.add(:summary(plan.size, play.descriptions.size, play.pace))
-  add_entries(edit page, play, plan, quicker)
+  add_entries(edit page, play, plan, fallbacks)
   add_shortened(edit page, play, plan)
   add_left_out(edit page, play, plan)
   page
 }
 
-fn chosen_wording(play: Script, placement: Placement) -> read Wording {
+fn planned_wording(play: Script, placement: Placement) -> read Wording {
   from play
 
   play.descriptions[placement.description].wordings[placement.wording]
 }
 
-fn fallback_wording(play: Script, quicker: Fallbacks, placement: Placement) -> read Wording? {
+fn fallback_wording(play: Script, fallbacks: Fallbacks, placement: Placement) -> read Wording? {
   from play
 
-  play.descriptions[placement.description].wordings[try quicker.get(placement.description)]
+  play.descriptions[placement.description].wordings[try fallbacks.get(placement.description)]
 }
 
 // Returns the time to say an entry with every fallback taken, or none if it has no fallback.
-fn hurried_time(play: Script, quicker: Fallbacks, said: [Placement]) -> Int? {
+fn fallback_time(play: Script, fallbacks: Fallbacks, said: [Placement]) -> Int? {
   proved require every placement in said { plan_spec.is_in_script(play, placement) }
-  claim result == booth_spec.hurried_time(play, quicker, said)
+  claim result == booth_spec.fallback_time(play, fallbacks, said)
 
-  if not said.any(placement => quicker.has(placement.description)) { return none }
+  if not said.any(placement => fallbacks.has(placement.description)) { return none }
   var word_count = 0
   for done, placement in said {
-    invariant word_count
-      == said[..done].sum(each => plan_spec.word_count(play, fallback_spec.hurried(quicker, each)))
+    invariant word_count == said[..done].sum(
+      each => plan_spec.word_count(play, fallback_spec.with_fallback(fallbacks, each))
+    )
 
-    wording = fallback_wording(play, quicker, placement) else chosen_wording(play, placement)
+    wording = fallback_wording(play, fallbacks, placement) else planned_wording(play, placement)
     word_count += wording.word_count
   }
 
@@ -96,11 +97,11 @@ fn entry_numbers(play: Script, said_in: [List<Placement>]) -> List<Int?> {
 }
 
 // Adds a numbered entry for each pause that's used, and for each protected silence.
-fn add_entries(edit page: Page, play: Script, plan: [Placement], quicker: Fallbacks) {
+fn add_entries(edit page: Page, play: Script, plan: [Placement], fallbacks: Fallbacks) {
   proved require plan_spec.is_valid(play, plan)
     and script.pauses_match_beats(play.pauses, play.beats)
   claim in_parts(page.parts)
-    == in_parts((old page).parts) + booth_spec.for_pauses(play, plan, quicker, play.pauses.size)
+    == in_parts((old page).parts) + booth_spec.for_pauses(play, plan, fallbacks, play.pauses.size)
 
   said_in = by_pause(play, plan)
   numbers = entry_numbers(play, said_in)
@@ -113,7 +114,7 @@ fn add_entries(edit page: Page, play: Script, plan: [Placement], quicker: Fallba
     invariant 0 <= done <= play.pauses.size
     invariant every at, pause in play.pauses { (at < done) == (pause.place < place) }
     invariant in_parts(page.parts)
-      == in_parts((old page).parts) + booth_spec.for_pauses(play, plan, quicker, done)
+      == in_parts((old page).parts) + booth_spec.for_pauses(play, plan, fallbacks, done)
 
     if beat is :heading(title) {
       page.add(:heading(title))
@@ -132,7 +133,7 @@ fn add_entries(edit page: Page, play: Script, plan: [Placement], quicker: Fallba
       said_in[at],
       demands,
       numbers,
-      quicker,
+      fallbacks,
       since,
       previous,
       proof_only(plan),
@@ -149,7 +150,7 @@ fn add_entry(
   said: [Placement],
   demands: [List<Demand>],
   numbers: [Int?],
-  quicker: Fallbacks,
+  fallbacks: Fallbacks,
   since: Place,
   previous: Str,
   plan: ProofOnly<[Placement]>,
@@ -157,18 +158,24 @@ fn add_entry(
   proved require plan_spec.is_valid(play, plan) and said == booth_spec.placed_in(plan, at)
   proved require at < play.pauses.size and (play.pauses[at].is_protected or said.size > 0)
   claim in_parts(page.parts)
-    == in_parts((old page).parts) + booth_spec.for_pause(play, plan, quicker, at)
+    == in_parts((old page).parts) + booth_spec.for_pause(play, plan, fallbacks, at)
 
   pause = play.pauses[at]
   number = numbers[at] else panic("this pause has an entry")
-  word_count = said.sum(placement => chosen_wording(play, placement).word_count)
+  word_count = said.sum(placement => planned_wording(play, placement).word_count)
   prove word_count == plan_spec.words_said(play, plan, at)
   prove if pause.is_protected { said.is_empty() }
-  needed = timing.speaking_time(word_count, play.pace)
-  page.add(:entry(Entry { number, pause, needed, hurried: hurried_time(play, quicker, said) }))
+  time_to_say = timing.speaking_time(word_count, play.pace)
+  page.add(:entry(Entry {
+    number,
+    pause,
+    time_to_say,
+    fallback_time: fallback_time(play, fallbacks, said),
+  }))
+
   add_cue(edit page, cues.cue(play, since, pause.place), previous)
   if pause.is_protected { page.add(:hold) }
-  add_wordings(edit page, play, said, demands, numbers, quicker)
+  add_wordings(edit page, play, said, demands, numbers, fallbacks)
   if cues.out_cue(play, pause.place) is some(words) { page.add(:row(:out, words)) }
 }
 
@@ -178,14 +185,15 @@ fn add_wordings(
   said: [Placement],
   demands: [List<Demand>],
   numbers: [Int?],
-  quicker: Fallbacks,
+  fallbacks: Fallbacks,
 ) {
-  claim in_parts(page.parts) == in_parts((old page).parts) + booth_spec.to_say(play, quicker, said)
+  claim in_parts(page.parts)
+    == in_parts((old page).parts) + booth_spec.to_say(play, fallbacks, said)
 
   for placement in said {
-    page.add(:say(chosen_wording(play, placement).text))
+    page.add(:say(planned_wording(play, placement).text))
     add_keeps(edit page, demands[placement.description], numbers)
-    if fallback_wording(play, quicker, placement) is some(wording) {
+    if fallback_wording(play, fallbacks, placement) is some(wording) {
       page.add(:fallback(wording.text))
     }
   }
@@ -234,7 +242,7 @@ fn add_shortened(edit page: Page, play: Script, plan: [Placement]) {
     description = play.descriptions[placement.description]
     page.add(:shortened(description.line))
     page.add(:row(:full, description.wordings[0].text))
-    page.add(:row(:shorter, chosen_wording(play, placement).text))
+    page.add(:row(:shorter, planned_wording(play, placement).text))
   }
 }
 
@@ -275,9 +283,9 @@ fn explanation(play: Script, plan: [Placement], description: Description) -> Tex
       "Every open pause in its stretch comes before {whose} surprise."
     }
     :too_long(pause) => {
-      needed = omissions.fewest_words(description).with_noun("word", "words")
+      fewest = omissions.fewest_words(description).with_noun("word", "words")
       room = timing.words_that_fit(pause.length, play.pace)
-      "Its shortest wording has {needed}. The longest pause that it may use "
+      "Its shortest wording has {fewest}. The longest pause that it may use "
         + "({seconds_text(pause.length)}, line {pause.line}) holds {room}."
     }
     :unmet(need) => {

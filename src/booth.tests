@@ -134,13 +134,13 @@ fn rows_to_keep(play: Play, choices: [Choice], source: Int) -> Text {
 
 fn time_to_say(play: Play, choices: [Choice]) -> Text {
   words = choices.sum(choice => play.note(choice.note).wordings[choice.wording].word_count)
-  var needed = 0
-  while needed * play.pace < words * 600 { needed += 1 }
-  seconds(needed)
+  var tenths = 0
+  while tenths * play.pace < words * 600 { tenths += 1 }
+  seconds(tenths)
 }
 
-// `hurried` has the choices with every fallback taken.
-fn entries(play: Play, choices: [Choice], hurried: [Choice]) -> Text {
+// `fallbacks` has the choices with every fallback taken.
+fn entries(play: Play, choices: [Choice], fallbacks: [Choice]) -> Text {
   var page = "", number = 0, since = 0, previous = "the start"
   for at, token in play.tokens {
     if token is :heading(title) {
@@ -152,7 +152,7 @@ fn entries(play: Play, choices: [Choice], hurried: [Choice]) -> Text {
     said = here.map(choice => play.note(choice.note).wordings[choice.wording])
     if said.is_empty() and token is not :silence(_) { continue }
 
-    quick = hurried.filter(choice => choice.pause == at)
+    quick = fallbacks.filter(choice => choice.pause == at)
     second_time = if quick == here { "" } else { ", or {time_to_say(play, quick)}" }
     whole = seconds(length(play, at))
     title = if token is :silence(_) {
@@ -223,7 +223,7 @@ fn reason(play: Play, choices: [Choice], at: Int) -> Text {
     + "that it may use ({seconds(length(play, longest))}, line {play.lines[longest]}) holds {room}."
 }
 
-fn expected_page(play: Play, choices: [Choice], hurried: [Choice]) -> Text {
+fn expected_page(play: Play, choices: [Choice], fallbacks: [Choice]) -> Text {
   var shortened = "", left_out = ""
   for at in play.notes() {
     note = play.note(at)
@@ -244,7 +244,7 @@ fn expected_page(play: Play, choices: [Choice], hurried: [Choice]) -> Text {
   total = play.notes().size
   "BOOTH SCRIPT\n{choices.size} of {total} description{if total == 1 { "" } else { "s" }} placed, "
     + "at {play.pace} words a minute.\n"
-    + entries(play, choices, hurried)
+    + entries(play, choices, fallbacks)
     + section("SHORTENED", shortened)
     + section("DIDN'T FIT", left_out)
 }
@@ -259,10 +259,10 @@ fn checked_page(seed: Int, drawn_play: Play) -> Text {
   plan = planner.best_plan(play)
   choices = model.as_choices(drawn_play, plan)
   plain_page = render(play, plan, with_fallbacks: false).text
-  expect (seed, plain_page) == (seed, expected_page(drawn_play, choices, hurried: choices))
+  expect (seed, plain_page) == (seed, expected_page(drawn_play, choices, fallbacks: choices))
   page = render(play, plan, with_fallbacks: true).text
   expect (seed, page)
-    == (seed, expected_page(drawn_play, choices, model.hurried(drawn_play, choices)))
+    == (seed, expected_page(drawn_play, choices, model.with_every_fallback(drawn_play, choices)))
   page
 }
 
@@ -316,7 +316,7 @@ test "a page with fallbacks is right where needs rule out the quickest wordings"
   for (seed, play) in model.plays_with_needs(400, size: 30, note_count: 10, spare_tenths: 100) {
     offered += checked_page(seed, play).count("    Or ")
     choices = model.as_choices(play, planner.best_plan(reader.read(play.text)))
-    passed_over += model.hurried(play, choices).count(choice => {
+    passed_over += model.with_every_fallback(play, choices).count(choice => {
       wordings = play.note(choice.note).wordings
       wordings.any(other => other.word_count < wordings[choice.wording].word_count)
     })

@@ -12,38 +12,39 @@ import ./specs/reader_spec
 // The wording to fall back on, for each description that has one. Both are positions.
 pub type Fallbacks = Map<Size, Size>
 
-pub fn choose(play: Script, plan: [Placement]) -> Fallbacks {
+pub fn choose_fallbacks(play: Script, plan: [Placement]) -> Fallbacks {
   proved require reader_spec.needs_look_back(play) and plan_spec.is_valid(play, plan)
   claim fallback_spec.are_fallbacks(play, plan, result)
 
   demands = needs.demands(play, plan)
-  var chosen: Fallbacks = Map()
+  var fallbacks: Fallbacks = Map()
   for done, placement in plan {
-    invariant every at, _ in chosen { done > 0 and at <= plan[done - 1].description }
-    invariant every earlier in plan[..done] {
-      fallback_spec.is_fallback(play, plan, chosen, earlier, chosen.get(earlier.description))
+    invariant every at, _ in fallbacks { done > 0 and at <= plan[done - 1].description }
+    invariant every placed in plan[..done] {
+      fallback_spec.is_fallback(play, plan, fallbacks, placed, fallbacks.get(placed.description))
     }
 
     at = placement.description
-    if quickest(play, plan, placement, demands[at], chosen) is some(wording) {
-      chosen[at] = wording
+    if quickest(play, plan, placement, demands[at], fallbacks) is some(wording) {
+      fallbacks[at] = wording
     }
   }
 
-  chosen
+  fallbacks
 }
 
 // Returns the first of the quickest wordings that could be said, if it's quicker than the plan's.
+// `fallbacks` has those of the descriptions before it.
 fn quickest(
   play: Script,
   plan: [Placement],
   placement: Placement,
   demands: [Demand],
-  earlier: Fallbacks,
+  fallbacks: Fallbacks,
 ) -> Size? {
   proved require plan_spec.is_in_order(plan) and plan_spec.is_in_script(play, placement)
   proved require needs.are_demands_on(play, plan, placement.description, demands)
-  claim fallback_spec.is_fallback(play, plan, earlier, placement, result)
+  claim fallback_spec.is_fallback(play, plan, fallbacks, placement, result)
 
   description = play.descriptions[placement.description]
   var best = placement.wording
@@ -51,10 +52,10 @@ fn quickest(
     invariant best == placement.wording
       or (best < at
         and description.wordings[best].word_count < plan_spec.word_count(play, placement)
-        and fallback_spec.may_stand_in(play, plan, earlier, placement.description, best))
+        and fallback_spec.may_stand_in(play, plan, fallbacks, placement.description, best))
     invariant every other in 0..at {
       if description.wordings[other].word_count < plan_spec.word_count(play, placement)
-          and fallback_spec.may_stand_in(play, plan, earlier, placement.description, other) {
+          and fallback_spec.may_stand_in(play, plan, fallbacks, placement.description, other) {
         (description.wordings[best].word_count, Int(best))
           <= (description.wordings[other].word_count, Int(other))
       }
@@ -62,7 +63,7 @@ fn quickest(
 
     if wording.word_count < description.wordings[best].word_count
         and demands.all(demand => demand.need.mention.said_in[at])
-        and description.needs[at].all(need => is_always_met(plan, earlier, need)) {
+        and description.needs[at].all(need => is_always_met(plan, fallbacks, need)) {
       best = at
     }
   }
@@ -71,12 +72,12 @@ fn quickest(
 }
 
 // The need is met whether or not she takes its source's fallback.
-fn is_always_met(plan: [Placement], earlier: Fallbacks, need: Need) -> Bool {
+fn is_always_met(plan: [Placement], fallbacks: Fallbacks, need: Need) -> Bool {
   claim if plan_spec.is_in_order(plan) {
-    result == fallback_spec.is_always_said(plan, earlier, need.mention)
+    result == fallback_spec.is_always_said(plan, fallbacks, need.mention)
   }
 
   if not needs.is_met(plan, need) { return false }
-  fallback = earlier.get(need.mention.source) else return true
+  fallback = fallbacks.get(need.mention.source) else return true
   need.mention.said_in[fallback]
 }

@@ -4,11 +4,11 @@ import ./reader
 fn rows(text: Str) -> List<Text> {
   play = reader.read(text, pace: 60)
   plan = planner.best_plan(play)
-  chosen = choose(play, plan)
+  fallbacks = choose_fallbacks(play, plan)
   plan.map(placement => {
     wordings = play.descriptions[placement.description].wordings
     said = wordings[placement.wording].text
-    if chosen.get(placement.description) is some(at) {
+    if fallbacks.get(placement.description) is some(at) {
       "{said} / {wordings[at].text}"
     } else {
       said

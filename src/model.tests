@@ -167,7 +167,7 @@ fn keeps_the_rules(model: Play, choices: [Choice]) -> Bool {
 
 // Returns the choices with every fallback taken. Each is the first of the quickest wordings that
 // keeps the rules in every show that she could give with the fallbacks before it.
-pub fn hurried(model: Play, choices: List<Choice>) -> List<Choice> {
+pub fn with_every_fallback(model: Play, choices: List<Choice>) -> List<Choice> {
   var shows: List<List<Choice>> = [choices]
   for at, choice in choices {
     others =

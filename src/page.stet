@@ -23,9 +23,9 @@ pub table Label | text: Str {
   why           | "Why"
 }
 
-// The start of an entry. `needed` is the tenths of a second that its descriptions take. If any of
-// them has a fallback, `hurried` is what they take with every one of those.
-pub data Entry { number: Int, pause: Pause, needed: Int, hurried: Int? }
+// The start of an entry. Both times are in tenths of a second. If any of its descriptions has a
+// fallback, `fallback_time` is the time to say them all with every fallback taken.
+pub data Entry { number: Int, pause: Pause, time_to_say: Int, fallback_time: Int? }
 
 pub data LeftOut { line: Int, priority: Priority, is_surprise: Bool, text: Text }
 
@@ -91,8 +91,8 @@ fn Part.text(self) -> Text {
 fn Entry.title(self) -> Text {
   length = seconds_text(@pause.length)
   if @pause.is_protected { return "Protected silence of {length}" }
-  hurried = if @hurried is some(tenths) { ", or {seconds_text(tenths)}" } else { "" }
-  "Pause of {length}, with {seconds_text(@needed)} to say{hurried}"
+  second_time = if @fallback_time is some(tenths) { ", or {seconds_text(tenths)}" } else { "" }
+  "Pause of {length}, with {seconds_text(@time_to_say)} to say{second_time}"
 }
 
 // A script's text could hold codes that a terminal would act on.

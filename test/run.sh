@@ -19,9 +19,9 @@ scene 100000 1.5 high > long
 "$PROGRAM" --pace 160 long > out
 expect_text '100,000 of 100,000 descriptions placed'
 test "$(grep -c 'SAY    She crosses the room.' out)" = 100000
-"$PROGRAM" --pace 160 --fallbacks long > hurried
-test "$(grep -c 'Or     She paces.' hurried)" = 100000
-sed '/^    Or /d; s/ to say, or 0.8s / to say /' hurried | cmp - out
+"$PROGRAM" --pace 160 --fallbacks long > with-fallbacks
+test "$(grep -c 'Or     She paces.' with-fallbacks)" = 100000
+sed '/^    Or /d; s/ to say, or 0.8s / to say /' with-fallbacks | cmp - out
 
 # The hardest kind of script for the search, in which any description may go in any pause. Only the
 # pauses of 3 seconds hold a wording, and each of those holds four of the shortest.
