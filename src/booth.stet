@@ -277,8 +277,7 @@ fn explanation(play: Script, plan: [Placement], description: Description) -> Tex
   match omissions.reason(play, plan, description) {
     :no_pause => "No pause is marked in its stretch."
     :only_silence => "Its stretch has only protected silence."
-    :would_spoil => {
-      surprise = description.waits_for else panic("it waits for a surprise")
+    :would_spoil(surprise) => {
       whose = if description.is_surprise { "the" } else { "line {surprise.line}'s" }
       "Every open pause in its stretch comes before {whose} surprise."
     }

@@ -1,7 +1,7 @@
 // Finds the descriptions that a plan leaves out, and why.
 import ./needs { Need }
 import ./planner { Placement }
-import ./script { Description, Pause, Script }
+import ./script { Description, Pause, Script, Surprise }
 import ./specs/plan_spec
 import ./timing
 
@@ -9,7 +9,7 @@ pub type Reason =
   | no_pause
   | only_silence
   // The only open pauses come before the surprise that it waits for.
-  | would_spoil
+  | would_spoil(Surprise)
   | too_long(longest: Pause)
   // Each wording that would fit by itself has an unmet need, and this is the first of the first.
   | unmet(Need)
@@ -82,7 +82,8 @@ spec fn is_true(reason: Reason, play: Script, plan: [Placement], description: De
     :no_pause => not play.pauses.any(pause => is_in_stretch(description, pause))
     :only_silence => play.pauses.any(pause => is_in_stretch(description, pause))
       and not play.pauses.any(pause => is_open(description, pause))
-    :would_spoil => play.pauses.any(pause => is_open(description, pause))
+    :would_spoil(surprise) => description.waits_for == surprise
+      and play.pauses.any(pause => is_open(description, pause))
       and not play.pauses.any(pause => is_usable(description, pause))
     :too_long(longest) => play.pauses.has(longest)
       and is_usable(description, longest)
@@ -114,10 +115,12 @@ pub fn reason(play: Script, plan: [Placement], description: Description) -> Reas
   in_stretch = play.pauses[start..end]
   if in_stretch.is_empty() { return :no_pause }
   open = in_stretch.filter(pause => not pause.is_protected)
-  if open.is_empty() { return :only_silence }
+  var longest = open.max_by(pause => pause.length) else return :only_silence
+  if description.waits_for is some(surprise) {
+    allowed = open.filter(pause => planner.may_go_in(description, pause))
+    longest = allowed.max_by(pause => pause.length) else return :would_spoil(surprise)
+  }
 
-  allowed = open.filter(pause => planner.may_go_in(description, pause))
-  longest = allowed.max_by(pause => pause.length) else return :would_spoil
   room = timing.words_that_fit(longest.length, play.pace)
   if fewest_words(description) > room { return :too_long(longest) }
   prove every at, wording in description.wordings {

@@ -13,7 +13,8 @@ test "a description that's placed isn't listed" {
 test "there may be nowhere that it's allowed" {
   expect reasons(`{pause 9} Yes. {describe: a} No. {pause 9}`) == [:no_pause]
   expect reasons(`{describe: a} {silence 9}`) == [:only_silence]
-  expect reasons(`{pause 9} {describe surprise: a} {silence 9}`) == [:would_spoil]
+  expect reasons(`{pause 9} {describe surprise: a} {silence 9}`)
+    == [:would_spoil(Surprise { line: 1, event: 1 })]
 }
 
 test "one that's too long is measured against the longest pause that it may use" {
