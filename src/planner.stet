@@ -8,6 +8,7 @@
 // for each set of those, and plans only compete within one (see branches.stet).
 part branches, proofs/planner, proofs/branches
 
+import ./marks { Wording }
 import ./needs { Mention }
 import ./script { Description, Pause, Script }
 import ./specs/plan_spec
@@ -17,6 +18,12 @@ import ./timing
 // Each field is a position: in the script's descriptions, in its pauses, and in that description's
 // wordings.
 pub data Placement { description: Size, pause: Size, wording: Size }
+
+pub fn planned_wording(play: Script, placement: Placement) -> read Wording {
+  from play
+
+  play.descriptions[placement.description].wordings[placement.wording]
+}
 
 // Plans are compared by these fields in turn, and each array goes from high priority to low.
 type Merit {
