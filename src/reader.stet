@@ -160,18 +160,19 @@ fn Draft.add_pause(edit self, line: Int, length: Tenths, is_protected: Bool) {
 
 // Gives each note its stretch, its needs and the surprise that it waits for. Adds a mistake for
 // each quote that isn't found.
-fn Draft.build_descriptions(edit self, needs: [Needs]) -> List<Description> {
+fn Draft.build_descriptions(edit self, take needs: List<Needs>) -> List<Description> {
+  proved require needs.size == @notes.size
   claim @mistakes.size >= (old @mistakes).size
   claim if @mistakes.is_empty() { describe_notes(result, @notes, @beats) }
   claim if @mistakes.is_empty() and are_in_order(@notes) { reader_spec.has_surprises(result) }
   claim if @mistakes.is_empty() {
-    every at, description in result { needs.get(at) == description.needs }
+    every at, description in result { (old needs).get(at) == description.needs }
   }
 
   var descriptions = List<Description>(), scene = Scene.around(@beats, 0)
   var last_surprise: Surprise? = none
-  for at, marked in @notes {
-    MarkedNote { line, event, note } = marked
+  for at, own_needs in take needs {
+    MarkedNote { line, event, note } = @notes[at]
     if note.is_surprise { last_surprise = Surprise { line, event } }
     if not scene.holds(event) { scene = Scene.around(@beats, event) }
     start = scene.stretch_start(event, note.after, proof_only(@beats))
@@ -194,7 +195,7 @@ fn Draft.build_descriptions(edit self, needs: [Needs]) -> List<Description> {
       is_surprise: note.is_surprise,
       waits_for: last_surprise,
       wordings: note.wordings,
-      needs: needs[at],
+      needs: own_needs,
     })
   }
 
