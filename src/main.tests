@@ -59,6 +59,18 @@ test "it prints the booth script for a file or for standard input" with scenario
   })
 }
 
+const readme: [u8] = embed "../README.md"
+
+fn in_readme(start: Str, end: Str) -> Text {
+  text = readme.utf8_lossy()
+  (_, some(rest)) = text.cut_text(start) else panic("the README has an example")
+  rest.cut_text(end).0
+}
+
+test "the README's example runs as it's shown" with scenarios {
+  expect_booth_script("", in_readme("<<'END'\n", "END\n"), in_readme("```text\n", "```"))
+}
+
 test "a script that was saved on Windows reads the same" with scenarios {
   with_tool(() => {
     expect run_command("", input: "\u{feff}" + play.replace("\n", "\r\n")).stdout == booth_script
