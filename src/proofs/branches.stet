@@ -369,8 +369,10 @@ proof fn held_with(
   spec said = said_with(next.open, branch.said, last.description, last.wording)
   spec earlier = outcome_of(play, plan[..plan.size - 1]).moved_to(outlook.first_pause)
 
-  // The description couldn't go before the first pause, so moving the rest there changes nothing.
+  // The description couldn't go before the first pause.
   prove last.pause >= outlook.first_pause
+
+  // So moving the rest of the plan there changes nothing.
   prove earlier.has_room(play, last) and earlier.after(play, last) == outcome_of(play, plan)
   prove needs_are_among(play, last.description, last.wording, branch.said)
   prove has_said_as_much(said, next.open, plan)
